@@ -1,0 +1,69 @@
+// The state that's saved, with the commands that change it and the queries that read it. A restart
+// runs the logged commands again, so each one carries its own time.
+import bytes { Bytes }
+import server/state_machine
+import ./lodgement { Application, Kind, Lodgement, Number, Parcel, Status }
+import ./refusal { Refusal }
+import ./register { Register }
+
+pub const page_size = 100
+
+pub shared port Engine = state_machine.Machine<Desk, Command, Query, Answer, Refusal, View>
+
+pub type Command = lodge(Application, at: Moment)
+pub Command is Bytes
+
+pub type Answer = lodged(Number)
+
+// A listing has the first `page_size` lodgements whose numbers are greater than `after`.
+pub type Query = queue(Parcel, after: Int)
+
+pub type View = listing(List<Summary>)
+
+// What anyone may know about a lodgement.
+pub data Summary { number: Number, parcel: Parcel, kind: Kind, status: Status }
+
+pub type Desk { register: Register = Register.new() }
+
+pub fn Desk.new() -> Desk { Desk {} }
+
+// A snapshot holds just the lodgements, in order. Everything else is worked out from them.
+pub Desk is state_machine.InRows {
+  Row = Lodgement
+
+  fn each_row(self, save: fn(take Lodgement)) {
+    for entry in @register.lodgements { save(entry) }
+  }
+
+  fn restore(edit self, row: Lodgement) { _ = @register.add(row) }
+}
+
+pub fn Desk.execute(edit self, command: Command) -> Answer fails Refusal {
+  match command {
+    :lodge(application, at) => :lodged(@register.add(Lodgement(application, at)))
+  }
+}
+
+pub fn Desk.look_up(self, query: Query) -> View {
+  match query {
+    :queue(parcel, after) => {
+      queue = @register.queue(parcel)
+      start = queue.partition_point(number => number <= after)
+      :listing(queue[start..].first_items(page_size).map(number => @summary(number)))
+    }
+  }
+}
+
+fn Desk.entry(self, number: Number) -> read Lodgement {
+  @register.get(number) else panic("the number came from the register")
+}
+
+fn Desk.summary(self, number: Number) -> Summary {
+  entry = @entry(number)
+  Summary {
+    number,
+    parcel: entry.application.parcel,
+    kind: entry.application.kind,
+    status: entry.status,
+  }
+}

@@ -1,0 +1,44 @@
+// One dealing that has been lodged.
+import bytes { Bytes }
+
+pub const max_word_size = 64
+pub const max_remarks_size = 1_000
+
+// The first lodgement is number 1.
+pub type Number = Int where it >= 1
+
+// Only upper case is allowed, so that one parcel can't have two queues.
+pub type Parcel = Text where is_word(it) and it == it.upper_ascii()
+
+// Free text. Other people's terminals show it, so it has no control characters.
+pub type Remarks = Text where is_remarks(it)
+
+fn is_word(text: Str) -> Bool {
+  1 <= text.size <= max_word_size
+    and text.bytes.all(byte => byte.is_letter() or byte.is_digit() or byte is '-' | '/' | '.' | '_')
+}
+
+fn is_remarks(text: Str) -> Bool {
+  not text.is_blank()
+    and text.size <= max_remarks_size
+    and not text.chars.any(char => char.is_unsafe_to_print())
+}
+
+pub type Kind = transfer | mortgage | discharge | lease | other
+
+// What a conveyancer hands in.
+pub data Application { parcel: Parcel, kind: Kind, details: Remarks }
+
+pub type Status = pending
+
+pub type Lodgement {
+  pub readonly application: Application,
+  pub readonly lodged_at: Moment,
+  pub readonly status: Status,
+}
+
+pub Lodgement is Bytes
+
+pub fn Lodgement.new(application: Application, lodged_at: Moment) -> Lodgement {
+  Lodgement { application, lodged_at, status: :pending }
+}

@@ -1,0 +1,79 @@
+// Turns a line into a request, and its outcome into a reply. README.md describes the protocol.
+import server/state_machine
+import ./desk { Answer, Command, Query, Summary, View }
+import ./lodgement { Application, Kind, Parcel, Remarks }
+import ./refusal { Refusal }
+
+pub const max_line_size = 2_048
+
+pub type Request = state_machine.Call<Command, Query>
+pub type Outcome = state_machine.Reply<Answer, Refusal, View>
+
+// ## Requests
+
+// Reads a line that arrived at the time `now`.
+pub fn parse(line: [u8], now: Moment) -> Request fails Refusal {
+  (verb, rest) = line.cut(' ')
+  var words = Words { rest: (rest else []).utf8() else fail Refusal.bad_arguments }
+  request: Request? = match verb.utf8() else "" {
+    "LODGE" => words.application().map(application => :execute(:lodge(application, now)))
+    "QUEUE" => words.queue_query().map(query => :look_up(query))
+    else => fail Refusal.unknown_command
+  }
+
+  if not words.rest.is_blank() { fail Refusal.bad_arguments }
+  request else fail Refusal.bad_arguments
+}
+
+// The part of a line that hasn't been read yet.
+type Words { rest: Str }
+
+// Returns an empty word at the end of the line.
+fn Words.next(edit self) -> Text {
+  (word, rest) = @rest.trim_start().cut(' ')
+  @rest = rest else ""
+  word
+}
+
+fn Words.parcel(edit self) -> Parcel? { Parcel.of(@next().upper_ascii()) }
+
+// Takes the rest of the line.
+fn Words.remarks(edit self) -> Remarks? { Remarks.of(replace(edit @rest, "").trim()) }
+
+// Reads the number that a listing starts after, which may be left out.
+fn Words.after(edit self) -> Int? {
+  if @rest.is_blank() { 0 } else { @next().parse_digits(10) }
+}
+
+fn Words.application(edit self) -> Application? {
+  parcel = try @parcel()
+  kind = try Kind.from_name(@next())
+  Application { parcel, kind, details: try @remarks() }
+}
+
+fn Words.queue_query(edit self) -> Query? {
+  parcel = try @parcel()
+  :queue(parcel, try @after())
+}
+
+// ## Replies
+
+pub fn reply(outcome: Outcome) -> Text {
+  match outcome {
+    :answered(:lodged(number)) => "OK {number}\n"
+    :looked_up(:listing(summaries)) => counted(summaries.map(summary => summary_line(summary)))
+    :refused(reason) => "ERR {reason.name}\n"
+    :failed(failure) => if failure.had_no_effect() { "ERR try_later\n" } else { "ERR uncertain\n" }
+  }
+}
+
+fn counted(lines: [Text]) -> Text {
+  var text = "OK {lines.size}\n"
+  for line in lines { text.add("{line}\n") }
+
+  text
+}
+
+fn summary_line(summary: Summary) -> Text {
+  "{summary.number} {summary.parcel} {summary.kind.name} {summary.status.name}"
+}
