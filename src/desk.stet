@@ -5,6 +5,7 @@ import server/state_machine
 import ./lodgement { Application, Kind, Lodgement, Number, Parcel, Status }
 import ./refusal { Refusal }
 import ./register { Register }
+import ./users { Role }
 
 pub const page_size = 100
 
@@ -12,6 +13,13 @@ pub shared port Engine = state_machine.Machine<Desk, Command, Query, Answer, Ref
 
 pub type Command = lodge(Application, at: Moment)
 pub Command is Bytes
+
+// The role that may give a command.
+pub fn Command.role(self) -> Role {
+  match self {
+    :lodge(_, _) => :conveyancer
+  }
+}
 
 pub type Answer = lodged(Number)
 
@@ -21,7 +29,7 @@ pub type Query = queue(Parcel, after: Int)
 pub type View = listing(List<Summary>)
 
 // What anyone may know about a lodgement.
-pub data Summary { number: Number, parcel: Parcel, kind: Kind, status: Status }
+pub data Summary { number: Number, parcel: Parcel, kind: Kind, lodger: Text, status: Status }
 
 pub type Desk { register: Register = Register.new() }
 
@@ -64,6 +72,7 @@ fn Desk.summary(self, number: Number) -> Summary {
     number,
     parcel: entry.application.parcel,
     kind: entry.application.kind,
+    lodger: entry.application.lodger,
     status: entry.status,
   }
 }

@@ -27,7 +27,7 @@ fn is_remarks(text: Str) -> Bool {
 pub type Kind = transfer | mortgage | discharge | lease | other
 
 // What a conveyancer hands in.
-pub data Application { parcel: Parcel, kind: Kind, details: Remarks }
+pub data Application { lodger: Text, parcel: Parcel, kind: Kind, details: Remarks }
 
 pub type Status = pending
 

@@ -3,6 +3,7 @@ import server/state_machine
 import ./desk { Answer, Command, Query, Summary, View }
 import ./lodgement { Application, Kind, Parcel, Remarks }
 import ./refusal { Refusal }
+import ./users { User }
 
 pub const max_line_size = 2_048
 
@@ -11,18 +12,26 @@ pub type Outcome = state_machine.Reply<Answer, Refusal, View>
 
 // ## Requests
 
-// Reads a line that arrived at the time `now`.
-pub fn parse(line: [u8], now: Moment) -> Request fails Refusal {
+// Reads a connection's first line, and returns its token.
+pub fn parse_hello(line: [u8]) -> Str fails Refusal {
+  token = line.utf8()?.strip_prefix("HELLO ") else fail Refusal.sign_in_first
+  token.trim()
+}
+
+// Reads a line that arrived from `user` at the time `now`, and checks that their role may send it.
+pub fn parse(line: [u8], user: User, now: Moment) -> Request fails Refusal {
   (verb, rest) = line.cut(' ')
   var words = Words { rest: (rest else []).utf8() else fail Refusal.bad_arguments }
   request: Request? = match verb.utf8() else "" {
-    "LODGE" => words.application().map(application => :execute(:lodge(application, now)))
+    "LODGE" => words.application(user).map(application => :execute(:lodge(application, now)))
     "QUEUE" => words.queue_query().map(query => :look_up(query))
     else => fail Refusal.unknown_command
   }
 
   if not words.rest.is_blank() { fail Refusal.bad_arguments }
-  request else fail Refusal.bad_arguments
+  parsed = request else fail Refusal.bad_arguments
+  if parsed is :execute(command) and command.role() != user.role { fail Refusal.not_allowed }
+  parsed
 }
 
 // The part of a line that hasn't been read yet.
@@ -45,10 +54,10 @@ fn Words.after(edit self) -> Int? {
   if @rest.is_blank() { 0 } else { @next().parse_digits(10) }
 }
 
-fn Words.application(edit self) -> Application? {
+fn Words.application(edit self, lodger: User) -> Application? {
   parcel = try @parcel()
   kind = try Kind.from_name(@next())
-  Application { parcel, kind, details: try @remarks() }
+  Application { lodger: lodger.name, parcel, kind, details: try @remarks() }
 }
 
 fn Words.queue_query(edit self) -> Query? {
@@ -57,6 +66,8 @@ fn Words.queue_query(edit self) -> Query? {
 }
 
 // ## Replies
+
+pub fn welcome(user: User) -> Text { "OK {user.name} {user.role.name}\n" }
 
 pub fn reply(outcome: Outcome) -> Text {
   match outcome {
@@ -75,5 +86,5 @@ fn counted(lines: [Text]) -> Text {
 }
 
 fn summary_line(summary: Summary) -> Text {
-  "{summary.number} {summary.parcel} {summary.kind.name} {summary.status.name}"
+  "{summary.number} {summary.parcel} {summary.kind.name} {summary.lodger} {summary.status.name}"
 }

@@ -1,2 +1,8 @@
-// Why a request was refused. The client is sent the case's name.
-pub type Refusal = unknown_command | bad_arguments
+// Why a request was refused, in which case nothing was done. The client is sent the case's name.
+pub type Refusal =
+  | sign_in_first
+  | bad_token
+  | try_later  // Too many wrong tokens, or no room for the request.
+  | unknown_command
+  | bad_arguments
+  | not_allowed  // It's for the other role.

@@ -4,6 +4,9 @@ import server/listener
 import server/state_machine
 import ./desk { Engine }
 import ./protocol
+import ./users { Users }
+
+const sign_in_timeout = 30s
 
 pub const options: listener.Options = listener.Options {
   idle_timeout: 30m,
@@ -12,15 +15,21 @@ pub const options: listener.Options = listener.Options {
   files_per_connection: 0,
 }
 
-pub fn handle_connection(edit connection: listener.Connection) {
-  loop {
-    connection.mark_idle()  // A shutdown doesn't wait for a connection that is between requests.
-    line = connection.read_line(protocol.max_line_size)
-    request = protocol.parse(line, Clock.now()) catch reason {
-      connection.send(protocol.reply(:refused(reason)))
+pub fn handle_connection(edit connection: listener.Connection, known: Users) {
+  connection.mark_idle()  // A shutdown doesn't wait for a connection that is between requests.
+  connection.idle_timeout = sign_in_timeout
+  hello = connection.read_line(protocol.max_line_size)
+  user = known.sign_in(connection.socket, protocol.parse_hello(hello)) catch reason {
+    return connection.send(protocol.reply(:refused(reason)))
+  }
 
-      // The client may be speaking another protocol, so its later lines mustn't run as commands.
-      if reason is :unknown_command { return }
+  connection.idle_timeout = options.idle_timeout
+  connection.send(protocol.welcome(user))
+  loop {
+    connection.mark_idle()
+    line = connection.read_line(protocol.max_line_size)
+    request = protocol.parse(line, user, Clock.now()) catch reason {
+      connection.send(protocol.reply(:refused(reason)))
       continue
     }
 
