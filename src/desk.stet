@@ -2,7 +2,7 @@
 // runs the logged commands again, so each one carries its own time.
 import bytes { Bytes }
 import server/state_machine
-import ./lodgement { Application, Kind, Lodgement, Number, Parcel, Status }
+import ./lodgement { Application, Kind, Lodgement, Number, Parcel, Reference, Status }
 import ./refusal { Refusal }
 import ./register { Register }
 import ./users { Role }
@@ -31,7 +31,10 @@ pub type View = listing(List<Summary>)
 // What anyone may know about a lodgement.
 pub data Summary { number: Number, parcel: Parcel, kind: Kind, lodger: Text, status: Status }
 
-pub type Desk { register: Register = Register.new() }
+pub type Desk {
+  register: Register = Register.new(),
+  by_reference: Map<(Text, Reference), Number> = Map(),  // Each lodger has their own references.
+}
 
 pub fn Desk.new() -> Desk { Desk {} }
 
@@ -43,13 +46,28 @@ pub Desk is state_machine.InRows {
     for entry in @register.lodgements { save(entry) }
   }
 
-  fn restore(edit self, row: Lodgement) { _ = @register.add(row) }
+  fn restore(edit self, row: Lodgement) { _ = @add(row) }
 }
 
 pub fn Desk.execute(edit self, command: Command) -> Answer fails Refusal {
   match command {
-    :lodge(application, at) => :lodged(@register.add(Lodgement(application, at)))
+    :lodge(application, at) => :lodged(@lodge(application, at))
   }
+}
+
+// An application that's sent again gets the number that it got the first time.
+fn Desk.lodge(edit self, application: Application, at: Moment) -> Number {
+  number = @by_reference.get((application.lodger, application.reference))
+    else return @add(Lodgement(application, at))
+  if @entry(number).application != application { fail Refusal.reference_used }
+  number
+}
+
+fn Desk.add(edit self, take entry: Lodgement) -> Number {
+  key = (entry.application.lodger, entry.application.reference)
+  number = @register.add(entry)
+  @by_reference[key] = number
+  number
 }
 
 pub fn Desk.look_up(self, query: Query) -> View {

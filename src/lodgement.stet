@@ -10,6 +10,9 @@ pub type Number = Int where it >= 1
 // Only upper case is allowed, so that one parcel can't have two queues.
 pub type Parcel = Text where is_word(it) and it == it.upper_ascii()
 
+// A lodger's own name for a lodgement, which makes it safe to send again.
+pub type Reference = Text where is_word(it)
+
 // Free text. Other people's terminals show it, so it has no control characters.
 pub type Remarks = Text where is_remarks(it)
 
@@ -27,7 +30,13 @@ fn is_remarks(text: Str) -> Bool {
 pub type Kind = transfer | mortgage | discharge | lease | other
 
 // What a conveyancer hands in.
-pub data Application { lodger: Text, parcel: Parcel, kind: Kind, details: Remarks }
+pub data Application {
+  lodger: Text,
+  reference: Reference,
+  parcel: Parcel,
+  kind: Kind,
+  details: Remarks,
+}
 
 pub type Status = pending
 

@@ -1,6 +1,7 @@
 // These tests run the real main on a simulated network, disk and clock.
 import server/scenarios {
-  checkpoint, close, power_loss, run_command, send_sigterm, start, write_bytes,
+  checkpoint, close, power_loss, run_command, send_sigterm, set_disk_fault, start, wait,
+  write_bytes,
 }
 
 with scenarios
@@ -65,7 +66,7 @@ fn send(connection: Str, request: Str) -> Text {
 test "nothing is run for a client that hasn't signed in" {
   with_server(() => {
     for (first, error) in [("QUEUE LOT1", "sign_in_first"), ("HELLO guess", "bad_token")] {
-      reply = write_bytes(first, "{first}\nLODGE LOT1 lease to Di\n", 1s)
+      reply = write_bytes(first, "{first}\nLODGE r1 LOT1 lease to Di\n", 1s)
       expect reply.bytes() == "ERR {error}\n" and reply.is_closed()
     }
 
@@ -85,12 +86,12 @@ test "the desk won't start unless each user has exactly one role" {
 
 test "lodgements share one series of numbers, and each parcel has its own queue" {
   with_server(() => {
-    expect send("ann", "LODGE LOT1 transfer to Cy") == "OK 1"
-    expect send("bob", "LODGE LOT2 lease to Di") == "OK 2"
-    expect send("bob", "LODGE LOT1 gift to Di") == "ERR bad_arguments"
+    expect send("ann", "LODGE r1 LOT1 transfer to Cy") == "OK 1"
+    expect send("bob", "LODGE r2 LOT2 lease to Di") == "OK 2"
+    expect send("bob", "LODGE r3 LOT1 gift to Di") == "ERR bad_arguments"
     expect send("bob", "DANCE") == "ERR unknown_command"
-    expect send("eve", "LODGE LOT1 lease to Di") == "ERR not_allowed"
-    expect send("bob", "LODGE lot1 mortgage to the bank") == "OK 3"
+    expect send("eve", "LODGE r4 LOT1 lease to Di") == "ERR not_allowed"
+    expect send("bob", "LODGE r5 lot1 mortgage to the bank") == "OK 3"
     expect send("ann", "QUEUE LOT1")
       == "OK 2\n1 LOT1 transfer ann pending\n3 LOT1 mortgage bob pending"
     expect send("ann", "QUEUE LOT1 1") == "OK 1\n3 LOT1 mortgage bob pending"
@@ -100,10 +101,57 @@ test "lodgements share one series of numbers, and each parcel has its own queue"
 
 test "numbers and queues carry on after a restart" {
   with_server(() => {
-    expect send("ann", "LODGE LOT1 transfer to Cy") == "OK 1"
+    expect send("ann", "LODGE r1 LOT1 transfer to Cy") == "OK 1"
     restart(each(Stop.all))
-    expect send("bob", "LODGE LOT1 lease to Di") == "OK 2"
+    expect send("bob", "LODGE r2 LOT1 lease to Di") == "OK 2"
     expect send("cat", "QUEUE LOT1")
       == "OK 2\n1 LOT1 transfer ann pending\n2 LOT1 lease bob pending"
+  })
+}
+
+test "a lodgement that's sent again keeps its number, even after a restart" {
+  with_server(() => {
+    expect send("ann", "LODGE r1 LOT1 transfer to Cy") == "OK 1"
+    restart(each(Stop.all))
+    expect send("ann", "LODGE r1 LOT1 transfer to Cy") == "OK 1"
+    expect send("ann", "LODGE r1 LOT1 transfer to Di") == "ERR reference_used"
+    expect send("bob", "LODGE r1 LOT1 transfer to Cy") == "OK 2"
+  })
+}
+
+// ## Failures
+
+test "a lodgement that can't be saved uses no number, and queues can still be read" {
+  with_server(() => {
+    expect send("ann", "LODGE r1 LOT1 transfer to Cy") == "OK 1"
+    set_disk_fault(:full)
+    expect send("ann", "LODGE r2 LOT1 lease to Di") == "ERR try_later"
+    expect send("bob", "QUEUE LOT1") == "OK 1\n1 LOT1 transfer ann pending"
+
+    set_disk_fault(:ok)
+    wait(10s)
+    expect send("bob", "LODGE r1 LOT1 mortgage to the bank") == "OK 2"
+  })
+}
+
+// This runs many times, each with a different fault inside `simulate`: a crash, a power loss, a
+// full disk or a failed sync.
+test "whatever fails, a confirmed lodgement is kept, and none is lodged twice" {
+  with_server(() => {
+    reply = simulate(() => send("ann", "LODGE r1 LOT1 transfer to Cy"))
+    reconnect()
+    later = send("bob", "LODGE r1 LOT1 lease to Di")
+    restart(:power_cut)
+    again = send("ann", "LODGE r1 LOT1 transfer to Cy")
+    match reply {
+      "OK 1" => expect (again, later) == ("OK 1", "OK 2")
+      "ERR try_later" => expect (later, again) == ("OK 1", "OK 2")
+      else => {
+        expect reply is "" | "ERR uncertain"
+        expect [again, later].sorted() == ["OK 1", "OK 2"]
+      }
+    }
+
+    expect send("cat", "LODGE r1 LOT2 lease to Di") == "OK 3"
   })
 }

@@ -1,7 +1,7 @@
 // Turns a line into a request, and its outcome into a reply. README.md describes the protocol.
 import server/state_machine
 import ./desk { Answer, Command, Query, Summary, View }
-import ./lodgement { Application, Kind, Parcel, Remarks }
+import ./lodgement { Application, Kind, Parcel, Reference, Remarks }
 import ./refusal { Refusal }
 import ./users { User }
 
@@ -55,9 +55,10 @@ fn Words.after(edit self) -> Int? {
 }
 
 fn Words.application(edit self, lodger: User) -> Application? {
+  reference = try Reference.of(@next())
   parcel = try @parcel()
   kind = try Kind.from_name(@next())
-  Application { lodger: lodger.name, parcel, kind, details: try @remarks() }
+  Application { lodger: lodger.name, reference, parcel, kind, details: try @remarks() }
 }
 
 fn Words.queue_query(edit self) -> Query? {

@@ -5,4 +5,5 @@ pub type Refusal =
   | try_later  // Too many wrong tokens, or no room for the request.
   | unknown_command
   | bad_arguments
-  | not_allowed  // It's for the other role.
+  | not_allowed     // It's for the other role.
+  | reference_used  // The lodger has given it to a different lodgement.
