@@ -2,31 +2,34 @@
 // runs the logged commands again, so each one carries its own time.
 import bytes { Bytes }
 import server/state_machine
-import ./lodgement { Application, Kind, Lodgement, Number, Parcel, Reference, Status }
+import ./lodgement { Act, Application, Kind, Lodgement, Number, Parcel, Reference, Status }
 import ./refusal { Refusal }
 import ./register { Register }
-import ./users { Role }
+import ./users { Role, User }
 
 pub const page_size = 100
 
 pub shared port Engine = state_machine.Machine<Desk, Command, Query, Answer, Refusal, View>
 
-pub type Command = lodge(Application, at: Moment)
+pub type Command = lodge(Application, at: Moment) | act(Number, Act)
 pub Command is Bytes
 
 // The role that may give a command.
 pub fn Command.role(self) -> Role {
   match self {
     :lodge(_, _) => :conveyancer
+    :act(_, act) => match act.action {
+      :register | :reject(_) => :examiner
+    }
   }
 }
 
-pub type Answer = lodged(Number)
+pub type Answer = lodged(Number) | done
 
 // A listing has the first `page_size` lodgements whose numbers are greater than `after`.
-pub type Query = queue(Parcel, after: Int)
+pub type Query = queue(Parcel, after: Int) | show(Number, asker: User)
 
-pub type View = listing(List<Summary>)
+pub type View = listing(List<Summary>) | record(Summary, Lodgement) | refused(Refusal)
 
 // What anyone may know about a lodgement.
 pub data Summary { number: Number, parcel: Parcel, kind: Kind, lodger: Text, status: Status }
@@ -52,6 +55,10 @@ pub Desk is state_machine.InRows {
 pub fn Desk.execute(edit self, command: Command) -> Answer fails Refusal {
   match command {
     :lodge(application, at) => :lodged(@lodge(application, at))
+    :act(number, act) => {
+      @register.apply(number, act)
+      :done
+    }
   }
 }
 
@@ -76,6 +83,11 @@ pub fn Desk.look_up(self, query: Query) -> View {
       queue = @register.queue(parcel)
       start = queue.partition_point(number => number <= after)
       :listing(queue[start..].first_items(page_size).map(number => @summary(number)))
+    }
+    :show(number, asker) => {
+      entry = @register.get(number) else return :refused(:not_found)
+      may_see = asker.role is :examiner or asker.name == entry.application.lodger
+      if may_see { :record(@summary(number), entry) } else { :refused(:not_yours) }
     }
   }
 }

@@ -1,5 +1,7 @@
-// One dealing that has been lodged.
+// One dealing that has been lodged, and what may be done to it. register.stet has the rules that
+// depend on other lodgements.
 import bytes { Bytes }
+import ./refusal { Refusal }
 
 pub const max_word_size = 64
 pub const max_remarks_size = 1_000
@@ -38,16 +40,44 @@ pub data Application {
   details: Remarks,
 }
 
-pub type Status = pending
+pub type Status = pending | registered | rejected
+
+// An open lodgement has a place in its parcel's queue, and holds up the dealings behind it.
+pub fn Status.is_open(self) -> Bool {
+  match self {
+    :pending => true
+    :registered | :rejected => false
+  }
+}
+
+pub type Action = register | reject(reason: Remarks)
+
+// Who did what to a lodgement, and when.
+pub data Act { at: Moment, user: Text, action: Action }
 
 pub type Lodgement {
   pub readonly application: Application,
   pub readonly lodged_at: Moment,
   pub readonly status: Status,
+  pub readonly history: List<Act> = [],
 }
 
 pub Lodgement is Bytes
 
 pub fn Lodgement.new(application: Application, lodged_at: Moment) -> Lodgement {
   Lodgement { application, lodged_at, status: :pending }
+}
+
+// Returns the status that an act would lead to, or fails if it isn't allowed.
+pub fn Lodgement.status_after(self, act: Act) -> Status fails Refusal {
+  if not @status.is_open() { fail Refusal.closed }
+  match act.action {
+    :register => :registered
+    :reject(_) => :rejected
+  }
+}
+
+pub fn Lodgement.apply(edit self, act: Act) fails Refusal {
+  @status = @status_after(act)
+  @history.push(act)
 }

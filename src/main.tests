@@ -1,4 +1,5 @@
 // These tests run the real main on a simulated network, disk and clock.
+import time
 import server/scenarios {
   checkpoint, close, power_loss, run_command, send_sigterm, set_disk_fault, start, wait,
   write_bytes,
@@ -116,6 +117,66 @@ test "a lodgement that's sent again keeps its number, even after a restart" {
     expect send("ann", "LODGE r1 LOT1 transfer to Cy") == "OK 1"
     expect send("ann", "LODGE r1 LOT1 transfer to Di") == "ERR reference_used"
     expect send("bob", "LODGE r1 LOT1 transfer to Cy") == "OK 2"
+  })
+}
+
+// ## Registering and rejecting
+
+test "dealings register in lodgement order, skipping only those that were rejected" {
+  with_server(() => {
+    for n in 1..=3 {
+      expect send("ann", "LODGE r{n} LOT1 mortgage to bank {n}") == "OK {n}"
+    }
+
+    expect send("bob", "LODGE r1 LOT2 lease to Di") == "OK 4"
+    expect send("eve", "REGISTER 4") == "OK"
+    expect send("eve", "REJECT 2 forged") == "OK"
+    restart(each(Stop.all))
+    expect send("eve", "REGISTER 3") == "ERR out_of_turn"
+    expect send("eve", "REGISTER 1") == "OK"
+    expect send("eve", "REGISTER 2") == "ERR closed"
+    expect send("eve", "REGISTER 3") == "OK"
+    expect send("eve", "REJECT 3 on second thoughts") == "ERR closed"
+    expect send("eve", "REGISTER 5") == "ERR not_found"
+    expect send("bob", "QUEUE LOT1") == "OK 0"
+  })
+}
+
+test "a conveyancer can't decide on a dealing" {
+  with_server(() => {
+    expect send("ann", "LODGE r1 LOT1 transfer to Cy") == "OK 1"
+    expect send("ann", "REGISTER 1") == "ERR not_allowed"
+    expect send("bob", "REJECT 1 in my way") == "ERR not_allowed"
+  })
+}
+
+// Returns a lodgement's summary and history, without the time that each entry begins with.
+fn show(user: Str, number: Int) -> List<Text> {
+  reply = send(user, "SHOW {number}")
+  received = reply.lines()
+  expect received[0] == "OK {received.size - 1}"
+  var lines: List<Text> = [received[1]]
+  for line in received[2..] {
+    (at, rest) = line.cut(' ')
+    expect time.parse(at) is not none
+    lines.push(rest else "")
+  }
+
+  lines
+}
+
+test "only its lodger and the examiners see a lodgement's details and history" {
+  with_server(() => {
+    expect send("ann", "LODGE r1 LOT1 transfer to Zoë") == "OK 1"
+    expect send("eve", "REJECT 1 not signed") == "OK"
+    restart(each(Stop.all))
+    for user in ["ann", "eve"] {
+      expect show(user, 1)
+        == ["1 LOT1 transfer ann rejected", "ann lodged r1 to Zoë", "eve rejected not signed"]
+    }
+
+    expect send("bob", "SHOW 1") == "ERR not_yours"
+    expect send("ann", "SHOW 2") == "ERR not_found"
   })
 }
 

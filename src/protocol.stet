@@ -1,7 +1,8 @@
 // Turns a line into a request, and its outcome into a reply. README.md describes the protocol.
+import time
 import server/state_machine
 import ./desk { Answer, Command, Query, Summary, View }
-import ./lodgement { Application, Kind, Parcel, Reference, Remarks }
+import ./lodgement { Act, Action, Application, Kind, Lodgement, Number, Parcel, Reference, Remarks }
 import ./refusal { Refusal }
 import ./users { User }
 
@@ -25,6 +26,9 @@ pub fn parse(line: [u8], user: User, now: Moment) -> Request fails Refusal {
   request: Request? = match verb.utf8() else "" {
     "LODGE" => words.application(user).map(application => :execute(:lodge(application, now)))
     "QUEUE" => words.queue_query().map(query => :look_up(query))
+    "SHOW" => words.number().map(number => :look_up(:show(number, user)))
+    "REGISTER" => words.act(user, now, _ => :register)
+    "REJECT" => words.act(user, now, (edit tail) => :reject(try tail.remarks()))
     else => fail Refusal.unknown_command
   }
 
@@ -43,6 +47,8 @@ fn Words.next(edit self) -> Text {
   @rest = rest else ""
   word
 }
+
+fn Words.number(edit self) -> Number? { Number.of(try @next().parse_digits(10)) }
 
 fn Words.parcel(edit self) -> Parcel? { Parcel.of(@next().upper_ascii()) }
 
@@ -66,6 +72,18 @@ fn Words.queue_query(edit self) -> Query? {
   :queue(parcel, try @after())
 }
 
+// Reads a lodgement's number, and then what's to be done to it.
+fn Words.act(
+  edit self,
+  user: User,
+  now: Moment,
+  read_action: fn(edit Words) -> Action?,
+) -> Request? {
+  number = try @number()
+  action = try read_action(edit self)
+  :execute(:act(number, Act { at: now, user: user.name, action }))
+}
+
 // ## Replies
 
 pub fn welcome(user: User) -> Text { "OK {user.name} {user.role.name}\n" }
@@ -73,8 +91,10 @@ pub fn welcome(user: User) -> Text { "OK {user.name} {user.role.name}\n" }
 pub fn reply(outcome: Outcome) -> Text {
   match outcome {
     :answered(:lodged(number)) => "OK {number}\n"
+    :answered(:done) => "OK\n"
     :looked_up(:listing(summaries)) => counted(summaries.map(summary => summary_line(summary)))
-    :refused(reason) => "ERR {reason.name}\n"
+    :looked_up(:record(summary, entry)) => counted([summary_line(summary)] + history_lines(entry))
+    :refused(reason) | :looked_up(:refused(reason)) => "ERR {reason.name}\n"
     :failed(failure) => if failure.had_no_effect() { "ERR try_later\n" } else { "ERR uncertain\n" }
   }
 }
@@ -88,4 +108,21 @@ fn counted(lines: [Text]) -> Text {
 
 fn summary_line(summary: Summary) -> Text {
   "{summary.number} {summary.parcel} {summary.kind.name} {summary.lodger} {summary.status.name}"
+}
+
+fn history_lines(entry: Lodgement) -> List<Text> {
+  Application { lodger, reference, details, .. } = entry.application
+  var lines: List<Text> = ["{time.format(entry.lodged_at)} {lodger} lodged {reference} {details}"]
+  for act in entry.history {
+    lines.push("{time.format(act.at)} {act.user} {describe(act.action)}")
+  }
+
+  lines
+}
+
+fn describe(action: Action) -> Text {
+  match action {
+    :register => "registered"
+    :reject(reason) => "rejected {reason}"
+  }
 }

@@ -7,3 +7,7 @@ pub type Refusal =
   | bad_arguments
   | not_allowed     // It's for the other role.
   | reference_used  // The lodger has given it to a different lodgement.
+  | not_found
+  | not_yours    // Another conveyancer lodged it.
+  | closed       // It has left the queue for good.
+  | out_of_turn  // An earlier dealing on the parcel is still open.
