@@ -1,6 +1,7 @@
 // The state that's saved, with the commands that change it and the queries that read it. A restart
 // runs the logged commands again, so each one carries its own time.
 import bytes { Bytes }
+import sorted { SortedSet }
 import server/state_machine
 import ./lodgement { Act, Application, Kind, Lodgement, Number, Parcel, Reference, Status }
 import ./refusal { Refusal }
@@ -11,16 +12,23 @@ pub const page_size = 100
 
 pub shared port Engine = state_machine.Machine<Desk, Command, Query, Answer, Refusal, View>
 
-pub type Command = lodge(Application, at: Moment) | act(Number, Act)
+pub type Command =
+  | lodge(Application, at: Moment, caveat_term: Duration)
+  | act(Number, Act)
+  | expire(now: Moment)  // It goes before each query, since a query can't change the state.
+
 pub Command is Bytes
 
-// The role that may give a command.
-pub fn Command.role(self) -> Role {
+// The role that may give a command, or none if only the desk may.
+pub fn Command.role(self) -> Role? {
   match self {
-    :lodge(_, _) => :conveyancer
+    :lodge(_, _, _) => :conveyancer
     :act(_, act) => match act.action {
       :register | :reject(_) => :examiner
+      :withdraw => :conveyancer
+      :expire => none
     }
+    :expire(_) => none
   }
 }
 
@@ -37,6 +45,7 @@ pub data Summary { number: Number, parcel: Parcel, kind: Kind, lodger: Text, sta
 pub type Desk {
   register: Register = Register.new(),
   by_reference: Map<(Text, Reference), Number> = Map(),  // Each lodger has their own references.
+  by_deadline: SortedSet<(Moment, Number)> = SortedSet.new(),
 }
 
 pub fn Desk.new() -> Desk { Desk {} }
@@ -52,21 +61,31 @@ pub Desk is state_machine.InRows {
   fn restore(edit self, row: Lodgement) { _ = @add(row) }
 }
 
+// Keeps an `:expire` that has nothing to do out of the log, so that most queries write nothing.
+pub fn Desk.precheck(self, command: Command) fails Refusal {
+  if command is :expire(now) and @first_due(now) is none { fail Refusal.not_due }
+}
+
 pub fn Desk.execute(edit self, command: Command) -> Answer fails Refusal {
   match command {
-    :lodge(application, at) => :lodged(@lodge(application, at))
-    :act(number, act) => {
-      @register.apply(number, act)
-      :done
+    :lodge(application, at, caveat_term) => {
+      return :lodged(@lodge(Lodgement(application, at, caveat_term)))
     }
+    :act(number, act) => {
+      @expire(act.at)
+      @apply(number, act)
+    }
+    :expire(now) => @expire(now)
   }
+
+  :done
 }
 
 // An application that's sent again gets the number that it got the first time.
-fn Desk.lodge(edit self, application: Application, at: Moment) -> Number {
-  number = @by_reference.get((application.lodger, application.reference))
-    else return @add(Lodgement(application, at))
-  if @entry(number).application != application { fail Refusal.reference_used }
+fn Desk.lodge(edit self, take entry: Lodgement) -> Number {
+  number = @by_reference.get((entry.application.lodger, entry.application.reference))
+    else return @add(entry)
+  if @entry(number).application != entry.application { fail Refusal.reference_used }
   number
 }
 
@@ -74,7 +93,38 @@ fn Desk.add(edit self, take entry: Lodgement) -> Number {
   key = (entry.application.lodger, entry.application.reference)
   number = @register.add(entry)
   @by_reference[key] = number
+  @index(number)
   number
+}
+
+fn Desk.apply(edit self, number: Number, act: Act) {
+  before = @register.get(number)?.status else fail Refusal.not_found
+  @register.apply(number, act)
+  @unindex(number, before)
+  @index(number)
+}
+
+// Closes each lodgement that's out of time. That's saved, so it stays closed even if the clock is
+// put back.
+fn Desk.expire(edit self, now: Moment) {
+  while @first_due(now) is some((deadline, number)) {
+    @apply(number, Act { at: deadline, user: "-", action: :expire }) catch _ {
+      panic("by_deadline has only the deadlines of open lodgements")
+    }
+  }
+}
+
+fn Desk.first_due(self, now: Moment) -> (Moment, Number)? {
+  (deadline, number) = try @by_deadline.first()
+  if deadline <= now { (deadline, number) } else { none }
+}
+
+fn Desk.index(edit self, number: Number) {
+  if @entry(number).status.deadline() is some(deadline) { _ = @by_deadline.add((deadline, number)) }
+}
+
+fn Desk.unindex(edit self, number: Number, status: Status) {
+  if status.deadline() is some(deadline) { _ = @by_deadline.remove((deadline, number)) }
 }
 
 pub fn Desk.look_up(self, query: Query) -> View {

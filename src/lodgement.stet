@@ -1,5 +1,5 @@
-// One dealing that has been lodged, and what may be done to it. register.stet has the rules that
-// depend on other lodgements.
+// One dealing or caveat, and what may be done to it. register.stet has the rules that depend on
+// other lodgements.
 import bytes { Bytes }
 import ./refusal { Refusal }
 
@@ -29,7 +29,7 @@ fn is_remarks(text: Str) -> Bool {
     and not text.chars.any(char => char.is_unsafe_to_print())
 }
 
-pub type Kind = transfer | mortgage | discharge | lease | other
+pub type Kind = transfer | mortgage | discharge | lease | other | caveat
 
 // What a conveyancer hands in.
 pub data Application {
@@ -40,17 +40,37 @@ pub data Application {
   details: Remarks,
 }
 
-pub type Status = pending | registered | rejected
+pub type Status =
+  // A dealing is one of these.
+  | pending
+  | registered
+  | rejected
+  // A caveat is one of these.
+  | standing(until: Moment)
+  | withdrawn
+  | lapsed
 
 // An open lodgement has a place in its parcel's queue, and holds up the dealings behind it.
 pub fn Status.is_open(self) -> Bool {
   match self {
-    :pending => true
-    :registered | :rejected => false
+    :pending | :standing(_) => true
+    :registered | :rejected | :withdrawn | :lapsed => false
   }
 }
 
-pub type Action = register | reject(reason: Remarks)
+// The first moment at which the lodgement is out of time, if it has one.
+pub fn Status.deadline(self) -> Moment? {
+  match self {
+    :standing(until) => until
+    :pending | :registered | :rejected | :withdrawn | :lapsed => none
+  }
+}
+
+pub type Action =
+  | register
+  | reject(reason: Remarks)
+  | withdraw
+  | expire  // The desk does this itself, once a deadline has come.
 
 // Who did what to a lodgement, and when.
 pub data Act { at: Moment, user: Text, action: Action }
@@ -64,16 +84,37 @@ pub type Lodgement {
 
 pub Lodgement is Bytes
 
-pub fn Lodgement.new(application: Application, lodged_at: Moment) -> Lodgement {
-  Lodgement { application, lodged_at, status: :pending }
+pub fn Lodgement.new(
+  application: Application,
+  lodged_at: Moment,
+  caveat_term: Duration,
+) -> Lodgement {
+  status: Status = if application.kind is :caveat {
+    :standing(lodged_at + caveat_term)
+  } else {
+    :pending
+  }
+
+  Lodgement { application, lodged_at, status }
 }
 
 // Returns the status that an act would lead to, or fails if it isn't allowed.
 pub fn Lodgement.status_after(self, act: Act) -> Status fails Refusal {
-  if not @status.is_open() { fail Refusal.closed }
-  match act.action {
-    :register => :registered
-    :reject(_) => :rejected
+  if act.action is :withdraw and act.user != @application.lodger { fail Refusal.not_yours }
+
+  match @status {
+    :pending => match act.action {
+      :register => :registered
+      :reject(_) => :rejected
+      :withdraw => fail Refusal.not_a_caveat
+      :expire => fail Refusal.not_due
+    }
+    :standing(until) => match act.action {
+      :withdraw => :withdrawn
+      :expire => if act.at >= until { :lapsed } else { fail Refusal.not_due }
+      :register | :reject(_) => fail Refusal.not_a_dealing
+    }
+    :registered | :rejected | :withdrawn | :lapsed => fail Refusal.closed
   }
 }
 

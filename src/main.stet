@@ -10,19 +10,22 @@ import ./desk { Desk, Engine }
 import ./talk
 import ./users { Users }
 
+type CaveatTerm = Duration where 1s <= it <= 876_000h, "has to be from a second to a century"
+
 data Options is cli.Cli {
-  listen: net.Address,  // where conveyancers and examiners connect
-  data: cli.File,       // the folder that holds the register
-  users: cli.File,      // the file of names, roles and tokens
+  listen: net.Address,               // where conveyancers and examiners connect
+  data: cli.File,                    // the folder that holds the register
+  users: cli.File,                   // the file of names, roles and tokens
+  caveat_term: CaveatTerm = 2_160h,  // how long a new caveat stands
 }
 
-fn serve(address: net.Address, known: Users) {
+fn serve(address: net.Address, known: Users, caveat_term: Duration) {
   has_listened = listener.serve(
     address.host,
     address.port,
     talk.options,
     port => Console.line("listening on {address.line_with_port(port)}"),
-    connection => talk.handle_connection(edit connection, known),
+    connection => talk.handle_connection(edit connection, known, caveat_term),
     talk.send_goodbye,
   )
   if not has_listened { fail config.exit_error(1, "the desk couldn't listen") }
@@ -39,7 +42,8 @@ fn main() {
       Desk.new,
       execute: Desk.execute,
       look_up: Desk.look_up,
-      serve: () => serve(options.listen, known),
+      precheck: Desk.precheck,
+      serve: () => serve(options.listen, known, options.caveat_term),
     )
   }
 }

@@ -2,7 +2,9 @@
 import time
 import server/state_machine
 import ./desk { Answer, Command, Query, Summary, View }
-import ./lodgement { Act, Action, Application, Kind, Lodgement, Number, Parcel, Reference, Remarks }
+import ./lodgement {
+  Act, Action, Application, Kind, Lodgement, Number, Parcel, Reference, Remarks, Status,
+}
 import ./refusal { Refusal }
 import ./users { User }
 
@@ -20,13 +22,15 @@ pub fn parse_hello(line: [u8]) -> Str fails Refusal {
 }
 
 // Reads a line that arrived from `user` at the time `now`, and checks that their role may send it.
-pub fn parse(line: [u8], user: User, now: Moment) -> Request fails Refusal {
+pub fn parse(line: [u8], user: User, now: Moment, caveat_term: Duration) -> Request fails Refusal {
   (verb, rest) = line.cut(' ')
   var words = Words { rest: (rest else []).utf8() else fail Refusal.bad_arguments }
   request: Request? = match verb.utf8() else "" {
-    "LODGE" => words.application(user).map(application => :execute(:lodge(application, now)))
+    "LODGE" =>
+      words.application(user).map(application => :execute(:lodge(application, now, caveat_term)))
     "QUEUE" => words.queue_query().map(query => :look_up(query))
     "SHOW" => words.number().map(number => :look_up(:show(number, user)))
+    "WITHDRAW" => words.act(user, now, _ => :withdraw)
     "REGISTER" => words.act(user, now, _ => :register)
     "REJECT" => words.act(user, now, (edit tail) => :reject(try tail.remarks()))
     else => fail Refusal.unknown_command
@@ -107,22 +111,36 @@ fn counted(lines: [Text]) -> Text {
 }
 
 fn summary_line(summary: Summary) -> Text {
-  "{summary.number} {summary.parcel} {summary.kind.name} {summary.lodger} {summary.status.name}"
+  Summary { number, parcel, kind, lodger, status } = summary
+  "{number} {parcel} {kind.name} {lodger} {describe_status(status)}"
+}
+
+fn describe_status(status: Status) -> Text {
+  match status {
+    :pending => "pending"
+    :registered => "registered"
+    :rejected => "rejected"
+    :standing(until) => "standing {time.format(until)}"
+    :withdrawn => "withdrawn"
+    :lapsed => "lapsed"
+  }
 }
 
 fn history_lines(entry: Lodgement) -> List<Text> {
   Application { lodger, reference, details, .. } = entry.application
   var lines: List<Text> = ["{time.format(entry.lodged_at)} {lodger} lodged {reference} {details}"]
   for act in entry.history {
-    lines.push("{time.format(act.at)} {act.user} {describe(act.action)}")
+    lines.push("{time.format(act.at)} {act.user} {describe_action(act.action)}")
   }
 
   lines
 }
 
-fn describe(action: Action) -> Text {
+fn describe_action(action: Action) -> Text {
   match action {
     :register => "registered"
     :reject(reason) => "rejected {reason}"
+    :withdraw => "withdrew"
+    :expire => "expired"
   }
 }

@@ -11,3 +11,7 @@ pub type Refusal =
   | not_yours    // Another conveyancer lodged it.
   | closed       // It has left the queue for good.
   | out_of_turn  // An earlier dealing on the parcel is still open.
+  | caveated     // An earlier caveat on the parcel still stands.
+  | not_a_dealing
+  | not_a_caveat
+  | not_due  // No deadline has come. Only the desk's own commands get this.

@@ -32,11 +32,19 @@ pub fn Register.apply(edit self, number: Number, act: Act) fails Refusal {
   entry = @get(number) else fail Refusal.not_found
   parcel = entry.application.parcel
   status = entry.status_after(act)
-  if status is :registered and @queue(parcel).first() != number { fail Refusal.out_of_turn }
+  if status is :registered { @check_turn(number, parcel) }
 
   @lodgements[number - 1].apply(act)
   if not status.is_open() {
     edit queue = @queues.get(parcel) else panic("an open lodgement is in a queue")
     queue.retain(waiting => waiting != number)
   }
+}
+
+// Only the dealing at the front of its queue may register.
+fn Register.check_turn(self, number: Number, parcel: Parcel) fails Refusal {
+  front = @queue(parcel)[0]
+  if front == number { return }
+  is_caveat = @lodgements[front - 1].application.kind is :caveat
+  fail if is_caveat { Refusal.caveated } else { Refusal.out_of_turn }
 }

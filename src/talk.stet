@@ -15,7 +15,11 @@ pub const options: listener.Options = listener.Options {
   files_per_connection: 0,
 }
 
-pub fn handle_connection(edit connection: listener.Connection, known: Users) {
+pub fn handle_connection(
+  edit connection: listener.Connection,
+  known: Users,
+  caveat_term: Duration,
+) {
   connection.mark_idle()  // A shutdown doesn't wait for a connection that is between requests.
   connection.idle_timeout = sign_in_timeout
   hello = connection.read_line(protocol.max_line_size)
@@ -28,15 +32,15 @@ pub fn handle_connection(edit connection: listener.Connection, known: Users) {
   loop {
     connection.mark_idle()
     line = connection.read_line(protocol.max_line_size)
-    request = protocol.parse(line, user, Clock.now()) catch reason {
+    now = Clock.now()
+    request = protocol.parse(line, user, now, caveat_term) catch reason {
       connection.send(protocol.reply(:refused(reason)))
       continue
     }
 
     connection.flush()
-    for outcome in state_machine.call_all(Engine, [request]) {
-      connection.send(protocol.reply(outcome))
-    }
+    outcomes = state_machine.call_all(Engine, [:execute(:expire(now)), request])
+    connection.send(protocol.reply(outcomes[1]))
   }
 }
 
