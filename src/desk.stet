@@ -24,8 +24,8 @@ pub fn Command.role(self) -> Role? {
   match self {
     :lodge(_, _, _) => :conveyancer
     :act(_, act) => match act.action {
-      :register | :reject(_) => :examiner
-      :withdraw => :conveyancer
+      :register | :reject(_) | :requisition(_, _) => :examiner
+      :fix(_) | :withdraw => :conveyancer
       :expire => none
     }
     :expire(_) => none

@@ -6,6 +6,9 @@ import ./refusal { Refusal }
 pub const max_word_size = 64
 pub const max_remarks_size = 1_000
 
+// A requisition holds up its parcel and can't be taken back, so a mistyped year has to be refused.
+const max_time_to_fix = 366 * 24h
+
 // The first lodgement is number 1.
 pub type Number = Int where it >= 1
 
@@ -43,6 +46,7 @@ pub data Application {
 pub type Status =
   // A dealing is one of these.
   | pending
+  | requisitioned(deadline: Moment)
   | registered
   | rejected
   // A caveat is one of these.
@@ -53,7 +57,7 @@ pub type Status =
 // An open lodgement has a place in its parcel's queue, and holds up the dealings behind it.
 pub fn Status.is_open(self) -> Bool {
   match self {
-    :pending | :standing(_) => true
+    :pending | :requisitioned(_) | :standing(_) => true
     :registered | :rejected | :withdrawn | :lapsed => false
   }
 }
@@ -61,7 +65,7 @@ pub fn Status.is_open(self) -> Bool {
 // The first moment at which the lodgement is out of time, if it has one.
 pub fn Status.deadline(self) -> Moment? {
   match self {
-    :standing(until) => until
+    :requisitioned(deadline) | :standing(deadline) => deadline
     :pending | :registered | :rejected | :withdrawn | :lapsed => none
   }
 }
@@ -69,6 +73,8 @@ pub fn Status.deadline(self) -> Moment? {
 pub type Action =
   | register
   | reject(reason: Remarks)
+  | requisition(deadline: Moment, defect: Remarks)
+  | fix(correction: Remarks)
   | withdraw
   | expire  // The desk does this itself, once a deadline has come.
 
@@ -100,19 +106,33 @@ pub fn Lodgement.new(
 
 // Returns the status that an act would lead to, or fails if it isn't allowed.
 pub fn Lodgement.status_after(self, act: Act) -> Status fails Refusal {
-  if act.action is :withdraw and act.user != @application.lodger { fail Refusal.not_yours }
+  if act.action is :fix(_) | :withdraw and act.user != @application.lodger {
+    fail Refusal.not_yours
+  }
 
   match @status {
     :pending => match act.action {
       :register => :registered
       :reject(_) => :rejected
+      :requisition(deadline, _) => {
+        if not act.at < deadline <= act.at + max_time_to_fix { fail Refusal.bad_deadline }
+        :requisitioned(deadline)
+      }
+      :fix(_) => fail Refusal.not_requisitioned
       :withdraw => fail Refusal.not_a_caveat
       :expire => fail Refusal.not_due
+    }
+    :requisitioned(deadline) => match act.action {
+      :fix(_) => if act.at < deadline { :pending } else { fail Refusal.closed }
+      :expire => if act.at >= deadline { :rejected } else { fail Refusal.not_due }
+      // The conveyancer was promised until the deadline, so no examiner can cut that short.
+      :register | :reject(_) | :requisition(_, _) => fail Refusal.requisitioned
+      :withdraw => fail Refusal.not_a_caveat
     }
     :standing(until) => match act.action {
       :withdraw => :withdrawn
       :expire => if act.at >= until { :lapsed } else { fail Refusal.not_due }
-      :register | :reject(_) => fail Refusal.not_a_dealing
+      :register | :reject(_) | :requisition(_, _) | :fix(_) => fail Refusal.not_a_dealing
     }
     :registered | :rejected | :withdrawn | :lapsed => fail Refusal.closed
   }

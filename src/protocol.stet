@@ -30,8 +30,10 @@ pub fn parse(line: [u8], user: User, now: Moment, caveat_term: Duration) -> Requ
       words.application(user).map(application => :execute(:lodge(application, now, caveat_term)))
     "QUEUE" => words.queue_query().map(query => :look_up(query))
     "SHOW" => words.number().map(number => :look_up(:show(number, user)))
+    "FIX" => words.act(user, now, (edit tail) => :fix(try tail.remarks()))
     "WITHDRAW" => words.act(user, now, _ => :withdraw)
     "REGISTER" => words.act(user, now, _ => :register)
+    "REQUISITION" => words.act(user, now, (edit tail) => tail.requisition())
     "REJECT" => words.act(user, now, (edit tail) => :reject(try tail.remarks()))
     else => fail Refusal.unknown_command
   }
@@ -69,6 +71,11 @@ fn Words.application(edit self, lodger: User) -> Application? {
   parcel = try @parcel()
   kind = try Kind.from_name(@next())
   Application { lodger: lodger.name, reference, parcel, kind, details: try @remarks() }
+}
+
+fn Words.requisition(edit self) -> Action? {
+  deadline = try time.parse(@next())
+  :requisition(deadline, try @remarks())
 }
 
 fn Words.queue_query(edit self) -> Query? {
@@ -118,6 +125,7 @@ fn summary_line(summary: Summary) -> Text {
 fn describe_status(status: Status) -> Text {
   match status {
     :pending => "pending"
+    :requisitioned(deadline) => "requisitioned {time.format(deadline)}"
     :registered => "registered"
     :rejected => "rejected"
     :standing(until) => "standing {time.format(until)}"
@@ -140,6 +148,8 @@ fn describe_action(action: Action) -> Text {
   match action {
     :register => "registered"
     :reject(reason) => "rejected {reason}"
+    :requisition(deadline, defect) => "requisitioned {time.format(deadline)} {defect}"
+    :fix(correction) => "fixed {correction}"
     :withdraw => "withdrew"
     :expire => "expired"
   }

@@ -8,10 +8,13 @@ pub type Refusal =
   | not_allowed     // It's for the other role.
   | reference_used  // The lodger has given it to a different lodgement.
   | not_found
-  | not_yours    // Another conveyancer lodged it.
-  | closed       // It has left the queue for good.
-  | out_of_turn  // An earlier dealing on the parcel is still open.
-  | caveated     // An earlier caveat on the parcel still stands.
+  | not_yours      // Another conveyancer lodged it.
+  | closed         // It has left the queue for good.
+  | out_of_turn    // An earlier dealing on the parcel is still open.
+  | caveated       // An earlier caveat on the parcel still stands.
+  | requisitioned  // The dealing is waiting for its fix.
+  | not_requisitioned
+  | bad_deadline  // It isn't in the future, or is over a year away.
   | not_a_dealing
   | not_a_caveat
   | not_due  // No deadline has come. Only the desk's own commands get this.
