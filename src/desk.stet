@@ -35,7 +35,10 @@ pub fn Command.role(self) -> Role? {
 pub type Answer = lodged(Number) | done
 
 // A listing has the first `page_size` lodgements whose numbers are greater than `after`.
-pub type Query = queue(Parcel, after: Int) | show(Number, asker: User)
+pub type Query =
+  | queue(Parcel, after: Int)
+  | open(asker: User, after: Int)
+  | show(Number, asker: User)
 
 pub type View = listing(List<Summary>) | record(Summary, Lodgement) | refused(Refusal)
 
@@ -46,6 +49,8 @@ pub type Desk {
   register: Register = Register.new(),
   by_reference: Map<(Text, Reference), Number> = Map(),  // Each lodger has their own references.
   by_deadline: SortedSet<(Moment, Number)> = SortedSet.new(),
+  open: SortedSet<Int> = SortedSet.new(),
+  open_by_lodger: SortedSet<(Text, Int)> = SortedSet.new(),
 }
 
 pub fn Desk.new() -> Desk { Desk {} }
@@ -120,10 +125,17 @@ fn Desk.first_due(self, now: Moment) -> (Moment, Number)? {
 }
 
 fn Desk.index(edit self, number: Number) {
-  if @entry(number).status.deadline() is some(deadline) { _ = @by_deadline.add((deadline, number)) }
+  status = @entry(number).status
+  if not status.is_open() { return }
+  _ = @open.add(number)
+  _ = @open_by_lodger.add((@entry(number).application.lodger, number))
+  if status.deadline() is some(deadline) { _ = @by_deadline.add((deadline, number)) }
 }
 
+// Undoes `index` for a lodgement that had this status.
 fn Desk.unindex(edit self, number: Number, status: Status) {
+  _ = @open.remove(number)
+  _ = @open_by_lodger.remove((@entry(number).application.lodger, number))
   if status.deadline() is some(deadline) { _ = @by_deadline.remove((deadline, number)) }
 }
 
@@ -134,12 +146,31 @@ pub fn Desk.look_up(self, query: Query) -> View {
       start = queue.partition_point(number => number <= after)
       :listing(queue[start..].first_items(page_size).map(number => @summary(number)))
     }
+    :open(asker, after) => :listing(@open_page(asker, after).map(number => @summary(number)))
     :show(number, asker) => {
       entry = @register.get(number) else return :refused(:not_found)
       may_see = asker.role is :examiner or asker.name == entry.application.lodger
       if may_see { :record(@summary(number), entry) } else { :refused(:not_yours) }
     }
   }
+}
+
+// An examiner works on everyone's lodgements, and a conveyancer follows their own.
+fn Desk.open_page(self, asker: User, after: Int) -> List<Number> {
+  var page = List<Number>()
+  match asker.role {
+    :examiner => for number in @open.iter().greater_than(after) {
+      if page.size == page_size { break }
+      page.push(number)
+    }
+    :conveyancer => for (lodger, number) in @open_by_lodger.iter()
+        .greater_than((asker.name, after)) {
+      if page.size == page_size or lodger != asker.name { break }
+      page.push(number)
+    }
+  }
+
+  page
 }
 
 fn Desk.entry(self, number: Number) -> read Lodgement {

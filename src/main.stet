@@ -8,6 +8,7 @@ import server/listener
 import server/state_machine
 import ./desk { Desk, Engine }
 import ./talk
+import ./tray { Tray }
 import ./users { Users }
 
 type CaveatTerm = Duration where 1s <= it <= 876_000h, "has to be from a second to a century"
@@ -27,6 +28,7 @@ fn serve(address: net.Address, known: Users, caveat_term: Duration) {
     port => Console.line("listening on {address.line_with_port(port)}"),
     connection => talk.handle_connection(edit connection, known, caveat_term),
     talk.send_goodbye,
+    background: tray.run_clerk,
   )
   if not has_listened { fail config.exit_error(1, "the desk couldn't listen") }
 }
@@ -35,7 +37,7 @@ fn main() {
   system.private_file_modes()  // so that this machine's other users can't read the register
   options = cli.read<Options>("lodgement-desk")
   known = users.load(options.users.path())
-  with Engine = state_machine.new() {
+  with Engine = state_machine.new(), Tray = tray.new() {
     state_machine.run(
       Engine,
       options.data.path(),

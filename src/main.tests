@@ -1,4 +1,5 @@
 // These tests run the real main on a simulated network, disk and clock.
+import tasks
 import time
 import server/scenarios {
   checkpoint, close, day, move_clock, power_loss, run_command, send_sigterm, set_disk_fault, start,
@@ -60,6 +61,10 @@ fn reconnect() {
 // there wasn't one.
 fn send(connection: Str, request: Str) -> Text {
   write_bytes(connection, "{request}\n", 10s).bytes().utf8_lossy().trim_end()
+}
+
+fn receive(connection: Str) -> Text {
+  write_bytes(connection, "", 10s).bytes().utf8_lossy().trim_end()
 }
 
 // ## Signing in
@@ -305,6 +310,105 @@ test "a deadline has to be within the coming year" {
 
     expect send("eve", "REQUISITION 1 tomorrow no witness") == "ERR bad_arguments"
     expect send("eve", "REQUISITION 1 {after(day * 366)} no witness") == "OK"
+  })
+}
+
+// ## Listings
+
+test "an examiner is listed everything that's open, and a conveyancer just their own" {
+  with_server(() => {
+    deadline = requisition_the_first_of_two()
+    expect send("ann", "LODGE r2 LOT2 lease to Di") == "OK 3"
+    expect send("eve", "REGISTER 3") == "OK"
+    restart(each(Stop.all))
+    anns = "1 LOT1 transfer ann requisitioned {deadline}"
+    bobs = "2 LOT1 mortgage bob pending"
+    expect send("eve", "OPEN") == "OK 2\n{anns}\n{bobs}"
+    expect send("eve", "OPEN 1") == "OK 1\n{bobs}"
+    expect send("ann", "OPEN") == "OK 1\n{anns}"
+    expect send("bob", "OPEN") == "OK 1\n{bobs}"
+    expect send("cat", "OPEN") == "OK 0"
+  })
+}
+
+test "a long listing comes in pages of 100" {
+  with_server(() => {
+    _ = send("ann", List.filled_by(101, i => "LODGE r{i} LOT1 lease to Di").join("\n"))
+    for (user, request) in [("bob", "QUEUE LOT1"), ("ann", "OPEN"), ("eve", "OPEN")] {
+      first_page = send(user, request)
+      expect first_page.starts_with("OK 100\n1 ")
+      expect first_page.ends_with("\n100 LOT1 lease ann pending")
+      expect send(user, "{request} 100") == "OK 1\n101 LOT1 lease ann pending"
+    }
+  })
+}
+
+// ## Order of arrival
+
+test "a lodgement keeps its turn while its sender's earlier one is being saved" {
+  with_server(() => {
+    set_disk_fault(:slow(1s))
+    for (user, reference) in [("ann", "r1"), ("ann", "r2"), ("bob", "r1"), ("ann", "r3")] {
+      expect write_bytes(user, "LODGE {reference} LOT1 lease to Di\n", 50ms).bytes() == ""
+    }
+
+    wait(10s)
+    expect receive("ann") == "OK 1\nOK 2\nOK 4"
+    expect receive("bob") == "OK 3"
+  })
+}
+
+test "a fix that arrives in time counts, even if the disk holds it up past the deadline" {
+  with_server(() => {
+    _ = requisition_the_first_of_two()
+    move_clock(59m + 55s)
+    set_disk_fault(:slow(10s))
+    for request in ["LODGE r2 LOT2 lease to Di", "FIX 1 witnessed"] {
+      expect write_bytes("ann", "{request}\n", 50ms).bytes() == ""
+    }
+
+    wait(30s)
+    expect receive("ann") == "OK 3\nOK"
+  })
+}
+
+test "replies come in the order of their requests, however many are sent at once" {
+  with_server(() => {
+    requests = List.filled_by(250, i => "LODGE r{i} LOT1 lease to Di\nDANCE\nWITHDRAW {i + 1}")
+    replies = List.filled_by(250, i => "OK {i + 1}\nERR unknown_command\nERR not_a_caveat")
+    expect send("ann", requests.join("\n")) == replies.join("\n")
+  })
+}
+
+test "requests before a line that's too long are answered first" {
+  with_server(() => {
+    expect send("ann", "LODGE r1 LOT1 lease to Di\n" + "x".repeat(3_000)) == "OK 1\nERR too_long"
+  })
+}
+
+test "a lodgement counts even if its sender hangs up without waiting" {
+  with_server(() => {
+    set_disk_fault(:slow(1s))
+    for user in ["ann", "bob"] {
+      _ = write_bytes(user, "LODGE r1 LOT1 lease to Di\n", 50ms)
+      close(user)
+    }
+
+    expect send("cat", "LODGE r1 LOT1 lease to Di") == "OK 3"
+  })
+}
+
+test "a shutdown answers a lodgement that has arrived" {
+  with_server(() => {
+    set_disk_fault(:slow(1s))
+    (reply, _) = tasks.all(
+      () => send("ann", "LODGE r1 LOT1 lease to Di"),
+      () => {
+        wait(100ms)
+        send_sigterm()
+      },
+    )
+    expect reply == "OK 1"
   })
 }
 

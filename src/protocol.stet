@@ -29,6 +29,7 @@ pub fn parse(line: [u8], user: User, now: Moment, caveat_term: Duration) -> Requ
     "LODGE" =>
       words.application(user).map(application => :execute(:lodge(application, now, caveat_term)))
     "QUEUE" => words.queue_query().map(query => :look_up(query))
+    "OPEN" => words.after().map(after => :look_up(:open(user, after)))
     "SHOW" => words.number().map(number => :look_up(:show(number, user)))
     "FIX" => words.act(user, now, (edit tail) => :fix(try tail.remarks()))
     "WITHDRAW" => words.act(user, now, _ => :withdraw)

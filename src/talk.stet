@@ -1,18 +1,22 @@
-// Handles one connection.
+// Handles one connection. It signs the client in, hands each request to the tray as it arrives, and
+// sends the replies as they come back.
 import net
 import server/listener
-import server/state_machine
-import ./desk { Engine }
 import ./protocol
-import ./users { Users }
+import ./tray { Content, Seat }
+import ./users { User, Users }
 
 const sign_in_timeout = 30s
+
+// No more is read from a client that has this many requests waiting, which bounds its memory.
+const max_unanswered = 100
 
 pub const options: listener.Options = listener.Options {
   idle_timeout: 30m,
   request_read_timeout: 30s,
   shutdown_timeout: 4s,
   files_per_connection: 0,
+  memory_per_connection: 2 << 20,  // Enough for `max_unanswered` full pages.
 }
 
 pub fn handle_connection(
@@ -29,18 +33,57 @@ pub fn handle_connection(
 
   connection.idle_timeout = options.idle_timeout
   connection.send(protocol.welcome(user))
-  loop {
-    connection.mark_idle()
-    line = connection.read_line(protocol.max_line_size)
-    now = Clock.now()
-    request = protocol.parse(line, user, now, caveat_term) catch reason {
-      connection.send(protocol.reply(:refused(reason)))
-      continue
+
+  var seat = tray.take_seat()
+  serve_requests(edit connection, edit seat, user, caveat_term) catch reason {
+    // A client that has finished sending may still be waiting for its replies.
+    if reason is not :aborted {
+      wait_for_replies(edit connection, edit seat, leaving: 0)
+      connection.flush()
+      connection.mark_idle()
     }
 
+    fail reason
+  }
+}
+
+fn serve_requests(
+  edit connection: listener.Connection,
+  edit seat: Seat,
+  user: User,
+  caveat_term: Duration,
+) {
+  loop {
+    // A shutdown can only end the connection cleanly while no reply is owed.
+    leaving = if listener.is_draining() { 0 } else { max_unanswered - 1 }
+    wait_for_replies(edit connection, edit seat, leaving)
+    if seat.unanswered == 0 { connection.mark_idle() }
+
+    line = connection.read_line_or(
+      protocol.max_line_size,
+      seat.on_reply(),
+      () => seat.has_replies(),
+    ) else continue
+
+    // Nothing waits between here and the tray, so the order of the times is the order of the slips.
+    now = Clock.now()
+    content = Content.request(protocol.parse(line, user, now, caveat_term)) catch reason {
+      Content.refused(reason)
+    }
+
+    seat.hand_in(now, content)
+  }
+}
+
+// Sends the replies that are ready, and waits for more until at most `leaving` are still owed.
+fn wait_for_replies(edit connection: listener.Connection, edit seat: Seat, leaving: Int) {
+  loop {
+    for reply in seat.take_replies() { connection.send(reply) }
+
+    if seat.unanswered <= leaving { return }
     connection.flush()
-    outcomes = state_machine.call_all(Engine, [:execute(:expire(now)), request])
-    connection.send(protocol.reply(outcomes[1]))
+    has_replies = seat.on_reply().wait_until(forever, () => seat.has_replies())
+    if not has_replies { fail listener.EndReason.aborted }  // The task was canceled.
   }
 }
 
