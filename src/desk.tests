@@ -1,0 +1,220 @@
+// Compares the desk with a plain model of the spec, which has no queues or indexes. Time is in
+// whole seconds here, so requests often land exactly on a deadline.
+import bytes
+import time
+import ./protocol
+
+const term_seconds = 3
+
+// With so few of each, random steps often meet.
+type Lodger = ann | bob
+type Lot = lot1 | lot2
+type Pick = Int where 1 <= it <= 6
+type Seconds = Int where -1 <= it <= 2
+
+type Step =
+  | lodge(Lodger, Lot, is_caveat: Bool)
+  | register(Pick)
+  | reject(Pick)
+  | requisition(Pick, Seconds)
+  | fix(Lodger, Pick)
+  | withdraw(Lodger, Pick)
+  | move_clock(Seconds)
+  | list
+  | reload
+
+fn moment(second: Int) -> Moment { Moment.from_seconds(1_800_000_000 + second) }
+
+// ## The model
+
+data Entry { lodger: Lodger, lot: Lot, is_caveat: Bool, state: Text, due: Int? = none }
+
+type Model { entries: List<Entry> = [], now: Int = 0 }
+
+fn Entry.is_waiting(self) -> Bool { @state is "pending" | "requisitioned" | "standing" }
+
+fn Model.end_overdue(edit self) {
+  for edit entry in @entries {
+    if entry.due is some(due) and due <= @now {
+      entry.state = if entry.is_caveat { "lapsed" } else { "rejected" }
+      entry.due = none
+    }
+  }
+}
+
+fn Model.lodge(edit self, lodger: Lodger, lot: Lot, is_caveat: Bool) -> Int {
+  @entries.push(
+    if is_caveat {
+      Entry { lodger, lot, is_caveat, state: "standing", due: @now + term_seconds }
+    } else {
+      Entry { lodger, lot, is_caveat, state: "pending" }
+    }
+  )
+  @entries.size
+}
+
+// Moves a lodgement from one state to another if it can, and returns whether it did.
+fn Model.change(edit self, number: Int, from: Str, to: Str, due: Int? = none) -> Bool {
+  @end_overdue()
+  edit entry = @entries.get(number - 1) else return false
+  if entry.state != from { return false }
+  entry.state = to
+  entry.due = due
+  true
+}
+
+fn Model.register(edit self, number: Int) -> Bool {
+  @end_overdue()
+  lot = @entries.get(number - 1)?.lot else return false
+  is_held_up = @entries[..number - 1].any(earlier => earlier.lot == lot and earlier.is_waiting())
+  not is_held_up and @change(number, "pending", "registered")
+}
+
+fn Model.requisition(edit self, number: Int, seconds: Int) -> Bool {
+  @end_overdue()
+  seconds > 0 and @change(number, "pending", "requisitioned", @now + seconds)
+}
+
+fn Model.change_own(edit self, lodger: Lodger, number: Int, from: Str, to: Str) -> Bool {
+  @end_overdue()
+  @entries.get(number - 1)?.lodger == lodger and @change(number, from, to)
+}
+
+fn Model.line(self, index: Int) -> Text {
+  Entry { lodger, lot, is_caveat, state, due } = @entries[index]
+  kind = if is_caveat { "caveat" } else { "lease" }
+  until = due.map(second => " {time.format(moment(second))}") else ""
+  "{index + 1} {lot.name.upper_ascii()} {kind} {lodger.name} {state}{until}\n"
+}
+
+fn Model.listing(self, is_wanted: fn(Entry) -> Bool) -> Text {
+  var lines = List<Text>()
+  for index, entry in @entries {
+    if entry.is_waiting() and is_wanted(entry) { lines.push(@line(index)) }
+  }
+
+  lines.truncate(100)  // the first page
+  "OK {lines.size}\n{lines.join("")}"
+}
+
+// ## The real desk
+
+// Runs a line as the tray and the engine would.
+fn Desk.send(edit self, name: Str, line: Str, second: Int) -> Text {
+  user = User { name, role: if name == "eve" { :examiner } else { :conveyancer } }
+  now = moment(second)
+  outcome: protocol.Outcome = match protocol.parse(line, user, now, term_seconds * 1s) {
+    :execute(command) => protocol.Outcome.answered(@execute(command)) catch reason {
+      :refused(reason)
+    }
+    :look_up(query) => {
+      @expire(now)
+      :looked_up(@look_up(query))
+    }
+  }
+
+  protocol.reply(outcome)
+}
+
+fn Desk.reloaded(self) -> Desk {
+  var loaded = Desk.new()
+  @each_row(row => {
+    loaded.restore(bytes.try_decode<Lodgement>(bytes.encode(row)) else panic("a bad row"))
+  })
+
+  loaded
+}
+
+fn expect_same_listings(edit real: Desk, edit model: Model) {
+  model.end_overdue()
+  expect real.send("eve", "OPEN", model.now) == model.listing(_ => true)
+  for lodger in Lodger.all {
+    expect real.send(lodger.name, "OPEN", model.now) == model.listing(it => it.lodger == lodger)
+  }
+
+  for lot in Lot.all {
+    expect real.send("ann", "QUEUE {lot.name}", model.now) == model.listing(it => it.lot == lot)
+  }
+
+  for index in 0..model.entries.size {
+    expect real.send("eve", "SHOW {index + 1}", model.now).contains("\n{model.line(index)}")
+  }
+}
+
+fn take_step(edit real: Desk, edit model: Model, step: Step) {
+  now = model.now
+  (reply, is_allowed) = match step {
+    :register(number) => (real.send("eve", "REGISTER {number}", now), model.register(number))
+    :reject(number) =>
+      (real.send("eve", "REJECT {number} forged", now), model.change(number, "pending", "rejected"))
+    :requisition(number, seconds) => (
+      real.send("eve", "REQUISITION {number} {time.format(moment(now + seconds))} unsigned", now),
+      model.requisition(number, seconds),
+    )
+    :fix(lodger, number) => (
+      real.send(lodger.name, "FIX {number} signed", now),
+      model.change_own(lodger, number, "requisitioned", "pending"),
+    )
+    :withdraw(lodger, number) => (
+      real.send(lodger.name, "WITHDRAW {number}", now),
+      model.change_own(lodger, number, "standing", "withdrawn"),
+    )
+    :lodge(lodger, lot, is_caveat) => {
+      number = model.lodge(lodger, lot, is_caveat)
+      kind = if is_caveat { "caveat" } else { "lease" }
+      expect real.send(lodger.name, "LODGE r{number} {lot.name} {kind} x", now) == "OK {number}\n"
+      return
+    }
+    :move_clock(seconds) => {
+      model.now += seconds
+      return
+    }
+    :list => return expect_same_listings(edit real, edit model)
+    :reload => {
+      real = real.reloaded()
+      return
+    }
+  }
+
+  expect (reply == "OK\n") == is_allowed
+}
+
+// The lodgements come first so that the other steps have something to work on.
+test "the desk agrees with a plain model" (first: [(Lodger, Lot, Bool); 4], steps: List<Step>) {
+  var real = Desk.new(), model = Model {}
+  for (lodger, lot, is_caveat) in first {
+    take_step(edit real, edit model, :lodge(lodger, lot, is_caveat))
+  }
+
+  for step in steps { take_step(edit real, edit model, step) }
+
+  expect_same_listings(edit real, edit model)
+}
+
+test "the desk agrees with the model on every short history of one parcel" {
+  steps: List<Step> = [
+    :register(1),
+    :register(3),
+    :reject(1),
+    :requisition(1, 1),
+    :requisition(3, 2),
+    :fix(:ann, 1),
+    :withdraw(:bob, 2),
+    :move_clock(1),
+    :move_clock(2),
+    :move_clock(-1),
+    :list,
+    :reload,
+  ]
+  for history in 0..steps.size.pow(4) {
+    var real = Desk.new(), model = Model {}
+    take_step(edit real, edit model, :lodge(:ann, :lot1, false))
+    take_step(edit real, edit model, :lodge(:bob, :lot1, true))
+    take_step(edit real, edit model, :lodge(:bob, :lot1, false))
+    for place in 0..4 {
+      take_step(edit real, edit model, steps[history / steps.size.pow(place) % steps.size])
+    }
+
+    expect_same_listings(edit real, edit model)
+  }
+}

@@ -1,0 +1,41 @@
+const ann = User { name: "ann", role: :conveyancer }
+
+fn parse_as_ann(line: [u8]) -> Request { parse(line, ann, Moment.epoch(), 1h) }
+
+test "a request with a missing, extra or invalid part is refused" {
+  line = each(
+    "LODGE r1 LOT1 lease",
+    "LODGE r1 LOT1 lease   ",
+    "LODGE r1 LÖT lease x",
+    "LODGE r* LOT1 lease x",
+    "LODGE r1 LOT1 lease a\rOK 7",
+    "LODGE r1 LOT1 lease \u{1b}[2J",
+    "QUEUE",
+    "QUEUE LOT1 -1",
+    "QUEUE LOT1 1 2",
+    "OPEN x",
+    "SHOW 0",
+    "SHOW 99999999999999999999",
+    "FIX 1",
+    "WITHDRAW 1 now",
+  )
+  expect parse_as_ann(line) fails Refusal.bad_arguments
+}
+
+expect parse_as_ann(concat(["FIX 1 ", [0xff]])) fails Refusal.bad_arguments
+expect parse_as_ann("") fails Refusal.unknown_command
+
+test "the longest lodgement fits in a line, and each part has its limit" {
+  (word, details) = ("W".repeat(64), "d".repeat(1_000))
+  longest = "LODGE {word} {word} discharge {details}"
+  expect longest.size <= max_line_size and parse_as_ann(longest) is :execute(_)
+  for line in ["LODGE {word}W P lease x", "LODGE r {word}W lease x", "LODGE r P lease {details}d"] {
+    expect parse_as_ann(line) fails Refusal.bad_arguments
+  }
+}
+
+test "no line makes the parser panic" (tail: List<u8>) {
+  for verb in ["", "LODGE ", "LODGE r P lease ", "QUEUE ", "OPEN ", "FIX 1 ", "REQUISITION 1 "] {
+    _ = parse_as_ann(concat([verb, tail])) catch _ { continue }
+  }
+}
