@@ -1,4 +1,5 @@
 // These tests run the real main on a simulated network, disk and clock.
+import concurrency_check { Timing }
 import tasks
 import time
 import server/scenarios {
@@ -412,6 +413,54 @@ test "a shutdown answers a lodgement that has arrived" {
   })
 }
 
+// ## Clients at the same time
+
+// Each client sends its lodgements in turn, and both of Ann's connections send the same ones.
+test "lodgements that are sent at once get numbers that fit some sequential order" {
+  with_server(() => {
+    expect send("ann-2", "HELLO token-for-tests-ann") == "OK ann conveyancer"
+    clients = [("ann", "ann"), ("ann-2", "ann"), ("bob", "bob"), ("cat", "cat")]
+    calls = simulate(only: [], () => tasks.map(clients, ((connection, lodger)) => {
+      List.filled_by(
+        3,
+        i => concurrency_check.call(
+          "{lodger}-{i}",
+          Timing { gaps: [0s, 1ms, 150ms] },
+          reference => send(connection, "LODGE {reference} LOT1 lease to Di"),
+        ),
+      )
+    }))
+
+    violation = concurrency_check.find_violation(
+      List<Text>(),
+      concurrency_check.merge(calls),
+      (edit lodged, call) => {
+        _ = lodged.push_unique(call.request)
+        lodged.find(call.request) is some(index) and call.result == "OK {index + 1}"
+      },
+    )
+    expect violation is none
+    expect send("eve", "QUEUE LOT1").starts_with("OK 9\n")
+  })
+}
+
+test "when two examiners decide on a dealing at once, only one decision is made" {
+  with_server(() => {
+    expect send("eve-2", "HELLO token-for-tests-eve") == "OK eve examiner"
+    expect send("ann", "LODGE r1 LOT1 transfer to Cy") == "OK 1"
+    replies = simulate(only: [], () => {
+      tasks.all(() => send("eve", "REGISTER 1"), () => send("eve-2", "REJECT 1 forged"))
+    })
+
+    expect (replies, status_of(1)) is (("OK", "ERR closed"), "registered")
+      | (("ERR closed", "OK"), "rejected")
+  })
+}
+
+fn status_of(number: Int) -> Text {
+  show("eve", number)[0].words().get(4) else panic("a summary has a status")
+}
+
 // ## Failures
 
 test "a lodgement that can't be saved uses no number, and queues can still be read" {
@@ -446,5 +495,45 @@ test "whatever fails, a confirmed lodgement is kept, and none is lodged twice" {
     }
 
     expect send("cat", "LODGE r1 LOT2 lease to Di") == "OK 3"
+  })
+}
+
+test "whatever fails, a confirmed act is kept, and a refused one isn't" {
+  with_server(() => {
+    _ = requisition_the_first_of_two()
+    expect send("cat", "LODGE r1 LOT2 lease to Di") == "OK 3"
+    expect send("cat", "LODGE r2 LOT2 caveat as lender") == "OK 4"
+    (user, request, number, before, after) = each(
+      ("ann", "FIX 1 witnessed", 1, "requisitioned", "pending"),
+      ("eve", "REGISTER 3", 3, "pending", "registered"),
+      ("cat", "WITHDRAW 4", 4, "standing", "withdrawn"),
+    )
+    reply = simulate(() => send(user, request))
+    reconnect()
+    seen = status_of(number)
+    match reply {
+      "OK" => expect seen == after
+      "ERR try_later" => expect seen == before
+      else => expect reply is "" | "ERR uncertain" and (seen == before or seen == after)
+    }
+
+    // Whatever was reported after the failure is there for good.
+    restart(:power_cut)
+    expect status_of(number) == seen
+  })
+}
+
+test "whatever fails while a snapshot is written, the register is kept" {
+  with_server(() => {
+    _ = requisition_the_first_of_two()
+    expect send("cat", "LODGE r1 LOT1 caveat as lender") == "OK 3"
+    queue = send("cat", "QUEUE LOT1")
+    simulate(() => {
+      send_sigterm()
+      start([])
+    })
+
+    reconnect()
+    expect send("cat", "QUEUE LOT1") == queue
   })
 }
