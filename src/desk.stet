@@ -112,10 +112,22 @@ fn Desk.apply(edit self, number: Number, act: Act) {
 // Closes each lodgement that's out of time. That's saved, so it stays closed even if the clock is
 // put back.
 fn Desk.expire(edit self, now: Moment) {
+  // Nothing is closed early, whatever `by_deadline` holds.
+  claim only_overdue_changed(old @register.lodgements, @register.lodgements, now)
+
   while @first_due(now) is some((deadline, number)) {
+    invariant only_overdue_changed(old @register.lodgements, @register.lodgements, now)
+
     @apply(number, Act { at: deadline, user: "-", action: :expire }) catch _ {
       panic("by_deadline has only the deadlines of open lodgements")
     }
+  }
+}
+
+spec fn only_overdue_changed(before: [Lodgement], after: [Lodgement], now: Moment) -> Bool {
+  after.size == before.size and every index, entry in before {
+    after[index] == entry
+      or (entry.status is :requisitioned(deadline) | :standing(deadline) and deadline <= now)
   }
 }
 

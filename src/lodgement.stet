@@ -87,6 +87,8 @@ pub type Lodgement {
   pub readonly status: Status,
   pub readonly history: List<Act> = [],
 }
+  // A caveat is never registered or rejected, and a dealing is never withdrawn and never lapses.
+  claim (@application.kind is :caveat) == (@status is :standing(_) | :withdrawn | :lapsed)
 
 pub Lodgement is Bytes
 
@@ -139,6 +141,31 @@ pub fn Lodgement.status_after(self, act: Act) -> Status fails Refusal {
 }
 
 pub fn Lodgement.apply(edit self, act: Act) fails Refusal {
+  spec is_by_lodger = act.user == (old @application).lodger
+
+  // **Fixes.** A fix is accepted exactly when it's the lodger's own and comes before the deadline.
+  claim if act.action is :fix(_) {
+    succeeds == (is_by_lodger and old @status is :requisitioned(deadline) and act.at < deadline)
+  }
+
+  // Under a requisition, a dealing can only be fixed, or be rejected once its time is up.
+  claim if old @status is :requisitioned(deadline) and succeeds {
+    if act.action is :fix(_) {
+      @status is :pending
+    } else {
+      @status is :rejected and act.at >= deadline
+    }
+  }
+
+  // **Caveats.** Its lodger can always withdraw one, and otherwise it stands for its whole term.
+  claim if old @status is :standing(until) {
+    if act.action is :withdraw { succeeds == is_by_lodger } else { fails or act.at >= until }
+  }
+
+  claim if succeeds and act.action is :withdraw { @status is :withdrawn }
+  claim if succeeds { (act.action is :register) == (@status is :registered) }
+  claim if fails { self == old self }
+
   @status = @status_after(act)
   @history.push(act)
 }
