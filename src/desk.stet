@@ -154,9 +154,7 @@ fn Desk.unindex(edit self, number: Number, status: Status) {
 pub fn Desk.look_up(self, query: Query) -> View {
   match query {
     :queue(parcel, after) => {
-      queue = @register.queue(parcel)
-      start = queue.partition_point(number => number <= after)
-      :listing(queue[start..].first_items(page_size).map(number => @summary(number)))
+      :listing(@register.queue(parcel, after, page_size).map(number => @summary(number)))
     }
     :open(asker, after) => :listing(@open_page(asker, after).map(number => @summary(number)))
     :show(number, asker) => {

@@ -1,14 +1,15 @@
 // Every lodgement in order, and the queue on each parcel.
 must only panic explicitly
 
+import sorted { SortedMap }
 import ./lodgement { Act, Lodgement, Number, Parcel }
 import ./refusal { Refusal }
 
 pub type Register {
   // Lodgement number n is at index n - 1.
   pub readonly lodgements: List<Lodgement> = [],
-  // The numbers of each parcel's open lodgements, lowest first.
-  queues: Map<Parcel, List<Number>> = Map(),
+  // The numbers of each parcel's open lodgements.
+  queues: Map<Parcel, SortedMap<Int, ()>> = Map(),
 }
   // **Priority.** No dealing is registered while an earlier dealing or caveat on its parcel is
   // open.
@@ -24,20 +25,18 @@ pub type Register {
     }
   }
 
-  // A parcel's queue has all of its open lodgements and nothing else, in order.
+  // A parcel's queue has all of its open lodgements and nothing else.
   claim every index, entry in @lodgements {
     if entry.status.is_open() {
       @queues.get(entry.application.parcel) is some(queue) and queue.has(index + 1)
     }
   }
+  claim every _, queue in @queues { queue.is_valid() }
   claim every parcel, queue in @queues {
-    every number in queue {
-      number <= @lodgements.size and is_open_on(@lodgements[number - 1], parcel)
-    }
-  }
-  claim every _, queue in @queues {
-    every later in 0..queue.size {
-      every earlier in 0..later { queue[earlier] < queue[later] }
+    every number: Int {
+      if queue.has(number) {
+        1 <= number <= @lodgements.size and is_open_on(@lodgements[number - 1], parcel)
+      }
     }
   }
 
@@ -55,7 +54,26 @@ pub fn Register.new() -> Register { Register {} }
 
 pub fn Register.get(self, number: Number) -> read Lodgement? { @lodgements.get(number - 1) }
 
-pub fn Register.queue(self, parcel: Parcel) -> [Number] { @queues.get(parcel) else [] }
+// Returns up to `limit` of the numbers in a parcel's queue, from the first that's over `after`.
+pub fn Register.queue(self, parcel: Parcel, after: Int, limit: Size) -> List<Int> {
+  var page = List<Int>()
+  queue = @queues.get(parcel) else return page
+  for place in queue.iter().greater_than(after) {
+    if page.size == limit { break }
+    page.push(place.key)
+  }
+
+  page
+}
+
+fn Register.front(self, parcel: Parcel) -> Int? {
+  claim if result is some(number) { 1 <= number <= @lodgements.size }
+
+  queue = try @queues.get(parcel)
+  number = (try queue.first()).key
+  prove queue.has(number)
+  number
+}
 
 // Gives a lodgement the next number, and puts it at the back of its parcel's queue. One that's
 // restored from a snapshot may be closed already.
@@ -64,13 +82,13 @@ pub fn Register.add(edit self, take entry: Lodgement) -> Number {
   claim result == old @lodgements.size + 1
   claim @lodgements == old @lodgements + [old entry]
 
-  if entry.status is :registered and not @queue(entry.application.parcel).is_empty() {
+  if entry.status is :registered and @front(entry.application.parcel) is not none {
     panic("a snapshot has a dealing that was registered out of turn")
   }
 
   number = @lodgements.size + 1
   if entry.status.is_open() {
-    @queues.get_or_insert(entry.application.parcel, []).push(number)
+    _ = @queues.get_or_insert(entry.application.parcel, SortedMap.new()).put(number, ())
   }
 
   @lodgements.push(entry)
@@ -99,13 +117,14 @@ pub fn Register.apply(edit self, number: Number, act: Act) fails Refusal {
   @lodgements[number - 1].apply(act)
   if not status.is_open() {
     edit queue = @queues.get(parcel) else panic("an open lodgement is in a queue")
-    queue.retain(waiting => waiting != number)
+    _ = queue.remove(number)
+    if queue.is_empty() { _ = @queues.swap_remove(parcel) }
   }
 }
 
 // Only the dealing at the front of its queue may register.
 fn Register.check_turn(self, number: Number, parcel: Parcel) fails Refusal {
-  front = @queue(parcel).first() else panic("an open lodgement is in a queue")
+  front = @front(parcel) else panic("an open lodgement is in a queue")
   if front == number { return }
   is_caveat = @lodgements[front - 1].application.kind is :caveat
   fail if is_caveat { Refusal.caveated } else { Refusal.out_of_turn }
