@@ -51,6 +51,14 @@ pub type Desk {
   by_deadline: SortedSet<(Moment, Number)> = SortedSet.new(),
   open: SortedSet<Int> = SortedSet.new(),
   open_by_lodger: SortedSet<(Text, Int)> = SortedSet.new(),
+  snapshot: Snapshot? = none,
+}
+
+// A snapshot that's partly written. It has to hold the register as it was at the start.
+type Snapshot {
+  next: Number = 1,
+  last: Int,
+  originals: Map<Number, Lodgement> = Map(),  // Those that changed before they were written.
 }
 
 pub fn Desk.new() -> Desk { Desk {} }
@@ -59,8 +67,22 @@ pub fn Desk.new() -> Desk { Desk {} }
 pub Desk is state_machine.InRows {
   Row = Lodgement
 
-  fn each_row(self, save: fn(take Lodgement)) {
-    for entry in @register.lodgements { save(entry) }
+  // The rows come one at a time from `next_row`. Writing them all at once would stop the desk from
+  // reading, and it couldn't tell which of the requests that came meanwhile was first.
+  fn each_row(self, _save: fn(take Lodgement)) {}
+
+  fn begin_rows(edit self) { @snapshot = Snapshot { last: @register.lodgements.size } }
+
+  fn next_row(edit self) -> Lodgement? {
+    edit snapshot = @snapshot else return none
+    number = snapshot.next
+    if number > snapshot.last {
+      @snapshot = none
+      return none
+    }
+
+    snapshot.next += 1
+    snapshot.originals.swap_remove(number) else @entry(number)
   }
 
   fn restore(edit self, row: Lodgement) { _ = @add(row) }
@@ -103,7 +125,12 @@ fn Desk.add(edit self, take entry: Lodgement) -> Number {
 }
 
 fn Desk.apply(edit self, number: Number, act: Act) {
-  before = @register.get(number)?.status else fail Refusal.not_found
+  entry = @register.get(number) else fail Refusal.not_found
+  if edit @snapshot is some(snapshot) and snapshot.next <= number <= snapshot.last {
+    _ = snapshot.originals.get_or_insert(number, entry)
+  }
+
+  before = entry.status
   @register.apply(number, act)
   @unindex(number, before)
   @index(number)

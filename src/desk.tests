@@ -116,11 +116,12 @@ fn Desk.send(edit self, name: Str, line: Str, second: Int) -> Text {
   protocol.reply(outcome)
 }
 
-fn Desk.reloaded(self) -> Desk {
+fn Desk.reloaded(edit self) -> Desk {
   var loaded = Desk.new()
-  @each_row(row => {
+  @begin_rows()
+  while @next_row() is some(row) {
     loaded.restore(bytes.try_decode<Lodgement>(bytes.encode(row)) else panic("a bad row"))
-  })
+  }
 
   loaded
 }
@@ -217,4 +218,28 @@ test "the desk agrees with the model on every short history of one parcel" {
 
     expect_same_listings(edit real, edit model)
   }
+}
+
+test "a snapshot holds the register as it was at the start, whatever happens meanwhile" (
+  between_rows: [List<Step>; 3],
+) {
+  var real = Desk.new(), model = Model {}, rows = List<Lodgement>()
+  for is_caveat in [false, true, false, false] {
+    take_step(edit real, edit model, :lodge(:ann, :lot1, is_caveat))
+  }
+
+  at_start = copy real.register.lodgements
+  real.begin_rows()
+  for steps in between_rows {
+    for step in steps {
+      // A reload would replace the desk that's being written.
+      if step is not :reload { take_step(edit real, edit model, step) }
+    }
+
+    rows.push(real.next_row() else panic("a row is missing"))
+  }
+
+  while real.next_row() is some(row) { rows.push(row) }
+
+  expect rows == at_start
 }
