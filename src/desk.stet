@@ -32,6 +32,9 @@ pub fn Command.role(self) -> Role? {
   }
 }
 
+// Only new lodgements are refused when memory is short, so that nobody misses a deadline for that.
+pub fn Command.may_grow(self) -> Bool { self is :lodge(_, _, _) }
+
 pub type Answer = lodged(Number) | done
 
 // A listing has the first `page_size` lodgements whose numbers are greater than `after`.

@@ -6,7 +6,7 @@ import system
 import server/config
 import server/listener
 import server/state_machine
-import ./desk { Desk, Engine }
+import ./desk { Command, Desk, Engine }
 import ./talk
 import ./tray { Tray }
 import ./users { Users }
@@ -42,6 +42,7 @@ fn main() {
       Engine,
       options.data.path(),
       Desk.new,
+      state_machine.Config<Command> { may_grow: Command.may_grow },
       execute: Desk.execute,
       look_up: Desk.look_up,
       precheck: Desk.precheck,

@@ -1,0 +1,109 @@
+// Checks the built server for what a simulation can't show: real sockets, a real kill, large
+// numbers and a memory limit. It runs in an empty folder, with PROGRAM and PORT set.
+import exec
+import io
+import net
+import settings
+import tasks
+import time
+
+const client_count = 50
+const lodgements_each = 2_000
+
+fn port() -> net.Port { settings.port("PORT") else panic("PORT isn't set") }
+
+fn start_server(folder: Str, memory: Setting) -> exec.Child {
+  program = Env.get("PROGRAM") else panic("PROGRAM isn't set")
+  arguments = "--listen 127.0.0.1:{port()} --users users --data {folder}"
+  start = exec.Start {
+    output: :pipe,
+    error: :inherit,
+    settings: [exec.EnvVar { name: "STET_MEMORY", value: memory }],
+  }
+
+  :started(server) = exec.start(
+    exec.any_program(program, arguments.words().map(word => word)),
+    start,
+  ) else panic("the server didn't start")
+  if Exec.stream(server, :output)?.next() is none { panic("the server didn't listen") }
+  server
+}
+
+fn stop_server(server: exec.Child) {
+  check(exec.stop(server, :term, 30s) is :exited(0), "a shutdown is clean")
+}
+
+// Sends all the requests without waiting and closes its sending side. Returns the replies' lines.
+fn exchange(user: Str, requests: [Text]) -> List<Text> {
+  socket = net.connect("127.0.0.1", port())
+  (_, received) = tasks.all(
+    () => {
+      socket.add("HELLO token-for-tests-{user}\n{requests.join("\n")}\n".bytes)
+      Net.shutdown(socket)
+    },
+    () => {
+      var bytes = List<u8>()
+      while socket.next() is some(more) { bytes.extend(more) }
+
+      bytes.utf8_lossy()
+    },
+  )
+  received.lines()[1..].map(line => line)
+}
+
+fn check(holds: Bool, rule: Str) {
+  if not holds { panic("this didn't hold: {rule}") }
+}
+
+fn check_a_long_queue_through_a_kill() {
+  total = client_count * lodgements_each
+  first = start_server("busy", "2G")
+  replies = tasks.map_index(client_count, client => {
+    exchange("ann", List.filled_by(lodgements_each, i => "LODGE r{client}-{i} LOT1 lease to Di"))
+  })
+
+  numbers = replies.map(lines => {
+    lines.map(line => line.trim_prefix("OK ").to_int() else panic("a lodgement got {line}"))
+  })
+
+  check(numbers.all(own => own.is_sorted()), "each client's lodgements keep their order")
+  check(
+    numbers.flat_map(own => own).sorted() == List.filled_by(total, i => i + 1),
+    "the numbers have no gaps or repeats",
+  )
+
+  _ = exec.stop(first, :kill, 10s)
+  second = start_server("busy", "2G")
+  check(exchange("eve", ["REGISTER {total}"]) == ["ERR out_of_turn"], "the queue survives a kill")
+  check(
+    exchange("eve", List.filled_by(total, i => "REGISTER {i + 1}")) == List.filled(total, "OK"),
+    "the whole queue registers in order",
+  )
+  stop_server(second)
+}
+
+fn check_a_full_register() {
+  server = start_server("full", "100M")
+  parcel = "P".repeat(64)
+  details = "d".repeat(1_000)
+  largest = List.filled_by(100_000, i => "LODGE {i.zero_pad(64)} {parcel} discharge {details}")
+  replies = exchange("ann", largest)
+  accepted = replies.count(reply => reply.starts_with("OK "))
+  refused = replies.count(reply => reply == "ERR try_later")
+  check(accepted > 0 and refused > 0 and accepted + refused == 100_000, "memory runs short")
+
+  // What's already lodged can still be dealt with.
+  deadline = time.format(Clock.now() + 1h)
+  check(exchange("eve", ["REQUISITION 1 {deadline} {details}"]) == ["OK"], "it can requisition")
+  check(exchange("ann", ["FIX 1 {details}"]) == ["OK"], "it can fix")
+  check(exchange("eve", ["REGISTER 1"]) == ["OK"], "it can register")
+  pages = exchange("ann", List.filled(200, "QUEUE {parcel}"))
+  check(pages.count(line => line == "OK 100") == 200, "it can list a queue")
+  stop_server(server)
+}
+
+fn main() {
+  io.save("users", "ann 1 token-for-tests-ann\neve 2 token-for-tests-eve\n")
+  check_a_long_queue_through_a_kill()
+  check_a_full_register()
+}
