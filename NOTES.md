@@ -14,3 +14,17 @@
 5. Whatever the desk has confirmed survives a crash, and sending a lodgement again never lodges it twice.
 6. A registration, rejection, withdrawal or lapse is final.
 7. Only examiners decide on dealings, and only its own lodger fixes a dealing or withdraws a caveat.
+
+## Other rules
+- A request arrives when the desk reads the end of its line. It reads no further on a connection while 100 requests there are unanswered, or while the client isn't taking its replies.
+- A caveat takes a number from the same series as dealings. Examiners can't register, requisition or reject one.
+- Dealings can still be lodged behind a caveat, and any pending dealing can be requisitioned or rejected before its turn.
+- While a dealing is under requisition, no examiner can register it, reject it or change its deadline. Once it's fixed, it can be requisitioned again.
+- A deadline has to be in the future and within 366 days, so that a mistyped year can't hold up a parcel for good.
+- A fix that arrives exactly at the deadline is late, and gets `ERR closed`. A caveat has lapsed at exactly the end of its term.
+- A fix is added to the history, and doesn't replace the details that were lodged.
+- An expiry is recorded by the first query or act that follows it, in the history of its lodgement as `- expired`. Putting the clock back doesn't undo one that's recorded. While the disk is full, a query may still show an overdue lodgement as open.
+- The desk has no list of parcels or owners, and takes any well-formed parcel name. Judging a dealing is the examiner's job.
+- A reference belongs to one lodger for good. Using it for a different lodgement gets `ERR reference_used`.
+- Nobody has both roles. The users file is read at each start.
+- A connection is closed after a failed sign-in, a line of over 2,048 bytes, 30 seconds of silence before HELLO, or 30 minutes after it.
