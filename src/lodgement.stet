@@ -56,6 +56,9 @@ pub type Status =
 
 // An open lodgement has a place in its parcel's queue, and holds up the dealings behind it.
 pub fn Status.is_open(self) -> Bool {
+  // The register's claims use this, so it's pinned to the spec's words.
+  claim result == (self is not :registered | :rejected | :withdrawn | :lapsed)
+
   match self {
     :pending | :requisitioned(_) | :standing(_) => true
     :registered | :rejected | :withdrawn | :lapsed => false

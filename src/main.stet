@@ -1,6 +1,5 @@
 // A land registry's lodgement desk. README.md describes its protocol.
 import cli
-
 import net
 import system
 import server/config

@@ -105,6 +105,21 @@ pub fn Register.apply(edit self, number: Number, act: Act) fails Refusal {
         and has_nothing_ahead(old @lodgements, number - 1))
   }
 
+  // Its lodger can always fix a dealing in time, or withdraw a caveat, wherever it is in the queue.
+  claim if (old @lodgements).get(number - 1) is some(before)
+      and act.user == before.application.lodger {
+    match (before.status, act.action) {
+      (:requisitioned(deadline), :fix(_)) => succeeds == (act.at < deadline)
+      (:standing(_), :withdraw) => succeeds
+      else => true
+    }
+  }
+
+  // An act that's accepted takes effect, and touches no other lodgement.
+  claim if succeeds {
+    @lodgements[number - 1].status == (old @lodgements)[number - 1].status_after(act)
+  }
+
   claim if fails { identical(self, old self) }
   claim @lodgements.size == old @lodgements.size
   claim every index, entry in old @lodgements { index == number - 1 or @lodgements[index] == entry }
