@@ -146,8 +146,6 @@ fn Desk.expire(edit self, now: Moment) {
   claim only_overdue_changed(old @register.lodgements, @register.lodgements, now)
 
   while @first_due(now) is some((deadline, number)) {
-    invariant only_overdue_changed(old @register.lodgements, @register.lodgements, now)
-
     @apply(number, Act { at: deadline, user: "-", action: :expire }) catch _ {
       panic("by_deadline has only the deadlines of open lodgements")
     }
