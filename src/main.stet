@@ -10,6 +10,13 @@ import ./talk
 import ./tray { Tray }
 import ./users { Users }
 
+// Requests have one way to the register, so none can skip the checks in `handle_connection`.
+claim never uses tray.Seat.hand_in except [talk.handle_connection]
+claim never uses Tray.add_slip except [tray.Seat.hand_in]
+claim never uses state_machine.call_all except [tray.run_clerk]
+claim never uses state_machine.execute
+claim never uses state_machine.look_up
+
 type CaveatTerm = Duration where 1s <= it <= 876_000h, "has to be from a second to a century"
 
 data Options is cli.Cli {

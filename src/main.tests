@@ -151,8 +151,11 @@ test "dealings register in lodgement order, skipping only those that were reject
 test "a conveyancer can't decide on a dealing" {
   with_server(() => {
     expect send("ann", "LODGE r1 LOT1 transfer to Cy") == "OK 1"
-    expect send("ann", "REGISTER 1") == "ERR not_allowed"
-    expect send("bob", "REJECT 1 in my way") == "ERR not_allowed"
+    decision = each("REGISTER 1", "REJECT 1 in my way", "REQUISITION 1 {after(1m)} in my way")
+    for user in ["ann", "bob"] { expect send(user, decision) == "ERR not_allowed" }
+
+    move_clock(1h)
+    expect show("ann", 1) == ["1 LOT1 transfer ann pending", "ann lodged r1 to Cy"]
   })
 }
 

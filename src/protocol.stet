@@ -23,6 +23,10 @@ pub fn parse_hello(line: [u8]) -> Str fails Refusal {
 
 // Reads a line that arrived from `user` at the time `now`, and checks that their role may send it.
 pub fn parse(line: [u8], user: User, now: Moment, caveat_term: Duration) -> Request fails Refusal {
+  claim if succeeds {
+    may_send(user, result) and is_stamped(result, now, caveat_term)
+  }
+
   (verb, rest) = line.cut(' ')
   var words = Words { rest: (rest else []).utf8() else fail Refusal.bad_arguments }
   request: Request? = match verb.utf8() else "" {
@@ -43,6 +47,33 @@ pub fn parse(line: [u8], user: User, now: Moment, caveat_term: Duration) -> Requ
   parsed = request else fail Refusal.bad_arguments
   if parsed is :execute(command) and command.role() != user.role { fail Refusal.not_allowed }
   parsed
+}
+
+// Only examiners decide on dealings, only conveyancers lodge, fix and withdraw, and nobody acts or
+// asks in another's name. This doesn't call `Command.role`, or a slip there would change it too.
+pub spec fn may_send(user: User, request: Request) -> Bool {
+  match request {
+    :execute(:lodge(application, _, _)) =>
+      user.role is :conveyancer and application.lodger == user.name
+    :execute(:act(_, act)) => act.user == user.name and match act.action {
+      :register | :reject(_) | :requisition(_, _) => user.role is :examiner
+      :fix(_) | :withdraw => user.role is :conveyancer
+      :expire => false
+    }
+    :execute(:expire(_)) => false
+    :look_up(:open(asker, _) | :show(_, asker)) => asker == user
+    :look_up(:queue(_, _)) => true
+  }
+}
+
+// A command carries the desk's own time and caveat term, whatever the client wrote.
+pub spec fn is_stamped(request: Request, now: Moment, caveat_term: Duration) -> Bool {
+  match request {
+    :execute(:lodge(_, at, term)) => at == now and term == caveat_term
+    :execute(:act(_, act)) => act.at == now
+    :execute(:expire(at)) => at == now
+    :look_up(_) => true
+  }
 }
 
 // The part of a line that hasn't been read yet.

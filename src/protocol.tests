@@ -1,3 +1,5 @@
+import ./users { Role }
+
 const ann = User { name: "ann", role: :conveyancer }
 
 fn parse_as_ann(line: [u8]) -> Request { parse(line, ann, Moment.epoch(), 1h) }
@@ -24,6 +26,28 @@ test "a request with a missing, extra or invalid part is refused" {
 
 expect parse_as_ann(concat(["FIX 1 ", [0xff]])) fails Refusal.bad_arguments
 expect parse_as_ann("") fails Refusal.unknown_command
+
+test "each request is accepted from its own role, and refused from the other" {
+  role = each(Role.all)
+  (line, is_allowed) = each(
+    ("LODGE r1 LOT1 lease x", role is :conveyancer),
+    ("LODGE r1 LOT1 caveat x", role is :conveyancer),
+    ("FIX 1 x", role is :conveyancer),
+    ("WITHDRAW 1", role is :conveyancer),
+    ("REGISTER 1", role is :examiner),
+    ("REJECT 1 x", role is :examiner),
+    ("REQUISITION 1 1970-01-02T00:00:00Z x", role is :examiner),
+    ("QUEUE LOT1", true),
+    ("OPEN", true),
+    ("SHOW 1", true),
+  )
+  user = User { name: "ann", role }
+  if is_allowed {
+    expect parse(line, user, Moment.epoch(), 1h) succeeds
+  } else {
+    expect parse(line, user, Moment.epoch(), 1h) fails Refusal.not_allowed
+  }
+}
 
 test "the longest lodgement fits in a line, and each part has its limit" {
   (word, details) = ("W".repeat(64), "d".repeat(1_000))

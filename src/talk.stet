@@ -24,6 +24,20 @@ pub fn handle_connection(
   known: Users,
   caveat_term: Duration,
 ) {
+  // **Who may do what.** A request is handed in only after a sign-in, and only if that user may
+  // send it.
+  claim before Seat.hand_in(_, _, content) {
+    any Users.sign_in(_, _, _) returned user {
+      if content is :request(request) { protocol.may_send(user, request) }
+    }
+  }
+
+  // It carries the time that the clock last showed, and the registry's term for caveats.
+  claim before Seat.hand_in(_, arrived, content) {
+    last Clock.now returned arrived
+      and if content is :request(request) { protocol.is_stamped(request, arrived, caveat_term) }
+  }
+
   connection.mark_idle()  // A shutdown doesn't wait for a connection that is between requests.
   connection.idle_timeout = sign_in_timeout
   hello = connection.read_line(protocol.max_line_size)
