@@ -89,6 +89,92 @@ test "the desk won't start unless each user has exactly one role" {
   })
 }
 
+test "a restart takes up the users file's new tokens and roles" {
+  with_server(() => {
+    expect send("ann", "LODGE r1 LOT1 transfer to Cy") == "OK 1"
+    send_sigterm()
+    scenarios.write_file("users", "eve 1 token-for-tests-eve\n")
+    start([])
+    expect send("ann-2", "HELLO token-for-tests-ann") == "ERR bad_token"
+    expect send("eve-2", "HELLO token-for-tests-eve") == "OK eve conveyancer"
+    expect send("eve-2", "REGISTER 1") == "ERR not_allowed"
+  })
+}
+
+// ## Limits on a connection
+
+// Listens on a connection, and expects the desk to close it within a second of `limit` from now.
+fn expect_closed_after(connection: Str, limit: Duration) {
+  expect not write_bytes(connection, "", limit - 1s).is_closed()
+  expect write_bytes(connection, "", 2s).is_closed()
+}
+
+test "a connection is closed after 30 seconds of silence before HELLO" {
+  with_server(() => expect_closed_after("stranger", 30s))
+}
+
+test "a HELLO that's sent a byte at a time gets 30 seconds in all" {
+  with_server(() => {
+    for byte in ["H", "E"] { expect not write_bytes("stranger", byte, 10s).is_closed() }
+
+    expect not write_bytes("stranger", "L", 5s).is_closed()
+    expect_closed_after("stranger", 5s)
+  })
+}
+
+test "a connection is closed after 30 minutes of silence once it has signed in" {
+  with_server(() => {
+    expect send("ann-2", "HELLO token-for-tests-ann") == "OK ann conveyancer"
+    expect_closed_after("ann-2", 30m)
+  })
+}
+
+test "each request starts the 30 minutes again" {
+  with_server(() => {
+    wait(20m)
+    expect send("ann", "LODGE r1 LOT1 transfer to Cy") == "OK 1"
+    expect_closed_after("ann", 30m)
+  })
+}
+
+test "a line of 2,048 bytes is read, and a longer one closes the connection" {
+  with_server(() => {
+    for (connection, request, reply) in [
+      ("ann", "QUEUE LOT1", "OK 0"),
+      ("ann-2", "HELLO token-for-tests-ann", "OK ann conveyancer"),
+    ] {
+      expect send(connection, request.pad_end(2_048)) == reply
+    }
+
+    for connection in ["ann", "stranger"] {
+      reply = write_bytes(connection, "{"QUEUE LOT1".pad_end(2_049)}\n", 1s)
+      expect reply.bytes() == "ERR too_long\n" and reply.is_closed()
+    }
+  })
+}
+
+test "the desk reads no further on a connection while 100 requests there are unanswered" {
+  with_server(() => {
+    set_disk_fault(:slow(1s))
+    requests = List.filled_by(101, i => "LODGE r{i} LOT1 lease to Di\n")
+    expect write_bytes("ann", requests.join(""), 50ms).bytes() == ""
+    expect write_bytes("bob", "LODGE r1 LOT1 lease to Di\n", 50ms).bytes() == ""
+    wait(10s)
+    expect receive("bob") == "OK 101"
+    expect receive("ann").ends_with("\nOK 100\nOK 102")
+  })
+}
+
+test "a client that isn't taking its replies is read no further, and holds nobody up" {
+  with_server(() => {
+    _ = send("ann", List.filled_by(100, i => "LODGE r{i} LOT1 lease to Di").join("\n"))
+    _ = write_bytes("bob", "QUEUE LOT1\n".repeat(300) + "LODGE r1 LOT2 lease to Di\n", 0s)
+    wait(10s)
+    expect send("cat", "LODGE r1 LOT2 lease to Di") == "OK 101"
+    expect receive("bob").ends_with("\nOK 102")
+  })
+}
+
 // ## Lodging
 
 test "lodgements share one series of numbers, and each parcel has its own queue" {
