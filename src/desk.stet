@@ -56,6 +56,29 @@ pub type Desk {
   open_by_lodger: SortedSet<(Text, Int)> = SortedSet.new(),
   snapshot: Snapshot? = none,
 }
+  // **Never twice.** No two lodgements have the same lodger and reference.
+  claim every later, entry in @register.lodgements {
+    every earlier in 0..later {
+      not has_same_reference(@register.lodgements[earlier].application, entry.application)
+    }
+  }
+
+  // `by_reference` has every lodgement, open or closed, and nothing else.
+  claim every index, entry in @register.lodgements {
+    @by_reference.get((entry.application.lodger, entry.application.reference)) == index + 1
+  }
+  claim every key, number in @by_reference {
+    @register.lodgements.get(number - 1) is some(entry)
+      and key == (entry.application.lodger, entry.application.reference)
+  }
+
+spec fn has_same_reference(a: Application, b: Application) -> Bool {
+  a.lodger == b.lodger and a.reference == b.reference
+}
+
+spec fn is_reference_free(lodgements: [Lodgement], application: Application) -> Bool {
+  every entry in lodgements { not has_same_reference(entry.application, application) }
+}
 
 // A snapshot that's partly written. It has to hold the register as it was at the start.
 type Snapshot {
@@ -88,7 +111,13 @@ pub Desk is state_machine.InRows {
     snapshot.originals.swap_remove(number) else @entry(number)
   }
 
-  fn restore(edit self, row: Lodgement) { _ = @add(row) }
+  fn restore(edit self, row: Lodgement) {
+    if @by_reference.has((row.application.lodger, row.application.reference)) {
+      panic("a snapshot has a reference that was lodged twice")
+    }
+
+    _ = @add(row)
+  }
 }
 
 // Keeps an `:expire` that has nothing to do out of the log, so that most queries write nothing.
@@ -97,6 +126,36 @@ pub fn Desk.precheck(self, command: Command) fails Refusal {
 }
 
 pub fn Desk.execute(edit self, command: Command) -> Answer fails Refusal {
+  spec before = old @register.lodgements
+
+  // **Numbers.** A new lodgement is always accepted, gets the next number and changes no other.
+  // It's kept as it was sent. A dealing starts as pending, and a caveat stands for the term it was
+  // given.
+  claim if command is :lodge(application, at, caveat_term)
+      and is_reference_free(before, application) {
+    succeeds
+      and result is :lodged(number)
+      and number == before.size + 1
+      and @register.lodgements.size == number
+      and before.is_prefix_of(@register.lodgements)
+      and is_newly_lodged(@register.lodgements[number - 1], application, at, caveat_term)
+  }
+
+  // **Sending again.** It gets its first number, whatever has become of it since, and a different
+  // lodgement with that reference is refused. Neither changes anything.
+  claim if command is :lodge(application, _, _) {
+    every index, entry in before {
+      if has_same_reference(entry.application, application) {
+        @register.lodgements == before
+          and if entry.application == application {
+            succeeds and result is :lodged(number) and number == index + 1
+          } else {
+            fails :reference_used
+          }
+      }
+    }
+  }
+
   match command {
     :lodge(application, at, caveat_term) => {
       return :lodged(@lodge(Lodgement(application, at, caveat_term)))
@@ -111,6 +170,22 @@ pub fn Desk.execute(edit self, command: Command) -> Answer fails Refusal {
   :done
 }
 
+spec fn is_newly_lodged(
+  entry: Lodgement,
+  application: Application,
+  at: Moment,
+  caveat_term: Duration,
+) -> Bool {
+  entry.application == application
+    and entry.lodged_at == at
+    and entry.history.is_empty()
+    and if application.kind is :caveat {
+      entry.status is :standing(until) and until == at + caveat_term
+    } else {
+      entry.status is :pending
+    }
+}
+
 // An application that's sent again gets the number that it got the first time.
 fn Desk.lodge(edit self, take entry: Lodgement) -> Number {
   number = @by_reference.get((entry.application.lodger, entry.application.reference))
@@ -120,6 +195,8 @@ fn Desk.lodge(edit self, take entry: Lodgement) -> Number {
 }
 
 fn Desk.add(edit self, take entry: Lodgement) -> Number {
+  proved require is_reference_free(@register.lodgements, entry.application)
+
   key = (entry.application.lodger, entry.application.reference)
   number = @register.add(entry)
   @by_reference[key] = number

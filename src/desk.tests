@@ -1,6 +1,8 @@
 // Compares the desk with a plain model of the spec, which has no queues or indexes. Time is in
 // whole seconds here, so requests often land exactly on a deadline.
 import bytes
+import sim
+import tasks
 import time
 import ./protocol
 
@@ -14,6 +16,7 @@ type Seconds = Int where -1 <= it <= 2
 
 type Step =
   | lodge(Lodger, Lot, is_caveat: Bool)
+  | lodge_again(Pick)
   | register(Pick)
   | reject(Pick)
   | requisition(Pick, Seconds)
@@ -142,6 +145,13 @@ fn expect_same_listings(edit real: Desk, edit model: Model) {
   }
 }
 
+// Sends the LODGE for one of the model's entries, which gets that entry's number.
+fn expect_lodged(edit real: Desk, model: Model, number: Int) {
+  Entry { lodger, lot, is_caveat, .. } = model.entries[number - 1]
+  kind = if is_caveat { "caveat" } else { "lease" }
+  expect real.send(lodger.name, "LODGE r{number} {lot.name} {kind} x", model.now) == "OK {number}\n"
+}
+
 fn take_step(edit real: Desk, edit model: Model, step: Step) {
   now = model.now
   (reply, is_allowed) = match step {
@@ -162,8 +172,10 @@ fn take_step(edit real: Desk, edit model: Model, step: Step) {
     )
     :lodge(lodger, lot, is_caveat) => {
       number = model.lodge(lodger, lot, is_caveat)
-      kind = if is_caveat { "caveat" } else { "lease" }
-      expect real.send(lodger.name, "LODGE r{number} {lot.name} {kind} x", now) == "OK {number}\n"
+      return expect_lodged(edit real, model, number)
+    }
+    :lodge_again(number) => {
+      if number <= model.entries.size { expect_lodged(edit real, model, number) }
       return
     }
     :move_clock(seconds) => {
@@ -242,4 +254,29 @@ test "a snapshot holds the register as it was at the start, whatever happens mea
   while real.next_row() is some(row) { rows.push(row) }
 
   expect rows == at_start
+}
+
+// ## Snapshots that no desk should have written
+
+fn is_loadable(rows: [Lodgement]) -> Bool {
+  tasks.isolated(() => {
+    var loaded = Desk.new()
+    for row in rows { loaded.restore(row) }
+  }) catch _ {
+    return false
+  }
+
+  true
+}
+
+test "a snapshot isn't loaded if it has a reference twice, or a dealing registered out of turn" {
+  sim.allow_panics(2)
+  var real = Desk.new()
+  expect real.send("ann", "LODGE r1 LOT1 lease x", 0) == "OK 1\n"
+  expect real.send("eve", "REGISTER 1", 0) == "OK\n"
+  expect real.send("ann", "LODGE r2 LOT1 lease x", 0) == "OK 2\n"
+  (registered, pending) = (real.entry(1), real.entry(2))
+  expect is_loadable([registered, pending])
+  expect not is_loadable([pending, registered])
+  expect not is_loadable([registered, registered])
 }

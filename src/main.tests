@@ -212,6 +212,26 @@ test "a lodgement that's sent again keeps its number, even after a restart" {
   })
 }
 
+test "a lodgement that's sent again keeps its number once it's closed" {
+  with_server(() => {
+    (kind, closer, closing) = each(
+      ("transfer", "eve", "REGISTER 1"),
+      ("transfer", "eve", "REJECT 1 forged"),
+      ("transfer", "eve", "REQUISITION 1 {after(1h)} no witness"),
+      ("caveat", "ann", "WITHDRAW 1"),
+    )
+    expect send("ann", "LODGE r1 LOT1 {kind} to Cy") == "OK 1"
+    expect send(closer, closing) == "OK"
+    move_clock(1h)
+    expect send("eve", "OPEN") == "OK 0"
+    restart(each(Stop.all))
+    expect send("ann", "LODGE r1 LOT1 {kind} to Cy") == "OK 1"
+    expect send("ann", "LODGE r1 LOT2 {kind} to Cy") == "ERR reference_used"
+    expect send("eve", "OPEN") == "OK 0"
+    expect send("ann", "LODGE r2 LOT1 lease to Di") == "OK 2"
+  })
+}
+
 // ## Registering and rejecting
 
 test "dealings register in lodgement order, skipping only those that were rejected" {
