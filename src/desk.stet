@@ -1,9 +1,9 @@
 // The state that's saved, with the commands that change it and the queries that read it. A restart
 // runs the logged commands again, so each one carries its own time.
 import bytes { Bytes }
-import sorted { SortedSet }
 import server/state_machine
 import ./lodgement { Act, Application, Kind, Lodgement, Number, Parcel, Reference, Status }
+import ./open_index { OpenIndex }
 import ./refusal { Refusal }
 import ./register { Register }
 import ./users { Role, User }
@@ -51,9 +51,7 @@ pub data Summary { number: Number, parcel: Parcel, kind: Kind, lodger: Text, sta
 pub type Desk {
   register: Register = Register.new(),
   by_reference: Map<(Text, Reference), Number> = Map(),  // Each lodger has their own references.
-  by_deadline: SortedSet<(Moment, Number)> = SortedSet.new(),
-  open: SortedSet<Int> = SortedSet.new(),
-  open_by_lodger: SortedSet<(Text, Int)> = SortedSet.new(),
+  open: OpenIndex = OpenIndex.new(),
   snapshot: Snapshot? = none,
 }
   // **Never twice.** No two lodgements have the same lodger and reference.
@@ -71,6 +69,8 @@ pub type Desk {
     @register.lodgements.get(number - 1) is some(entry)
       and key == (entry.application.lodger, entry.application.reference)
   }
+
+  claim @open.has_deadlines_of(@register.lodgements)
 
 spec fn has_same_reference(a: Application, b: Application) -> Bool {
   a.lodger == b.lodger and a.reference == b.reference
@@ -122,7 +122,10 @@ pub Desk is state_machine.InRows {
 
 // Keeps an `:expire` that has nothing to do out of the log, so that most queries write nothing.
 pub fn Desk.precheck(self, command: Command) fails Refusal {
-  if command is :expire(now) and @first_due(now) is none { fail Refusal.not_due }
+  // It refuses nothing else, and never one that would close a lodgement.
+  claim fails == (command is :expire(now) and has_nothing_overdue(@register.lodgements, now))
+
+  if command is :expire(now) and @open.first_due(now) is none { fail Refusal.not_due }
 }
 
 pub fn Desk.execute(edit self, command: Command) -> Answer fails Refusal {
@@ -154,6 +157,13 @@ pub fn Desk.execute(edit self, command: Command) -> Answer fails Refusal {
           }
       }
     }
+  }
+
+  // **Deadlines.** Everything that's overdue is closed, and nothing else changes.
+  claim if command is :expire(now) {
+    succeeds
+      and @register.lodgements.size == before.size
+      and every index, entry in before { is_aged(entry, @register.lodgements[index], now) }
   }
 
   match command {
@@ -200,7 +210,7 @@ fn Desk.add(edit self, take entry: Lodgement) -> Number {
   key = (entry.application.lodger, entry.application.reference)
   number = @register.add(entry)
   @by_reference[key] = number
-  @index(number)
+  @open.add(number, @register.lodgements[number - 1])
   number
 }
 
@@ -212,48 +222,56 @@ fn Desk.apply(edit self, number: Number, act: Act) {
 
   before = entry.status
   @register.apply(number, act)
-  @unindex(number, before)
-  @index(number)
+  changed = @register.lodgements[number - 1]
+  @open.remove(number, changed.application.lodger, before)
+  @open.add(number, changed)
 }
 
 // Closes each lodgement that's out of time. That's saved, so it stays closed even if the clock is
 // put back.
 fn Desk.expire(edit self, now: Moment) {
-  // Nothing is closed early, whatever `by_deadline` holds.
-  claim only_overdue_changed(old @register.lodgements, @register.lodgements, now)
+  claim @register.lodgements.size == old @register.lodgements.size
+  claim every index, entry in old @register.lodgements {
+    is_aged(entry, @register.lodgements[index], now)
+  }
 
-  while @first_due(now) is some((deadline, number)) {
+  while @open.first_due(now) is some((deadline, number)) {
+    invariant @register.lodgements.size == old @register.lodgements.size
+    invariant every index, entry in old @register.lodgements {
+      @register.lodgements[index] == entry or is_aged(entry, @register.lodgements[index], now)
+    }
+
     @apply(number, Act { at: deadline, user: "-", action: :expire }) catch _ {
-      panic("by_deadline has only the deadlines of open lodgements")
+      panic("the index has only the deadlines of open lodgements")
     }
   }
 }
 
-spec fn only_overdue_changed(before: [Lodgement], after: [Lodgement], now: Moment) -> Bool {
-  after.size == before.size and every index, entry in before {
-    after[index] == entry
-      or (entry.status is :requisitioned(deadline) | :standing(deadline) and deadline <= now)
+// What the time `now` does to a lodgement, and all that it does. An unfixed dealing is rejected at
+// its deadline, and a caveat lapses at the end of its term.
+spec fn is_aged(before: Lodgement, after: Lodgement, now: Moment) -> Bool {
+  match before.status {
+    :requisitioned(deadline) if deadline <= now =>
+      after.status is :rejected and is_recorded(before, after, expiry(deadline))
+    :standing(until) if until <= now =>
+      after.status is :lapsed and is_recorded(before, after, expiry(until))
+    else => after == before
   }
 }
 
-fn Desk.first_due(self, now: Moment) -> (Moment, Number)? {
-  (deadline, number) = try @by_deadline.first()
-  if deadline <= now { (deadline, number) } else { none }
+spec fn expiry(deadline: Moment) -> Act { Act { at: deadline, user: "-", action: :expire } }
+
+// The act has been added to the history, and what was lodged is as it was.
+spec fn is_recorded(before: Lodgement, after: Lodgement, act: Act) -> Bool {
+  after.history == before.history + [act]
+    and after.application == before.application
+    and after.lodged_at == before.lodged_at
 }
 
-fn Desk.index(edit self, number: Number) {
-  status = @entry(number).status
-  if not status.is_open() { return }
-  _ = @open.add(number)
-  _ = @open_by_lodger.add((@entry(number).application.lodger, number))
-  if status.deadline() is some(deadline) { _ = @by_deadline.add((deadline, number)) }
-}
-
-// Undoes `index` for a lodgement that had this status.
-fn Desk.unindex(edit self, number: Number, status: Status) {
-  _ = @open.remove(number)
-  _ = @open_by_lodger.remove((@entry(number).application.lodger, number))
-  if status.deadline() is some(deadline) { _ = @by_deadline.remove((deadline, number)) }
+spec fn has_nothing_overdue(lodgements: [Lodgement], now: Moment) -> Bool {
+  every entry in lodgements {
+    if entry.status is :requisitioned(deadline) | :standing(deadline) { now < deadline }
+  }
 }
 
 pub fn Desk.look_up(self, query: Query) -> View {
@@ -271,21 +289,11 @@ pub fn Desk.look_up(self, query: Query) -> View {
 }
 
 // An examiner works on everyone's lodgements, and a conveyancer follows their own.
-fn Desk.open_page(self, asker: User, after: Int) -> List<Number> {
-  var page = List<Number>()
+fn Desk.open_page(self, asker: User, after: Int) -> List<Int> {
   match asker.role {
-    :examiner => for number in @open.iter().greater_than(after) {
-      if page.size == page_size { break }
-      page.push(number)
-    }
-    :conveyancer => for (lodger, number) in @open_by_lodger.iter()
-        .greater_than((asker.name, after)) {
-      if page.size == page_size or lodger != asker.name { break }
-      page.push(number)
-    }
+    :examiner => @open.page(after, page_size)
+    :conveyancer => @open.page_of(asker.name, after, page_size)
   }
-
-  page
 }
 
 fn Desk.entry(self, number: Number) -> read Lodgement {

@@ -354,8 +354,10 @@ test "a new term applies only to new caveats" {
 
 // ## Requisitions
 
+fn server_time() -> Moment { Moment.from_ms(checkpoint().at) }
+
 // Returns the time that the server's clock will show after `delay`.
-fn after(delay: Duration) -> Text { time.format(Moment.from_ms(checkpoint().at) + delay) }
+fn after(delay: Duration) -> Text { time.format(server_time() + delay) }
 
 // Ann's dealing is number 1 and is under requisition for an hour, and Bob's is behind it. Returns
 // the deadline.
@@ -408,6 +410,23 @@ test "a dealing that isn't fixed in time is rejected, and later dealings move up
     )
     expect send(user, request) == reply
     expect show("ann", 1)[0] == "1 LOT1 transfer ann rejected"
+  })
+}
+
+test "a history has the time that each request arrived, and an expiry has its deadline's" {
+  with_server(() => {
+    first = server_time()
+    expect send("ann", "LODGE r1 LOT1 transfer to Cy") == "OK 1"
+    (middle, deadline) = (server_time(), server_time() + 1h)
+    expect send("eve", "REQUISITION 1 {time.format(deadline)} no witness") == "OK"
+    last = server_time()
+    move_clock(day)
+    restart(each(Stop.all))
+
+    times = send("ann", "SHOW 1").lines().filter_map(line => time.parse(line.cut(' ').0))
+    expect times is [lodged, requisitioned, expired]
+      and first <= lodged < middle <= requisitioned < last
+      and expired == deadline
   })
 }
 

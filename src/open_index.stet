@@ -1,0 +1,67 @@
+// The numbers of the open lodgements, in each order that the desk looks for them.
+//
+// These are maps with no values because a SortedSet has no claims for a proof to use.
+import sorted { SortedMap }
+import ./lodgement { Lodgement, Number, Status }
+
+pub type OpenIndex {
+  by_number: SortedMap<Int, ()> = SortedMap.new(),
+  by_lodger: SortedMap<(Text, Int), ()> = SortedMap.new(),
+  by_deadline: SortedMap<(Moment, Int), ()> = SortedMap.new(),
+}
+  claim @by_number.is_valid() and @by_lodger.is_valid() and @by_deadline.is_valid()
+
+pub fn OpenIndex.new() -> OpenIndex { OpenIndex {} }
+
+// It has the deadline of each of these lodgements that has one, and no other.
+pub spec fn OpenIndex.has_deadlines_of(self, lodgements: [Lodgement]) -> Bool {
+  (every index, entry in lodgements {
+    if entry.status.deadline() is some(deadline) { @by_deadline.has((deadline, index + 1)) }
+  })
+    and every place in @by_deadline.entries() {
+      lodgements.get(place.key.1 - 1) is some(entry) and entry.status.deadline() == place.key.0
+    }
+}
+
+// Does nothing if the lodgement is closed.
+pub fn OpenIndex.add(edit self, number: Number, entry: Lodgement) {
+  if not entry.status.is_open() { return }
+  _ = @by_number.put(number, ())
+  _ = @by_lodger.put((entry.application.lodger, number), ())
+  if entry.status.deadline() is some(deadline) { _ = @by_deadline.put((deadline, number), ()) }
+}
+
+// Undoes `add` for a lodgement that had this lodger and status.
+pub fn OpenIndex.remove(edit self, number: Number, lodger: Str, status: Status) {
+  _ = @by_number.remove(number)
+  _ = @by_lodger.remove((lodger, number))
+  if status.deadline() is some(deadline) { _ = @by_deadline.remove((deadline, number)) }
+}
+
+// Returns the earliest deadline and its lodgement's number, if that deadline has come.
+pub fn OpenIndex.first_due(self, now: Moment) -> (Moment, Int)? {
+  (deadline, number) = (try @by_deadline.first()).key
+  if deadline <= now { (deadline, number) } else { none }
+}
+
+// Returns up to `limit` numbers, from the first that's over `after`.
+pub fn OpenIndex.page(self, after: Int, limit: Size) -> List<Int> {
+  var page = List<Int>()
+  for place in @by_number.iter().greater_than(after) {
+    if page.size == limit { break }
+    page.push(place.key)
+  }
+
+  page
+}
+
+// The same, for one lodger.
+pub fn OpenIndex.page_of(self, lodger: Str, after: Int, limit: Size) -> List<Int> {
+  var page = List<Int>()
+  for place in @by_lodger.iter().greater_than((lodger, after)) {
+    if page.size == limit or place.key.0 != lodger { break }
+    page.push(place.key.1)
+  }
+
+  page
+}
