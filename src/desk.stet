@@ -6,6 +6,10 @@ import ./lodgement { Act, Application, Kind, Lodgement, Number, Parcel, Referenc
 import ./open_index { OpenIndex }
 import ./refusal { Refusal }
 import ./register { Register }
+import ./rules {
+  has_nothing_overdue, has_same_reference, is_aged, is_allowed, is_carried_out, is_newly_lodged,
+  is_reference_free,
+}
 import ./users { Role, User }
 
 pub const page_size = 100
@@ -61,6 +65,15 @@ pub type Desk {
     }
   }
 
+  // **Finality.** No lodgement is lost, renumbered or reworded, and a closed one never changes.
+  claim every method {
+    @register.lodgements.size >= old @register.lodgements.size
+      and every index, entry in old @register.lodgements {
+        @register.lodgements[index].application == entry.application
+          and (entry.status.is_open() or @register.lodgements[index] == entry)
+      }
+  }
+
   // `by_reference` has every lodgement, open or closed, and nothing else.
   claim every index, entry in @register.lodgements {
     @by_reference.get((entry.application.lodger, entry.application.reference)) == index + 1
@@ -71,14 +84,6 @@ pub type Desk {
   }
 
   claim @open.has_deadlines_of(@register.lodgements)
-
-spec fn has_same_reference(a: Application, b: Application) -> Bool {
-  a.lodger == b.lodger and a.reference == b.reference
-}
-
-spec fn is_reference_free(lodgements: [Lodgement], application: Application) -> Bool {
-  every entry in lodgements { not has_same_reference(entry.application, application) }
-}
 
 // A snapshot that's partly written. It has to hold the register as it was at the start.
 type Snapshot {
@@ -166,6 +171,35 @@ pub fn Desk.execute(edit self, command: Command) -> Answer fails Refusal {
       and every index, entry in before { is_aged(entry, @register.lodgements[index], now) }
   }
 
+  // **Acts.** One is accepted exactly when the rules allow it, and is then carried out. Either way,
+  // all that happens to any other lodgement is that it's closed if it's overdue.
+  claim if command is :act(number, act) { succeeds == is_allowed(before, number, act) }
+  claim if command is :act(number, act) {
+    @register.lodgements.size == before.size and every index, entry in before {
+      if succeeds and index == number - 1 {
+        is_carried_out(entry, @register.lodgements[index], act)
+      } else {
+        is_aged(entry, @register.lodgements[index], act.at)
+      }
+    }
+  }
+
+  // **Harm.** Whatever the command is, nothing overtakes a caveat that's within its term, or a
+  // dealing that's pending or can still be fixed.
+  claim every later, entry in @register.lodgements {
+    every earlier in 0..min(later, before.size) {
+      if entry.status is :registered
+          and entry.application.parcel == before[earlier].application.parcel {
+        match before[earlier].status {
+          :pending => false
+          :requisitioned(deadline) | :standing(deadline) =>
+            command is :act(_, act) and deadline <= act.at
+          else => true
+        }
+      }
+    }
+  }
+
   match command {
     :lodge(application, at, caveat_term) => {
       return :lodged(@lodge(Lodgement(application, at, caveat_term)))
@@ -178,22 +212,6 @@ pub fn Desk.execute(edit self, command: Command) -> Answer fails Refusal {
   }
 
   :done
-}
-
-spec fn is_newly_lodged(
-  entry: Lodgement,
-  application: Application,
-  at: Moment,
-  caveat_term: Duration,
-) -> Bool {
-  entry.application == application
-    and entry.lodged_at == at
-    and entry.history.is_empty()
-    and if application.kind is :caveat {
-      entry.status is :standing(until) and until == at + caveat_term
-    } else {
-      entry.status is :pending
-    }
 }
 
 // An application that's sent again gets the number that it got the first time.
@@ -244,33 +262,6 @@ fn Desk.expire(edit self, now: Moment) {
     @apply(number, Act { at: deadline, user: "-", action: :expire }) catch _ {
       panic("the index has only the deadlines of open lodgements")
     }
-  }
-}
-
-// What the time `now` does to a lodgement, and all that it does. An unfixed dealing is rejected at
-// its deadline, and a caveat lapses at the end of its term.
-spec fn is_aged(before: Lodgement, after: Lodgement, now: Moment) -> Bool {
-  match before.status {
-    :requisitioned(deadline) if deadline <= now =>
-      after.status is :rejected and is_recorded(before, after, expiry(deadline))
-    :standing(until) if until <= now =>
-      after.status is :lapsed and is_recorded(before, after, expiry(until))
-    else => after == before
-  }
-}
-
-spec fn expiry(deadline: Moment) -> Act { Act { at: deadline, user: "-", action: :expire } }
-
-// The act has been added to the history, and what was lodged is as it was.
-spec fn is_recorded(before: Lodgement, after: Lodgement, act: Act) -> Bool {
-  after.history == before.history + [act]
-    and after.application == before.application
-    and after.lodged_at == before.lodged_at
-}
-
-spec fn has_nothing_overdue(lodgements: [Lodgement], now: Moment) -> Bool {
-  every entry in lodgements {
-    if entry.status is :requisitioned(deadline) | :standing(deadline) { now < deadline }
   }
 }
 

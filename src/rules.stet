@@ -1,0 +1,97 @@
+// The terms of the desk's claims. They say what SPEC.md and NOTES.md ask for, and call none of the
+// code that they judge, so a slip there can't change them too.
+import ./lodgement { Act, Application, Lodgement, Status }
+
+// ## Lodging
+
+pub spec fn has_same_reference(a: Application, b: Application) -> Bool {
+  a.lodger == b.lodger and a.reference == b.reference
+}
+
+pub spec fn is_reference_free(lodgements: [Lodgement], application: Application) -> Bool {
+  every entry in lodgements { not has_same_reference(entry.application, application) }
+}
+
+pub spec fn is_newly_lodged(
+  entry: Lodgement,
+  application: Application,
+  at: Moment,
+  caveat_term: Duration,
+) -> Bool {
+  entry.application == application
+    and entry.lodged_at == at
+    and entry.history.is_empty()
+    and if application.kind is :caveat {
+      entry.status is :standing(until) and until == at + caveat_term
+    } else {
+      entry.status is :pending
+    }
+}
+
+// ## Deadlines
+
+// What the time `now` does to a lodgement, and all that it does. An unfixed dealing is rejected at
+// its deadline, and a caveat lapses at the end of its term.
+pub spec fn is_aged(before: Lodgement, after: Lodgement, now: Moment) -> Bool {
+  match before.status {
+    :requisitioned(deadline) if deadline <= now =>
+      after.status is :rejected and is_recorded(before, after, expiry(deadline))
+    :standing(until) if until <= now =>
+      after.status is :lapsed and is_recorded(before, after, expiry(until))
+    else => after == before
+  }
+}
+
+spec fn expiry(deadline: Moment) -> Act { Act { at: deadline, user: "-", action: :expire } }
+
+pub spec fn has_nothing_overdue(lodgements: [Lodgement], now: Moment) -> Bool {
+  every entry in lodgements {
+    if entry.status is :requisitioned(deadline) | :standing(deadline) { now < deadline }
+  }
+}
+
+// ## Acts
+
+// Whether an act on this number is to be accepted. It goes by the act's time, so it makes no
+// difference whether the desk has noticed a deadline yet.
+pub spec fn is_allowed(lodgements: [Lodgement], number: Int, act: Act) -> Bool {
+  entry = lodgements.get(number - 1) else return false
+  is_by_lodger = act.user == entry.application.lodger
+  match (entry.status, act.action) {
+    (:pending, :register) => every index in 0..number - 1 {
+      not holds_up(lodgements[index], entry, act.at)
+    }
+    (:pending, :reject(_)) => true
+    (:pending, :requisition(deadline, _)) => act.at < deadline <= act.at + 366 * 24h
+    (:requisitioned(deadline), :fix(_)) => is_by_lodger and act.at < deadline
+    (:standing(until), :withdraw) => is_by_lodger and act.at < until
+    else => false
+  }
+}
+
+spec fn holds_up(earlier: Lodgement, later: Lodgement, now: Moment) -> Bool {
+  earlier.application.parcel == later.application.parcel and match earlier.status {
+    :pending => true
+    :requisitioned(deadline) | :standing(deadline) => now < deadline
+    :registered | :rejected | :withdrawn | :lapsed => false
+  }
+}
+
+// What an accepted act does to its lodgement, and all that it does.
+pub spec fn is_carried_out(before: Lodgement, after: Lodgement, act: Act) -> Bool {
+  is_recorded(before, after, act) and match act.action {
+    :register => after.status is :registered
+    :reject(_) => after.status is :rejected
+    :requisition(deadline, _) => after.status == :requisitioned(deadline)
+    :fix(_) => after.status is :pending
+    :withdraw => after.status is :withdrawn
+    :expire => false
+  }
+}
+
+// The act has been added to the history, and what was lodged is as it was.
+spec fn is_recorded(before: Lodgement, after: Lodgement, act: Act) -> Bool {
+  after.history == before.history + [act]
+    and after.application == before.application
+    and after.lodged_at == before.lodged_at
+}
