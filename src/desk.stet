@@ -7,8 +7,8 @@ import ./open_index { OpenIndex }
 import ./refusal { Refusal }
 import ./register { Register }
 import ./rules {
-  has_nothing_overdue, has_same_reference, is_aged, is_allowed, is_carried_out, is_newly_lodged,
-  is_reference_free,
+  Scope, has_nothing_overdue, has_same_reference, is_aged, is_allowed, is_carried_out,
+  is_newly_lodged, is_page, is_reference_free,
 }
 import ./users { Role, User }
 
@@ -84,6 +84,7 @@ pub type Desk {
   }
 
   claim @open.has_deadlines_of(@register.lodgements)
+  claim @open.has_numbers_of(@register.lodgements)
 
 // A snapshot that's partly written. It has to hold the register as it was at the start.
 type Snapshot {
@@ -266,6 +267,8 @@ fn Desk.expire(edit self, now: Moment) {
 }
 
 pub fn Desk.look_up(self, query: Query) -> View {
+  claim is_view_of(result, @register.lodgements, query)
+
   match query {
     :queue(parcel, after) => {
       :listing(@register.queue(parcel, after, page_size).map(number => @summary(number)))
@@ -279,8 +282,45 @@ pub fn Desk.look_up(self, query: Query) -> View {
   }
 }
 
+// **Listings and privacy.** A listing has the right lodgements, and only their summaries. The rest
+// of a lodgement is shown to its lodger and the examiners, and to nobody else.
+pub spec fn is_view_of(view: View, lodgements: [Lodgement], query: Query) -> Bool {
+  match query {
+    :queue(parcel, after) => is_listing(view, lodgements, :parcel(parcel), after)
+    :open(asker, after) => is_listing(view, lodgements, scope_of(asker), after)
+    :show(number, asker) => {
+      entry = lodgements.get(number - 1) else return view is :refused(:not_found)
+      if asker.role is :examiner or asker.name == entry.application.lodger {
+        view is :record(summary, shown) and summary == summary_of(number, entry) and shown == entry
+      } else {
+        view is :refused(:not_yours)
+      }
+    }
+  }
+}
+
+spec fn scope_of(asker: User) -> Scope {
+  if asker.role is :examiner { :everyone } else { :lodger(asker.name) }
+}
+
+spec fn is_listing(view: View, lodgements: [Lodgement], scope: Scope, after: Int) -> Bool {
+  view is :listing(summaries)
+    and is_page(summaries.map(summary => Int(summary.number)), lodgements, scope, after, 100)
+    and every summary in summaries {
+      lodgements.get(summary.number - 1) is some(entry)
+        and summary == summary_of(summary.number, entry)
+    }
+}
+
+spec fn summary_of(number: Number, entry: Lodgement) -> Summary {
+  Application { parcel, kind, lodger, .. } = entry.application
+  Summary { number, parcel, kind, lodger, status: entry.status }
+}
+
 // An examiner works on everyone's lodgements, and a conveyancer follows their own.
 fn Desk.open_page(self, asker: User, after: Int) -> List<Int> {
+  claim is_page(result, @register.lodgements, scope_of(asker), after, page_size)
+
   match asker.role {
     :examiner => @open.page(after, page_size)
     :conveyancer => @open.page_of(asker.name, after, page_size)

@@ -3,7 +3,9 @@ must only panic explicitly
 
 import sorted { SortedMap }
 import ./lodgement { Act, Lodgement, Number, Parcel }
+import ./paging { page_after }
 import ./refusal { Refusal }
+import ./rules { is_page }
 
 pub type Register {
   // Lodgement number n is at index n - 1.
@@ -56,14 +58,10 @@ pub fn Register.get(self, number: Number) -> read Lodgement? { @lodgements.get(n
 
 // Returns up to `limit` of the numbers in a parcel's queue, from the first that's over `after`.
 pub fn Register.queue(self, parcel: Parcel, after: Int, limit: Size) -> List<Int> {
-  var page = List<Int>()
-  queue = @queues.get(parcel) else return page
-  for place in queue.iter().greater_than(after) {
-    if page.size == limit { break }
-    page.push(place.key)
-  }
+  claim is_page(result, @lodgements, :parcel(parcel), after, limit)
 
-  page
+  queue = @queues.get(parcel) else return []
+  page_after(queue, after, limit)
 }
 
 fn Register.front(self, parcel: Parcel) -> Int? {

@@ -1,6 +1,7 @@
 // The terms of the desk's claims. They say what SPEC.md and NOTES.md ask for, and call none of the
 // code that they judge, so a slip there can't change them too.
-import ./lodgement { Act, Application, Lodgement, Status }
+import ./lodgement { Act, Application, Lodgement, Parcel }
+import ./paging { is_on_or_past, is_ordered_page }
 
 // ## Lodging
 
@@ -94,4 +95,33 @@ spec fn is_recorded(before: Lodgement, after: Lodgement, act: Act) -> Bool {
   after.history == before.history + [act]
     and after.application == before.application
     and after.lodged_at == before.lodged_at
+}
+
+// ## Listings
+
+pub type Scope = everyone | lodger(Text) | parcel(Parcel)
+
+// The page has the numbers of the first `limit` open lodgements in the scope that are over `after`.
+pub spec fn is_page(
+  page: [Int],
+  lodgements: [Lodgement],
+  scope: Scope,
+  after: Int,
+  limit: Int,
+) -> Bool {
+  is_ordered_page(page, after, limit)
+    and (every number in page {
+      lodgements.get(number - 1) is some(entry) and is_listed(entry, scope)
+    })
+    and every index, entry in lodgements {
+      if index + 1 > after and is_listed(entry, scope) { is_on_or_past(page, index + 1, limit) }
+    }
+}
+
+spec fn is_listed(entry: Lodgement, scope: Scope) -> Bool {
+  entry.status is :pending | :requisitioned(_) | :standing(_) and match scope {
+    :everyone => true
+    :lodger(name) => entry.application.lodger == name
+    :parcel(parcel) => entry.application.parcel == parcel
+  }
 }
