@@ -1,9 +1,13 @@
 // The state that's saved, with the commands that change it and the queries that read it. A restart
 // runs the logged commands again, so each one carries its own time.
+part privacy
+
 import bytes { Bytes }
 import server/state_machine
 import ./lodgement { Act, Application, Kind, Lodgement, Number, Parcel, Reference, Status }
 import ./open_index { OpenIndex }
+import ./paging { is_on_or_past, is_ordered_page }
+import ./protocol { may_send }
 import ./refusal { Refusal }
 import ./register { Register }
 import ./rules {
@@ -268,6 +272,7 @@ fn Desk.expire(edit self, now: Moment) {
 
 pub fn Desk.look_up(self, query: Query) -> View {
   claim is_view_of(result, @register.lodgements, query)
+  claim never panics
 
   match query {
     :queue(parcel, after) => {
@@ -305,12 +310,14 @@ spec fn scope_of(asker: User) -> Scope {
 
 spec fn is_listing(view: View, lodgements: [Lodgement], scope: Scope, after: Int) -> Bool {
   view is :listing(summaries)
-    and is_page(summaries.map(summary => Int(summary.number)), lodgements, scope, after, 100)
+    and is_page(numbers_of(summaries), lodgements, scope, after, 100)
     and every summary in summaries {
       lodgements.get(summary.number - 1) is some(entry)
         and summary == summary_of(summary.number, entry)
     }
 }
+
+spec fn numbers_of(summaries: [Summary]) -> [Int] { summaries.map(summary => Int(summary.number)) }
 
 spec fn summary_of(number: Number, entry: Lodgement) -> Summary {
   Application { parcel, kind, lodger, .. } = entry.application

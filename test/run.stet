@@ -1,6 +1,7 @@
 // Checks the built server for what a simulation can't show: real sockets, a real kill, large
 // numbers and a memory limit. It runs in an empty folder, with PROGRAM and PORT set.
 import exec
+import file_details
 import io
 import net
 import settings
@@ -102,8 +103,18 @@ fn check_a_full_register() {
   stop_server(server)
 }
 
+fn check_files_are_private(folder: Path) {
+  names = io.list_names(folder)
+  check(not names.is_empty(), "the register is in its folder")
+  for name in names {
+    details = file_details.metadata("{folder}/{name}", follow: true) else panic("{name} has gone")
+    check((details.mode & 0o077) == 0, "no other account can read or write {name}")
+  }
+}
+
 fn main() {
   io.save("users", "ann 1 token-for-tests-ann\neve 2 token-for-tests-eve\n")
   check_a_long_queue_through_a_kill()
+  check_files_are_private("busy")
   check_a_full_register()
 }

@@ -1,0 +1,76 @@
+// Proves that a conveyancer learns nothing about another's lodgement beyond its summary: not by a
+// listing, a count, an order or a refusal. Nothing calls this code.
+part of desk
+
+// The two desks may differ in any way in the references, details, times and histories of the
+// lodgements that aren't this conveyancer's, and in no other way.
+spec fn look_alike(a: [Lodgement], b: [Lodgement], conveyancer: Text) -> Bool {
+  a.size == b.size and every index, entry in a {
+    summary_of(index + 1, entry) == summary_of(index + 1, b[index])
+      and (entry.application.lodger != conveyancer or entry == b[index])
+  }
+}
+
+// Two desks that look alike to a conveyancer give them the same answer to any query.
+pub proof fn queries_keep_secrets(a: Desk, b: Desk, name: Text, query: Query) {
+  require look_alike(a.register.lodgements, b.register.lodgements, name)
+  require may_send(User { name, role: :conveyancer }, :look_up(query))
+
+  claim a.look_up(query) == b.look_up(query)
+
+  if a.look_up(query) is :listing(first) and b.look_up(query) is :listing(second) {
+    if query is :queue(_, after) | :open(_, after) {
+      pages_agree(numbers_of(first), numbers_of(second), after)
+    }
+  }
+}
+
+// Two pages are the same if neither has a number that the other should have had.
+proof fn pages_agree(a: [Int], b: [Int], after: Int) {
+  require is_ordered_page(a, after, 100), is_ordered_page(b, after, 100)
+  require every number in a { is_on_or_past(b, number, 100) }
+  require every number in b { is_on_or_past(a, number, 100) }
+
+  claim a == b
+
+  pages_agree_up_to(a, b, after, min(a.size, b.size))
+}
+
+proof fn pages_agree_up_to(a: [Int], b: [Int], after: Int, count: Int) {
+  require is_ordered_page(a, after, 100), is_ordered_page(b, after, 100)
+  require every number in a { is_on_or_past(b, number, 100) }
+  require every number in b { is_on_or_past(a, number, 100) }
+  require 0 <= count <= min(a.size, b.size)
+  decreases count
+
+  claim every index in 0..count { a[index] == b[index] }
+
+  if count > 0 {
+    pages_agree_up_to(a, b, after, count - 1)
+    prove is_on_or_past(b, a[count - 1], 100) and is_on_or_past(a, b[count - 1], 100)
+  }
+}
+
+// They give the same answer or refusal to any command of theirs, or to the expiry that goes before
+// a query, and still look alike afterwards.
+pub fn commands_keep_secrets(
+  edit a: Desk,
+  edit b: Desk,
+  name: Text,
+  command: Command,
+) -> ProofOnly<Bool> fails nothing {
+  proved require look_alike(a.register.lodgements, b.register.lodgements, name)
+  proved require command is :expire(_)
+    or may_send(User { name, role: :conveyancer }, :execute(command))
+  claim result
+  claim look_alike(a.register.lodgements, b.register.lodgements, name)
+
+  (first, second) = (a.outcome_of(command), b.outcome_of(command))
+  proof_only(first == second)
+}
+
+type Outcome = answered(Answer) | refused(Refusal)
+
+fn Desk.outcome_of(edit self, command: Command) -> Outcome {
+  :answered(@execute(command) catch reason { return :refused(reason) })
+}
