@@ -3,6 +3,7 @@
 part privacy
 
 import bytes { Bytes }
+import sorted
 import server/state_machine
 import ./lodgement { Act, Application, Kind, Lodgement, Number, Parcel, Reference, Status }
 import ./open_index { OpenIndex }
@@ -132,6 +133,8 @@ pub Desk is state_machine.InRows {
 
 // Keeps an `:expire` that has nothing to do out of the log, so that most queries write nothing.
 pub fn Desk.precheck(self, command: Command) fails Refusal {
+  claim never panics
+
   // It refuses nothing else, and never one that would close a lodgement.
   claim fails == (command is :expire(now) and has_nothing_overdue(@register.lodgements, now))
 
@@ -140,6 +143,11 @@ pub fn Desk.precheck(self, command: Command) fails Refusal {
 
 pub fn Desk.execute(edit self, command: Command) -> Answer fails Refusal {
   spec before = old @register.lodgements
+
+  // A command that hung or panicked would stop the desk, and again when a restart ran the log. The
+  // one exception is a map with 2^48 entries.
+  claim terminates
+  claim never panics except [sorted.SortedMap.count_one_more]
 
   // **Numbers.** A new lodgement is always accepted, gets the next number and changes no other.
   // It's kept as it was sent. A dealing starts as pending, and a caveat stands for the term it was
@@ -220,7 +228,7 @@ pub fn Desk.execute(edit self, command: Command) -> Answer fails Refusal {
 }
 
 // An application that's sent again gets the number that it got the first time.
-fn Desk.lodge(edit self, take entry: Lodgement) -> Number {
+inline fn Desk.lodge(edit self, take entry: Lodgement) -> Number {
   number = @by_reference.get((entry.application.lodger, entry.application.reference))
     else return @add(entry)
   if @entry(number).application != entry.application { fail Refusal.reference_used }
@@ -259,6 +267,7 @@ fn Desk.expire(edit self, now: Moment) {
   }
 
   while @open.first_due(now) is some((deadline, number)) {
+    decreases @open.deadline_count()
     invariant @register.lodgements.size == old @register.lodgements.size
     invariant every index, entry in old @register.lodgements {
       @register.lodgements[index] == entry or is_aged(entry, @register.lodgements[index], now)

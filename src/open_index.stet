@@ -41,6 +41,8 @@ pub spec fn OpenIndex.has_numbers_of(self, lodgements: [Lodgement]) -> Bool {
     }
 }
 
+pub spec fn OpenIndex.deadline_count(self) -> Int { @by_deadline.size }
+
 // Does nothing if the lodgement is closed.
 pub fn OpenIndex.add(edit self, number: Number, entry: Lodgement) {
   if not entry.status.is_open() { return }
