@@ -91,11 +91,32 @@ pub type Desk {
   claim @open.has_deadlines_of(@register.lodgements)
   claim @open.has_numbers_of(@register.lodgements)
 
+  // **Snapshots.** Each row that's still to be written can be had as it was at the start.
+  claim if @snapshot is some(snapshot) {
+    snapshot.last == snapshot.rows.size <= @register.lodgements.size
+      and every index, row in snapshot.rows {
+        index + 1 < snapshot.next or match snapshot.originals.get(index + 1) {
+          some(original) => original == row
+          none => @register.lodgements[index] == row
+        }
+      }
+  }
+
+  // No command changes which rows those are.
+  claim every method except [begin_rows, next_row] {
+    match (old @snapshot, @snapshot) {
+      (some(before), some(after)) => after.rows == before.rows and after.next == before.next
+      (none, none) => true
+      else => false
+    }
+  }
+
 // A snapshot that's partly written. It has to hold the register as it was at the start.
 type Snapshot {
   next: Number = 1,
   last: Int,
   originals: Map<Number, Lodgement> = Map(),  // Those that changed before they were written.
+  rows: ProofOnly<List<Lodgement>>,           // The whole register at the start.
 }
 
 pub fn Desk.new() -> Desk { Desk {} }
@@ -108,9 +129,30 @@ pub Desk is state_machine.InRows {
   // reading, and it couldn't tell which of the requests that came meanwhile was first.
   fn each_row(self, _save: fn(take Lodgement)) {}
 
-  fn begin_rows(edit self) { @snapshot = Snapshot { last: @register.lodgements.size } }
+  fn begin_rows(edit self) {
+    claim @register.lodgements == old @register.lodgements
+    claim @snapshot is some(snapshot)
+      and snapshot.next == 1
+      and snapshot.rows == @register.lodgements
+
+    @snapshot = Snapshot { last: @register.lodgements.size, rows: proof_only(@register.lodgements) }
+  }
 
   fn next_row(edit self) -> Lodgement? {
+    claim @register.lodgements == old @register.lodgements
+
+    // It gives each row in turn, and none only after the last.
+    claim if old @snapshot is some(before) {
+      if before.next <= before.rows.size {
+        result == before.rows[before.next - 1]
+          and @snapshot is some(after)
+          and after.rows == before.rows
+          and after.next == before.next + 1
+      } else {
+        result is none
+      }
+    }
+
     edit snapshot = @snapshot else return none
     number = snapshot.next
     if number > snapshot.last {
@@ -123,6 +165,8 @@ pub Desk is state_machine.InRows {
   }
 
   fn restore(edit self, row: Lodgement) {
+    claim @register.lodgements == old @register.lodgements + [row]
+
     if @by_reference.has((row.application.lodger, row.application.reference)) {
       panic("a snapshot has a reference that was lodged twice")
     }

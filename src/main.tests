@@ -712,18 +712,20 @@ test "whatever fails, a confirmed act is kept, and a refused one isn't" {
     _ = requisition_the_first_of_two()
     expect send("cat", "LODGE r1 LOT2 lease to Di") == "OK 3"
     expect send("cat", "LODGE r2 LOT2 caveat as lender") == "OK 4"
-    (user, request, number, before, after) = each(
+    (user, request, number, before, changed) = each(
       ("ann", "FIX 1 witnessed", 1, "requisitioned", "pending"),
       ("eve", "REGISTER 3", 3, "pending", "registered"),
+      ("eve", "REJECT 3 forged", 3, "pending", "rejected"),
+      ("eve", "REQUISITION 3 {after(1h)} no witness", 3, "pending", "requisitioned"),
       ("cat", "WITHDRAW 4", 4, "standing", "withdrawn"),
     )
     reply = simulate(() => send(user, request))
     reconnect()
     seen = status_of(number)
     match reply {
-      "OK" => expect seen == after
+      "OK" => expect seen == changed
       "ERR try_later" => expect seen == before
-      else => expect reply is "" | "ERR uncertain" and (seen == before or seen == after)
+      else => expect reply is "" | "ERR uncertain" and (seen == before or seen == changed)
     }
 
     // Whatever was reported after the failure is there for good.
