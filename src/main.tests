@@ -422,6 +422,25 @@ test "a new term applies only to new caveats" {
   })
 }
 
+test "a caveat's term can be from a second to a century" {
+  (flag, term) = each(("1s", 1s), ("36500d", day * 36_500))
+  with_server(() => {
+    start("{arguments} --caveat-term {flag}".words().map(word => word))
+    reconnect()
+    expect send("bob", "LODGE r1 LOT1 caveat as purchaser") == "OK 1"
+    reply = send("bob", "SHOW 1")
+    lines = reply.lines()
+    lodged = time.parse(lines[2].cut(' ').0) else panic("a history begins with a time")
+    expect lines[1] == "1 LOT1 caveat bob standing {time.format(lodged + term)}"
+  })
+}
+
+test "the desk won't start with a term that's outside those limits" {
+  scenarios.run(main, autostart: false, files: [("users", users_file)], () => {
+    expect run_command("{arguments} --caveat-term {each("0s", "999ms", "36501d")}").exit_code == 2
+  })
+}
+
 // ## Requisitions
 
 fn server_time() -> Moment { Moment.from_ms(checkpoint().at) }
@@ -483,6 +502,27 @@ test "a dealing that isn't fixed in time is rejected, and later dealings move up
   })
 }
 
+test "a query just before the deadline doesn't cost a dealing its chance to be fixed" {
+  with_server(() => {
+    deadline = time.parse(requisition_the_first_of_two()) else panic("it's a time")
+    move_clock(deadline - server_time() - 300ms)
+    expect send("bob", "QUEUE LOT1").starts_with("OK 2\n")
+    expect send("ann", "FIX 1 witnessed") == "OK"
+  })
+}
+
+test "a deadline passes while the desk is down" {
+  with_server(() => {
+    _ = requisition_the_first_of_two()
+    power_loss()
+    move_clock(1h)
+    start([])
+    reconnect()
+    expect send("ann", "FIX 1 witnessed") == "ERR closed"
+    expect send("eve", "REGISTER 2") == "OK"
+  })
+}
+
 test "a history has the time that each request arrived, and an expiry has its deadline's" {
   with_server(() => {
     first = server_time()
@@ -539,6 +579,14 @@ test "a long listing comes in pages of 100" {
       expect first_page.ends_with("\n100 LOT1 lease ann pending")
       expect send(user, "{request} 100") == "OK 1\n101 LOT1 lease ann pending"
     }
+  })
+}
+
+test "a query with nothing overdue doesn't wait for a write of its own" {
+  with_server(() => {
+    _ = requisition_the_first_of_two()
+    set_disk_fault(:slow(5s), optional: true)
+    expect write_bytes("cat", "OPEN\n", 1s).bytes() == "OK 0\n"
   })
 }
 

@@ -58,6 +58,35 @@ test "the longest lodgement fits in a line, and each part has its limit" {
   }
 }
 
+test "a lodgement is read as it was sent, but for its parcel's case" {
+  kind = each(Kind.all)
+  application = Application {
+    lodger: "ann",
+    reference: "Job-1/a._",
+    parcel: "LOT1/DP42",
+    kind,
+    details: "to  Zoë Lee",
+  }
+
+  expect parse_as_ann("LODGE Job-1/a._ Lot1/dp42 {kind.name} to  Zoë Lee")
+    == :execute(:lodge(application, Moment.epoch(), 1h))
+}
+
+test "an act is read as it was sent, with up to 1,000 bytes of text" {
+  text = each("No  witness", "é".repeat(500))
+  (role, line, action) = each(
+    (Role.conveyancer, "FIX 12 {text}", Action.fix(text)),
+    (Role.examiner, "REJECT 12 {text}", Action.reject(text)),
+    (
+      Role.examiner,
+      "REQUISITION 12 1970-01-02T10:00:00+10:00 {text}",
+      Action.requisition(Moment.epoch() + 24h, text),
+    ),
+  )
+  expect parse(line, User { name: "di", role }, Moment.epoch(), 1h)
+    == :execute(:act(12, Act { at: Moment.epoch(), user: "di", action }))
+}
+
 test "no line makes the parser panic" (tail: List<u8>) {
   for verb in ["", "LODGE ", "LODGE r P lease ", "QUEUE ", "OPEN ", "FIX 1 ", "REQUISITION 1 "] {
     _ = parse_as_ann(concat([verb, tail])) catch _ { continue }

@@ -104,6 +104,11 @@ pub fn run_clerk() {
 // The engine's calls for a slip, of which the last gives its reply. If an `:expire` can't be saved,
 // the query still reports what is saved.
 fn Slip.calls(self) -> List<Request> {
+  // The clerk adds nothing of its own but an expiry, as of the moment that the slip arrived.
+  claim every call in result {
+    @content == :request(call) or call == :execute(:expire(@arrived))
+  }
+
   match @content {
     :request(:execute(command)) => [:execute(command)]
     :request(:look_up(query)) => [:execute(:expire(@arrived)), :look_up(query)]
