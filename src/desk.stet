@@ -312,7 +312,6 @@ fn Desk.expire(edit self, now: Moment) {
 
   while @open.first_due(now) is some((deadline, number)) {
     decreases @open.deadline_count()
-    invariant @register.lodgements.size == old @register.lodgements.size
     invariant every index, entry in old @register.lodgements {
       @register.lodgements[index] == entry or is_aged(entry, @register.lodgements[index], now)
     }

@@ -12,7 +12,6 @@ pub fn page_after(numbers: SortedMap<Int, ()>, after: Int, limit: Size) -> List<
 
   places = numbers.iter().greater_than(after)
   spec all = places.entries()
-  proof places.is_ascending_when_valid()
   var page = List<Int>()
   for place in places {
     invariant page.size <= limit and page.size <= all.size and _rest.entries() == all[page.size..]

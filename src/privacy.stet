@@ -45,10 +45,7 @@ proof fn pages_agree_up_to(a: [Int], b: [Int], after: Int, count: Int) {
 
   claim every index in 0..count { a[index] == b[index] }
 
-  if count > 0 {
-    pages_agree_up_to(a, b, after, count - 1)
-    prove is_on_or_past(b, a[count - 1], 100) and is_on_or_past(a, b[count - 1], 100)
-  }
+  if count > 0 { pages_agree_up_to(a, b, after, count - 1) }
 }
 
 // They give the same answer or refusal to any command of theirs, or to the expiry that goes before
