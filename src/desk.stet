@@ -167,10 +167,6 @@ pub Desk is state_machine.InRows {
   fn restore(edit self, row: Lodgement) {
     claim @register.lodgements == old @register.lodgements + [row]
 
-    if @by_reference.has((row.application.lodger, row.application.reference)) {
-      panic("a snapshot has a reference that was lodged twice")
-    }
-
     _ = @add(row)
   }
 }
@@ -280,11 +276,12 @@ inline fn Desk.lodge(edit self, take entry: Lodgement) -> Number {
 }
 
 fn Desk.add(edit self, take entry: Lodgement) -> Number {
-  proved require is_reference_free(@register.lodgements, entry.application)
-
   key = (entry.application.lodger, entry.application.reference)
   number = @register.add(entry)
-  @by_reference[key] = number
+  if @by_reference.put(key, number) is not none {
+    panic("a snapshot has a reference that was lodged twice")
+  }
+
   @open.add(number, @register.lodgements[number - 1])
   number
 }
