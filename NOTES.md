@@ -5,6 +5,7 @@
 2. **When does a caveat lapse?** The spec doesn't say. Here it lapses a fixed term after it's lodged, which the registry sets. Nobody but its lodger can end it sooner.
 3. **Can a dealing be withdrawn?** Here only a caveat can, since the spec lets the order of registration skip only rejected dealings.
 4. **Should a deadline be extended if the desk was down?** Here it isn't. Deadlines and caveats' terms run by the clock.
+5. **May a conveyancer who becomes an examiner decide on their own earlier dealings?** Here they may, if the users file gives the same name the other role at a later start.
 
 ## Rules that must always hold
 1. Lodgement numbers go up by one with no gaps, in the order that the lodgements arrive.
@@ -14,10 +15,12 @@
 5. Whatever the desk has confirmed survives a crash, and sending a lodgement again never lodges it twice.
 6. A registration, rejection, withdrawal or lapse is final.
 7. Only examiners decide on dealings, and only its own lodger fixes a dealing or withdraws a caveat.
+8. Only its lodger and the examiners see a lodgement's reference, details and history. Anyone who has signed in may see the summary of an open one.
 
 ## Other rules
 - A request arrives when the desk reads the end of its line. It reads no further on a connection while 100 requests there are unanswered, or while the client isn't taking its replies.
 - A caveat takes a number from the same series as dealings. Examiners can't register, requisition or reject one.
+- The desk won't start with a caveat term of under a second or over 36,500 days.
 - Dealings can still be lodged behind a caveat, and any pending dealing can be requisitioned or rejected before its turn.
 - While a dealing is under requisition, no examiner can register it, reject it or change its deadline. Once it's fixed, it can be requisitioned again.
 - A deadline has to be in the future and within 366 days, so that a mistyped year can't hold up a parcel for good.
@@ -27,4 +30,4 @@
 - The desk has no list of parcels or owners, and takes any well-formed parcel name. Judging a dealing is the examiner's job.
 - A reference belongs to one lodger for good. Using it for a different lodgement gets `ERR reference_used`.
 - Nobody has both roles. The users file is read at each start.
-- A connection is closed after a failed sign-in, a line of over 2,048 bytes, 30 seconds of silence before HELLO, or 30 minutes after it.
+- A connection is closed after a failed sign-in, a line of over 2,048 bytes, 30 seconds of silence before HELLO, or 30 minutes after it. A line that has been started has to be finished within 30 seconds.

@@ -43,17 +43,34 @@ References and parcels are up to 64 letters, digits and `-/._`, and a parcel's c
 After `ERR uncertain`, or no reply, a request may or may not have taken effect. Send a LODGE again with the same reference, and you get its number without lodging it twice. For any other request, check with SHOW first. Every other `ERR` means that the request did nothing, and src/refusal.stet lists the reasons.
 
 ## What's proved
-These hold for the register in memory, whatever it's asked to do.
-- Each new lodgement gets the next number, with no gaps.
-- No dealing is registered while an earlier dealing on its parcel is pending or requisitioned, or an earlier caveat stands. A pending dealing with none of those ahead of it can always be registered.
-- A caveat stands until its lodger withdraws it, which they always can, or until the end of its term.
-- A requisitioned dealing accepts a fix exactly when it's from its lodger and before the deadline, and is then pending in its old place. Otherwise it can only be rejected, and not before the deadline.
-- A lodgement is never removed, renumbered or reworded, and never changes once it's registered, rejected, withdrawn or lapsed.
+These hold for the desk in memory, for any command or query that reaches it. The claims are on `Desk`, `Desk.execute` and `Desk.look_up`, which the server runs, and src/rules.stet has most of their terms.
+- **Numbers.** A lodgement with a new reference is accepted, gets the next number and is kept as it was sent.
+- **Never twice.** Sent again, it gets its first number and changes nothing, even once it's closed. A different lodgement with that lodger's reference is refused.
+- **Priority.** No dealing is registered while an earlier dealing on its parcel is pending or can still be fixed, or an earlier caveat stands. A pending dealing with none of those ahead of it can always be registered.
+- **Caveats.** A new one stands for the term that it was given, unless its lodger withdraws it, which they can until then.
+- **Requisitions.** A fix is accepted exactly when it's from the lodger and before the deadline, and the dealing is then pending in its old place. Nothing else changes it before the deadline.
+- **Deadlines.** An act, or the expiry that's sent ahead of a query, first rejects every dealing that wasn't fixed in time and lapses every caveat whose term has ended. Neither happens early.
+- **Finality.** A lodgement is never removed, renumbered or reworded, and never changes once it's registered, rejected, withdrawn or lapsed. An accepted act is added to its history.
+- **Listings.** Each page of QUEUE and OPEN has the right lodgements, in order, with none skipped.
+- **Privacy.** SHOW gives a lodgement to its lodger and the examiners, and refuses anyone else. No answer or refusal that a conveyancer gets depends on the reference, details or history of someone else's, beyond what its summary says (src/privacy.stet). That says nothing of how long a reply takes.
+- **Snapshots.** The rows handed over for one are the register as it was when the snapshot began, whatever is done meanwhile.
+- **No crashes.** No command or query makes the desk panic, and no command loops for ever, as long as memory lasts. That doesn't cover the parser, the connections or the tray.
+
+These hold from a connection's sign-in until its request is left in the tray, where requests wait for the desk.
+- **Who may do what.** Only an examiner's REGISTER, REQUISITION or REJECT gets there, and only a conveyancer's LODGE, FIX or WITHDRAW. Nothing does before a sign-in, or in another user's name.
+- A command carries a time from the server's clock, and the caveat term that the server gave the connection.
+
+## What's checked as it runs
+A start stops if its snapshot has a dealing that was registered out of turn, or a reference that was lodged twice. So for what's loaded from a snapshot, those two rules are checked and not proved.
 
 ## What's only tested
-- That requests reach the register in their order of arrival, with the right user, time and caveat term. Simulations try several clients at once, and a slow disk.
-- That what was confirmed survives kills, power cuts and disk faults, and that a repeated LODGE keeps its number. Each start also checks that the snapshot has no dealing registered out of turn.
-- That every overdue requisition and caveat is found and closed, and that listings are right. These are compared with a plain model.
-- Signing in, who may do what, and the parsing and wording of lines.
+- That a token signs in the right user with the right role, that a valid line is accepted and read as it was sent, and the wording of replies, including which reason most refusals give.
+- That requests go from the tray to the desk in their order of arrival, each query with its expiry, and that each reply goes back to the client that asked. Simulations try several clients at once, a slow disk and clients that hang up.
+- That a request's time is when it arrived, and that `--caveat-term` sets the term.
+- That what was confirmed survives kills, power cuts and disk faults. The proofs stop at the commands and rows that are handed to the library that saves them.
+- The limits on a connection: its timeouts, the size of a line and the number of unanswered requests.
+- That other accounts on the machine can't read the data files, and that details stay out of the server's log.
+
+A plain model of the spec is also compared with the desk, from the request's line to the reply's.
 
 The register is kept in memory, where a million lodgements with 200 bytes of details take under 1 GB. As it nears the limit in `STET_MEMORY`, or the machine's, LODGE gets `ERR try_later` and the other requests go on.
