@@ -100,6 +100,37 @@ fn check_a_full_register() {
   check(exchange("eve", ["REGISTER 1"]) == ["OK"], "it can register")
   pages = exchange("ann", List.filled(200, "QUEUE {parcel}"))
   check(pages.count(line => line == "OK 100") == 200, "it can list a queue")
+  check_bursts_of_full_pages(parcel)
+  stop_server(server)
+}
+
+// Each FIX is refused, but keeps the desk waiting for the disk while the queries behind it arrive.
+fn burst_of(query: Str) -> List<Text> {
+  List.filled_by(1_000, i => if i % 100 == 0 { "FIX 1 again" } else { query })
+}
+
+fn count_replies(lines: [Text]) -> Int {
+  lines.count(line => line.starts_with("OK") or line.starts_with("ERR "))
+}
+
+fn check_bursts_of_full_pages(parcel: Str) {
+  burst = burst_of("QUEUE {parcel}")
+  counts = tasks.map_index(20, _ => count_replies(exchange("ann", burst)))
+  check(counts.all(count => count == burst.size), "every request in a burst gets a reply")
+}
+
+fn check_a_burst_for_a_long_history() {
+  server = start_server("long", "100M")
+  (text, deadline) = ("t".repeat(1_000), time.format(Clock.now() + 1h))
+  check(exchange("ann", ["LODGE r1 LOT1 lease to Di"]) == ["OK 1"], "it can lodge")
+  for _ in 0..500 {
+    check(exchange("eve", ["REQUISITION 1 {deadline} {text}"]) == ["OK"], "it can requisition")
+    check(exchange("ann", ["FIX 1 {text}"]) == ["OK"], "it can fix")
+  }
+
+  burst = burst_of("SHOW 1")[..300]
+  check(count_replies(exchange("ann", burst)) == burst.size, "every SHOW gets a reply")
+  check(exchange("eve", ["SHOW 1"]).size == 1_003, "the whole history can still be read")
   stop_server(server)
 }
 
@@ -117,4 +148,5 @@ fn main() {
   check_a_long_queue_through_a_kill()
   check_files_are_private("busy")
   check_a_full_register()
+  check_a_burst_for_a_long_history()
 }
