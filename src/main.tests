@@ -175,6 +175,45 @@ test "a client that isn't taking its replies is read no further, and holds nobod
   })
 }
 
+// Ann gets a full page of the longest summaries, and the first has been fixed `fix_count` times.
+fn lodge_the_largest(parcel: Str, fix_count: Int) {
+  (text, deadline) = ("t".repeat(1_000), after(day))
+  _ = send("ann", List.filled_by(100, i => "LODGE r{i} {parcel} discharge {text}").join("\n"))
+  for _ in 0..fix_count {
+    expect send("eve", "REQUISITION 1 {deadline} {text}") == "OK"
+    expect send("ann", "FIX 1 {text}") == "OK"
+  }
+
+  _ = send("eve", List.filled_by(100, i => "REQUISITION {i + 1} {deadline} unsigned").join("\n"))
+}
+
+test "whatever a client asks, the replies that it leaves unread fit in its share of memory" {
+  with_server(() => {
+    parcel = "P".repeat(64)
+    (query, fix_count, is_all_answered) = each(
+      ("QUEUE {parcel}", 0, true),
+      ("OPEN", 0, true),
+      ("SHOW 1", 5, true),
+      ("SHOW 1", 20, false),
+    )
+    lodge_the_largest(parcel, fix_count)
+    answer = "{send("ann", query)}\n"
+
+    // The queries pile up behind the first lodgement, and the last one keeps its turn.
+    set_disk_fault(:slow(1s))
+    requests = "LODGE a LOT2 lease x\n" + "{query}\n".repeat(98) + "LODGE b LOT2 lease x\n"
+    _ = write_bytes("ann", requests, 50ms)
+    expect send("bob", "LODGE a LOT2 lease x") == "OK 103"
+
+    replies = receive("ann")
+    expect replies.size <= talk.options.memory_per_connection
+    answered = replies.count(answer)
+    expect answered > 0 and (answered == 98) == is_all_answered
+    expect replies.replace(answer, "") == "OK 101\n{"ERR try_later\n".repeat(98 - answered)}OK 102"
+    expect "{send("ann", query)}\n" == answer
+  })
+}
+
 // ## Lodging
 
 test "lodgements share one series of numbers, and each parcel has its own queue" {

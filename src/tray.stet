@@ -12,10 +12,15 @@ import ./refusal { Refusal }
 const slip_added = tasks.Notify.new()
 const reply_added = tasks.Notify.new()
 
+// The engine builds all of a trip's results before any is sent, and a query's can be large.
+const max_queries_per_trip = 16
+
 // A line that's refused goes through the tray too, so that its reply keeps its turn.
 pub type Content = request(Request) | refused(Refusal)
 
 data Slip { seat_id: Int, arrived: Moment, content: Content }
+
+fn Slip.is_query(self) -> Bool { @content is :request(:look_up(_)) }
 
 pub shared port Tray = InTray {
   add_seat,
@@ -47,7 +52,11 @@ fn InTray.add_slip(edit self, take slip: Slip) {
 
 fn InTray.has_slips(self) -> Bool { not @slips.is_empty() }
 
-fn InTray.take_slips(edit self) -> List<Slip> { replace(edit @slips, []) }
+fn InTray.take_slips(edit self) -> List<Slip> {
+  claim result.count(slip => slip.is_query()) <= max_queries_per_trip
+
+  replace(edit @slips, [])
+}
 
 fn InTray.add_reply(edit self, id: Int, take reply: Text) {
   edit replies = @replies.get(id) else return  // The client has gone.
