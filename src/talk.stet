@@ -16,7 +16,7 @@ pub const options: listener.Options = listener.Options {
   request_read_timeout: 30s,
   shutdown_timeout: 4s,
   files_per_connection: 0,
-  memory_per_connection: 2 << 20,  // Enough for `max_unanswered` full pages.
+  memory_per_connection: 2 << 20,  // Enough for its requests and `tray.max_unsent`.
 }
 
 pub fn handle_connection(
@@ -92,7 +92,7 @@ fn serve_requests(
 // Sends the replies that are ready, and waits for more until at most `leaving` are still owed.
 fn wait_for_replies(edit connection: listener.Connection, edit seat: Seat, leaving: Int) {
   loop {
-    for reply in seat.take_replies() { connection.send(reply) }
+    while seat.take_reply() is some(reply) { connection.send(reply) }
 
     if seat.unanswered <= leaving { return }
     connection.flush()

@@ -4,6 +4,7 @@
 // meanwhile someone else could overtake its next lodgement. So it leaves each request here and
 // reads on, and one task, the clerk, takes them to the engine and brings back the replies.
 import tasks
+import server/config
 import server/state_machine
 import ./desk { Engine }
 import ./protocol { Outcome, Request }
@@ -14,6 +15,11 @@ const reply_added = tasks.Notify.new()
 
 // The engine builds all of a trip's results before any is sent, and a query's can be large.
 const max_queries_per_trip = 16
+
+// A query is refused while this many bytes of replies are waiting for its client. The first is
+// enough for 100 full pages, and the second for one trip's.
+const max_unsent = 1_536 << 10
+const max_unsent_when_memory_is_short = 256 << 10
 
 // A line that's refused goes through the tray too, so that its reply keeps its turn.
 pub type Content = request(Request) | refused(Refusal)
@@ -30,43 +36,75 @@ pub shared port Tray = InTray {
   take_slips,
   add_reply,
   has_replies,
-  take_replies,
+  unsent_bytes,
+  take_reply,
 }
 
-pub type InTray { slips: List<Slip> = [], replies: Map<Int, List<Text>> = Map(), last_id: Int = 0 }
+// The replies that one connection has yet to send, and their total size.
+type Outbox { replies: Deque<Text> = Deque(), bytes: Size = 0 }
+
+pub type InTray {
+  slips: Deque<Slip> = Deque(),
+  outboxes: Map<Int, Outbox> = Map(),
+  last_id: Int = 0,
+}
 
 pub fn new() -> InTray { InTray {} }
 
 fn InTray.add_seat(edit self) -> Int {
   @last_id += 1
-  @replies[@last_id] = []
+  @outboxes[@last_id] = Outbox {}
   @last_id
 }
 
-fn InTray.remove_seat(edit self, id: Int) { _ = @replies.swap_remove(id) }
+fn InTray.remove_seat(edit self, id: Int) { _ = @outboxes.swap_remove(id) }
 
 fn InTray.add_slip(edit self, take slip: Slip) {
-  @slips.push(slip)
+  @slips.push_back(slip)
   slip_added.wake_all()
 }
 
 fn InTray.has_slips(self) -> Bool { not @slips.is_empty() }
 
+// Takes the slips for one trip to the engine.
 fn InTray.take_slips(edit self) -> List<Slip> {
   claim result.count(slip => slip.is_query()) <= max_queries_per_trip
 
-  replace(edit @slips, [])
+  // They're the oldest ones, in order, and there's at least one if any is waiting.
+  claim result + @slips.items() == old @slips.items()
+  claim result.is_empty() == old @slips.is_empty()
+
+  var trip = List<Slip>(), queries = 0
+  while queries < max_queries_per_trip {
+    invariant queries == trip.count(slip => slip.is_query())
+    invariant trip + @slips.items() == old @slips.items()
+
+    slip = @slips.pop_front() else break
+    if slip.is_query() { queries += 1 }
+    trip.push(slip)
+  }
+
+  trip
 }
 
 fn InTray.add_reply(edit self, id: Int, take reply: Text) {
-  edit replies = @replies.get(id) else return  // The client has gone.
-  replies.push(reply)
+  edit outbox = @outboxes.get(id) else return  // The client has gone.
+  reply.shrink_to_fit()
+  outbox.bytes += reply.size
+  outbox.replies.push_back(reply)
   reply_added.derive(id).wake_all()
 }
 
-fn InTray.has_replies(self, id: Int) -> Bool { not @replies[id].is_empty() }
+fn InTray.has_replies(self, id: Int) -> Bool { not @outboxes[id].replies.is_empty() }
 
-fn InTray.take_replies(edit self, id: Int) -> List<Text> { replace(edit @replies[id], []) }
+fn InTray.unsent_bytes(self, id: Int) -> Size { @outboxes.get(id)?.bytes else 0 }
+
+fn InTray.take_reply(edit self, id: Int) -> Text? {
+  edit outbox = @outboxes[id]
+  reply = try outbox.replies.pop_front()
+  outbox.bytes -= reply.size
+  reply
+}
 
 // ## A connection's side
 
@@ -84,15 +122,17 @@ pub fn Seat.on_reply(self) -> tasks.Notify { reply_added.derive(@id) }
 
 pub fn Seat.has_replies(self) -> Bool { Tray.has_replies(@id) }
 
-pub fn Seat.take_replies(edit self) -> List<Text> {
-  replies = Tray.take_replies(@id)
-  @unanswered -= replies.size
-  replies
+// Replies are taken one at a time, so that the rest still count while a slow client is sent this
+// one.
+pub fn Seat.take_reply(edit self) -> Text? {
+  reply = try Tray.take_reply(@id)
+  @unanswered -= 1
+  reply
 }
 
 // ## The clerk
 
-// Runs until it's canceled. All the slips that are waiting share one write to the disk.
+// Runs until it's canceled. The slips in a trip share one write to the disk.
 pub fn run_clerk() {
   while slip_added.wait_until(forever, () => Tray.has_slips()) {
     slips = Tray.take_slips()
@@ -101,6 +141,8 @@ pub fn run_clerk() {
     for slip in slips {
       calls_done += slip.calls().size
       outcome: Outcome = match slip.content {
+        // Only a query can be refused once it has been run, since it did nothing.
+        :request(:look_up(_)) if is_far_behind(slip.seat_id) => :refused(:try_later)
         :request(_) => outcomes[calls_done - 1]
         :refused(reason) => :refused(reason)
       }
@@ -108,6 +150,11 @@ pub fn run_clerk() {
       Tray.add_reply(slip.seat_id, protocol.reply(outcome))
     }
   }
+}
+
+fn is_far_behind(seat_id: Int) -> Bool {
+  limit = if config.has_memory_for_growth() { max_unsent } else { max_unsent_when_memory_is_short }
+  Tray.unsent_bytes(seat_id) >= limit
 }
 
 // The engine's calls for a slip, of which the last gives its reply. If an `:expire` can't be saved,

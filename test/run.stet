@@ -34,8 +34,9 @@ fn stop_server(server: exec.Child) {
   check(exec.stop(server, :term, 30s) is :exited(0), "a shutdown is clean")
 }
 
-// Sends all the requests without waiting and closes its sending side. Returns the replies' lines.
-fn exchange(user: Str, requests: [Text]) -> List<Text> {
+// Sends all the requests without waiting and closes its sending side. Returns the replies' lines,
+// which it starts to read after `pause`.
+fn exchange(user: Str, requests: [Text], pause: Duration = 0s) -> List<Text> {
   socket = net.connect("127.0.0.1", port())
   (_, received) = tasks.all(
     () => {
@@ -43,6 +44,7 @@ fn exchange(user: Str, requests: [Text]) -> List<Text> {
       Net.shutdown(socket)
     },
     () => {
+      if pause > 0s { _ = tasks.sleep(pause) }
       var bytes = List<u8>()
       while socket.next() is some(more) { bytes.extend(more) }
 
@@ -94,42 +96,43 @@ fn check_a_full_register() {
   check(accepted > 0 and refused > 0 and accepted + refused == 100_000, "memory runs short")
 
   // What's already lodged can still be dealt with.
-  deadline = time.format(Clock.now() + 1h)
-  check(exchange("eve", ["REQUISITION 1 {deadline} {details}"]) == ["OK"], "it can requisition")
-  check(exchange("ann", ["FIX 1 {details}"]) == ["OK"], "it can fix")
+  requisition_and_fix(1, rounds: 1)
   check(exchange("eve", ["REGISTER 1"]) == ["OK"], "it can register")
   pages = exchange("ann", List.filled(200, "QUEUE {parcel}"))
   check(pages.count(line => line == "OK 100") == 200, "it can list a queue")
-  check_bursts_of_full_pages(parcel)
+  check_bursts("QUEUE {parcel}", clients: 20, size: 1_000)
+
+  // There's little room left for the replies of clients that are slow to take them.
+  requisition_and_fix(2, rounds: 20)
+  check_bursts("SHOW 2", clients: 20, size: 300, pause: 3s)
   stop_server(server)
 }
 
+// Adds about 2 KB to a pending dealing's history in each round.
+fn requisition_and_fix(number: Int, rounds: Int) {
+  (text, deadline) = ("t".repeat(1_000), time.format(Clock.now() + 1h))
+  for _ in 0..rounds {
+    requisition = "REQUISITION {number} {deadline} {text}"
+    check(exchange("eve", [requisition]) == ["OK"], "it can requisition")
+    check(exchange("ann", ["FIX {number} {text}"]) == ["OK"], "it can fix")
+  }
+}
+
 // Each FIX is refused, but keeps the desk waiting for the disk while the queries behind it arrive.
-fn burst_of(query: Str) -> List<Text> {
-  List.filled_by(1_000, i => if i % 100 == 0 { "FIX 1 again" } else { query })
-}
+fn check_bursts(query: Str, clients: Size, size: Size, pause: Duration = 0s) {
+  burst = List.filled_by(size, i => if i % 100 == 0 { "FIX 1 again" } else { "{query}" })
+  counts = tasks.map_index(clients, _ => {
+    exchange("ann", burst, pause).count(line => line.starts_with("OK") or line.starts_with("ERR "))
+  })
 
-fn count_replies(lines: [Text]) -> Int {
-  lines.count(line => line.starts_with("OK") or line.starts_with("ERR "))
-}
-
-fn check_bursts_of_full_pages(parcel: Str) {
-  burst = burst_of("QUEUE {parcel}")
-  counts = tasks.map_index(20, _ => count_replies(exchange("ann", burst)))
-  check(counts.all(count => count == burst.size), "every request in a burst gets a reply")
+  check(counts.all(count => count == size), "every request in a burst gets a reply")
 }
 
 fn check_a_burst_for_a_long_history() {
   server = start_server("long", "100M")
-  (text, deadline) = ("t".repeat(1_000), time.format(Clock.now() + 1h))
   check(exchange("ann", ["LODGE r1 LOT1 lease to Di"]) == ["OK 1"], "it can lodge")
-  for _ in 0..500 {
-    check(exchange("eve", ["REQUISITION 1 {deadline} {text}"]) == ["OK"], "it can requisition")
-    check(exchange("ann", ["FIX 1 {text}"]) == ["OK"], "it can fix")
-  }
-
-  burst = burst_of("SHOW 1")[..300]
-  check(count_replies(exchange("ann", burst)) == burst.size, "every SHOW gets a reply")
+  requisition_and_fix(1, rounds: 500)
+  check_bursts("SHOW 1", clients: 1, size: 300)
   check(exchange("eve", ["SHOW 1"]).size == 1_003, "the whole history can still be read")
   stop_server(server)
 }
