@@ -47,12 +47,17 @@ fn expect_a_free_desk() {
   expect write_bytes("next", "QUEUE LOT9\n", 1s).bytes() == "OK 0\n"
 }
 
-test "a client that hangs up keeps its place until its requests have been carried out" {
+test "however a client leaves, it keeps its place until its requests have been carried out" {
   scenarios.run(main, files: [("users", "ann 1 token-for-tests-ann\n")], () => {
     set_disk_fault(:slow(10s))
 
-    // Hanging up with the welcome unread resets the connection.
-    _ = write_bytes("first", hello + "LODGE r1 LOT1 lease to Di\n", 0s)
+    // The requests take one trip or several, and the last choice is more than the desk reads ahead.
+    pairs = List.filled_by(each(1, 40, 60), i => "LODGE r{i} LOT1 lease to Di\nQUEUE LOT1\n")
+    last_line = each("", "LODGE unfinished", "x".repeat(3_000))
+
+    // Hanging up with the welcome unread resets the connection. Otherwise the first reply does.
+    time_to_read = each(0s, 1s)
+    _ = write_bytes("first", hello + pairs.join("") + last_line, time_to_read)
     wait(100ms)
     close("first")
     expect_a_free_desk()
