@@ -19,6 +19,7 @@
 
 ## Other rules
 - A request arrives when the desk reads the end of its line. It reads no further on a connection while 100 requests there are unanswered, or while the client isn't taking its replies.
+- A client that hangs up still counts towards the number of connections until its requests have been carried out.
 - A query gets `ERR try_later` if 1.5 MB of replies are already waiting for its connection, or 256 KB while memory is short. No other request is refused for that.
 - A caveat takes a number from the same series as dealings. Examiners can't register, requisition or reject one.
 - The desk won't start with a caveat term of under a second or over 36,500 days.

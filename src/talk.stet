@@ -50,6 +50,20 @@ pub fn handle_connection(
 
   var seat = tray.take_seat()
   serve_requests(edit connection, edit seat, user, caveat_term) catch reason {
+    // A client that has gone keeps its place until its requests are done. Otherwise it could get
+    // round `max_unanswered` by hanging up and calling again.
+    seat.discard_replies()
+    fail reason
+  }
+}
+
+fn serve_requests(
+  edit connection: listener.Connection,
+  edit seat: Seat,
+  user: User,
+  caveat_term: Duration,
+) {
+  read_requests(edit connection, edit seat, user, caveat_term) catch reason {
     // A client that has finished sending may still be waiting for its replies.
     if reason is not :aborted {
       wait_for_replies(edit connection, edit seat, leaving: 0)
@@ -61,7 +75,7 @@ pub fn handle_connection(
   }
 }
 
-fn serve_requests(
+fn read_requests(
   edit connection: listener.Connection,
   edit seat: Seat,
   user: User,
@@ -96,8 +110,7 @@ fn wait_for_replies(edit connection: listener.Connection, edit seat: Seat, leavi
 
     if seat.unanswered <= leaving { return }
     connection.flush()
-    has_replies = seat.on_reply().wait_until(forever, () => seat.has_replies())
-    if not has_replies { fail listener.EndReason.aborted }  // The task was canceled.
+    if not seat.wait_for_reply() { fail listener.EndReason.aborted }
   }
 }
 

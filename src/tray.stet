@@ -130,6 +130,14 @@ pub fn Seat.take_reply(edit self) -> Text? {
   reply
 }
 
+// Returns false if the task is canceled first.
+pub fn Seat.wait_for_reply(self) -> Bool { @on_reply().wait_until(forever, () => @has_replies()) }
+
+// Waits until every request has been carried out, or the task is canceled.
+pub fn Seat.discard_replies(edit self) {
+  while @unanswered > 0 and @wait_for_reply() { _ = @take_reply() }
+}
+
 // ## The clerk
 
 // Runs until it's canceled. The slips in a trip share one write to the disk.
