@@ -4,8 +4,11 @@
 1. **May an examiner reject a dealing that was fixed in time?** The spec says that such a dealing registers ahead of later ones, but the desk can't tell a real fix from a conveyancer's word for one. So a fix keeps the dealing's place, and an examiner may still requisition or reject it. Otherwise empty fixes could hold up a parcel for ever.
 2. **When does a caveat lapse?** The spec doesn't say. Here it lapses a fixed term after it's lodged, which the registry sets. Nobody but its lodger can end it sooner.
 3. **Can a dealing be withdrawn?** Here only a caveat can, since the spec lets the order of registration skip only rejected dealings.
-4. **Should a deadline be extended if the desk was down?** Here it isn't. Deadlines and caveats' terms run by the clock.
-5. **May a conveyancer who becomes an examiner decide on their own earlier dealings?** Here they may, if the users file gives the same name the other role at a later start.
+4. **Should a deadline be extended if the desk was down?** Here it isn't. Deadlines and caveats' terms run by the clock. So a dealing is rejected even if its fix came in time but got `ERR try_later` from a full disk. The alternative is to add the outage to each deadline.
+5. **May a conveyancer who becomes an examiner decide on their own earlier dealings?** Here they may, if the users file gives the same name the other role at a later start. The alternative is to refuse those decisions. Nobody can then fix their dealings or withdraw their caveats, and the same goes for a user who is removed.
+6. **Should the desk trust its clock?** Here it does. If the clock is set a year ahead by mistake, the next query lapses every caveat and rejects every requisitioned dealing for good, and the dealings behind them can register. The alternative is to stop after a large jump, until an operator confirms the time.
+7. **Should a conveyancer have a quota?** Here none does. One can take every connection, or fill the register so that nobody can lodge even a caveat. Nor is a history's length limited, and SHOW sends it whole.
+8. **Has a request arrived before the desk reads it?** Here it hasn't. So a lodgement that's sent behind 100 unanswered requests can be overtaken by a later one on another connection, and a fix there can be late. The alternative is to read on, and refuse what's over the limit.
 
 ## Rules that must always hold
 1. Lodgement numbers go up by one with no gaps, in the order that the lodgements arrive.

@@ -8,10 +8,10 @@ Each line of the users file has a name, a role (1 for a conveyancer, 2 for an ex
     printf 'ann 1 %s\neve 2 %s\n' $(openssl rand -hex 16) $(openssl rand -hex 16) > users
     tmp/main --listen 127.0.0.1:7000 --data data --users users
 
-`--caveat-term 30d` sets how long new caveats stand, which is otherwise 90 days. There's no TLS, so put a tunnel in front of it on a network that you don't trust. Before you change to another build, stop the old one with SIGTERM, since a build won't replay another's log.
+`--caveat-term 30d` sets how long new caveats stand, which is otherwise 90 days. There's no TLS, so put a tunnel in front of it on a network that you don't trust. Before you change to another build, stop the old one with SIGTERM, since a build won't replay another's log. After the first start, set `DATA_THERE=1`, or a mistyped `--data` starts an empty register that numbers from 1 again.
 
 ## The protocol
-A request is one line of UTF-8. A reply is `OK`, `OK value` or `ERR reason`, and a listing is `OK n` followed by n lines. You can send requests without waiting, and the replies come in order.
+A request is one line of UTF-8. A reply is `OK`, `OK value` or `ERR reason`, and a listing is `OK n` followed by n lines. You can send requests without waiting, and the replies come in order. If you leave many long replies unread, a QUEUE, OPEN or SHOW may get `ERR try_later`.
 
 | Request | From | What it does |
 |-|-|-|
@@ -40,10 +40,10 @@ References and parcels are up to 64 letters, digits and `-/._`, and a parcel's c
                                                         3 LOT1/DP42 mortgage ann pending
     eve> REGISTER 3                                     OK
 
-After `ERR uncertain`, or no reply, a request may or may not have taken effect. Send a LODGE again with the same reference, and you get its number without lodging it twice. For any other request, check with SHOW first. Every other `ERR` means that the request did nothing, and src/refusal.stet lists the reasons.
+After `ERR uncertain`, or no reply, a request may or may not have taken effect. Send a LODGE again with the same reference, and you get its number without lodging it twice. While the disk or memory is full, that gets `ERR try_later` even if the first one was lodged, so keep the reference and try again. For any other request, check with SHOW first. Every other `ERR` means that the request did nothing, and src/refusal.stet lists the reasons.
 
 ## What's proved
-These hold for the desk in memory, for any command or query that reaches it. The claims are on `Desk`, `Desk.execute` and `Desk.look_up`, which the server runs, and src/rules.stet has most of their terms.
+These hold for the desk in memory, for any command or query that reaches it. A command that gets `ERR try_later`, as a timely FIX does while the disk is full, counts as never sent. The claims are on `Desk`, `Desk.execute` and `Desk.look_up`, which the server runs, and src/rules.stet has most of their terms.
 - **Numbers.** A lodgement with a new reference is accepted, gets the next number and is kept as it was sent.
 - **Never twice.** Sent again, it gets its first number and changes nothing, even once it's closed. A different lodgement with that lodger's reference is refused.
 - **Priority.** No dealing is registered while an earlier dealing on its parcel is pending or can still be fixed, or an earlier caveat stands. A pending dealing with none of those ahead of it can always be registered.
@@ -68,9 +68,9 @@ A start stops if its snapshot has a dealing that was registered out of turn, or 
 - That requests go from the tray to the desk in their order of arrival, each query with its expiry, and that each reply goes back to the client that asked. Simulations try several clients at once, a slow disk and clients that hang up.
 - That a request's time is when it arrived, and that `--caveat-term` sets the term.
 - That what was confirmed survives kills, power cuts and disk faults. The proofs stop at the commands and rows that are handed to the library that saves them.
-- The limits on a connection: its timeouts, the size of a line and the number of unanswered requests.
+- The limits on a connection: its timeouts, the size of a line, the number of unanswered requests and the size of its unsent replies. Also that hanging up doesn't get round them, and that bursts of queries fit in memory.
 - That other accounts on the machine can't read the data files, and that details stay out of the server's log.
 
 A plain model of the spec is also compared with the desk, from the request's line to the reply's.
 
-The register is kept in memory, where a million lodgements with 200 bytes of details take under 1 GB. As it nears the limit in `STET_MEMORY`, or the machine's, LODGE gets `ERR try_later` and the other requests go on.
+The register is kept in memory, where a million lodgements with 200 bytes of details take under 1 GB. At 70% of the limit in `STET_MEMORY`, or the machine's, LODGE gets `ERR try_later` and the other requests go on. Raise the limit then, because decisions and fixes still add to the histories, and at about 85% the desk starts to drop connections.

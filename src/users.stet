@@ -14,7 +14,7 @@ pub data User { name: Text, role: Role }
 
 pub type Users { tokens: config.Tokens, roles: Map<Text, Role> }
 
-// Each name needs exactly one role, so that nobody examines their own lodgements.
+// Each name needs exactly one role, so that nobody can both lodge and examine.
 pub fn load(file: Path) -> Users {
   tokens = config.tokens_from_file(file)
   var roles = Map<Text, Role>()
