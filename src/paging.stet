@@ -15,6 +15,8 @@ pub fn page_after(numbers: SortedMap<Int, ()>, after: Int, limit: Size) -> List<
   var page = List<Int>()
   for place in places {
     invariant page.size <= limit and page.size <= all.size and _rest.entries() == all[page.size..]
+
+    // The page is the first of the numbers that are over `after`.
     invariant every index, number in page { number == all[index].key }
 
     if page.size == limit { break }

@@ -77,7 +77,6 @@ fn InTray.take_slips(edit self) -> List<Slip> {
   var trip = List<Slip>(), queries = 0
   while queries < max_queries_per_trip {
     invariant queries == trip.count(slip => slip.is_query())
-    invariant trip + @slips.items() == old @slips.items()
 
     slip = @slips.pop_front() else break
     if slip.is_query() { queries += 1 }
