@@ -1,14 +1,7 @@
 # Notes
 
 ## Open questions about the spec
-1. **May an examiner reject a dealing that was fixed in time?** The spec says that such a dealing registers ahead of later ones, but the desk can't tell a real fix from a conveyancer's word for one. So a fix keeps the dealing's place, and an examiner may still requisition or reject it. Otherwise empty fixes could hold up a parcel for ever.
-2. **When does a caveat lapse?** The spec doesn't say. Here it lapses a fixed term after it's lodged, which the registry sets. Nobody but its lodger can end it sooner.
-3. **Can a dealing be withdrawn?** Here only a caveat can, since the spec lets the order of registration skip only rejected dealings.
-4. **Should a deadline be extended if the desk was down?** Here it isn't. Deadlines and caveats' terms run by the clock. So a dealing is rejected even if its fix came in time but got `ERR try_later` from a full disk. The alternative is to add the outage to each deadline.
-5. **May a conveyancer who becomes an examiner decide on their own earlier dealings?** Here they may, if the users file gives the same name the other role at a later start. The alternative is to refuse those decisions. Nobody can then fix their dealings or withdraw their caveats, and the same goes for a user who is removed.
-6. **Should the desk trust its clock?** Here it does. If the clock is set a year ahead by mistake, the next query lapses every caveat and rejects every requisitioned dealing for good, and the dealings behind them can register. The alternative is to stop after a large jump, until an operator confirms the time.
-7. **Should a conveyancer have a quota?** Here none does. One can take every connection, or fill the register so that nobody can lodge even a caveat. Nor is a history's length limited, and SHOW sends it whole.
-8. **Has a request arrived before the desk reads it?** Here it hasn't. So a lodgement that's sent behind 100 unanswered requests can be overtaken by a later one on another connection, and a fix there can be late. The alternative is to read on, and refuse what's over the limit.
+None.
 
 ## Rules that must always hold
 1. Lodgement numbers go up by one with no gaps, in the order that the lodgements arrive.
@@ -25,14 +18,19 @@
 - A client that hangs up still counts towards the number of connections until its requests have been carried out.
 - A query gets `ERR try_later` if 1.5 MB of replies are already waiting for its connection, or 256 KB while memory is short. No other request is refused for that.
 - A caveat takes a number from the same series as dealings. Examiners can't register, requisition or reject one.
+- A caveat lapses at the end of the registry's term. Only a caveat can be withdrawn, and never a dealing.
 - The desk won't start with a caveat term of under a second or over 36,500 days.
 - Dealings can still be lodged behind a caveat, and any pending dealing can be requisitioned or rejected before its turn.
-- While a dealing is under requisition, no examiner can register it, reject it or change its deadline. Once it's fixed, it can be requisitioned again.
+- While a dealing is under requisition, no examiner can register it, reject it or change its deadline. Once it's fixed, even in time, it can be requisitioned again or rejected.
 - A deadline has to be in the future and within 366 days, so that a mistyped year can't hold up a parcel for good.
 - A fix that arrives exactly at the deadline is late, and gets `ERR closed`. A caveat has lapsed at exactly the end of its term.
+- Neither downtime nor a full disk extends a deadline or a caveat's term. So a dealing is rejected even if a timely fix got `ERR try_later`.
+- The desk trusts its clock. One that's set ahead lapses caveats and rejects requisitioned dealings for good.
 - A fix is added to the history, and doesn't replace the details that were lodged.
 - An expiry is recorded by the first query or act that follows it, in the history of its lodgement as `- expired`. Putting the clock back doesn't undo one that's recorded. While the disk is full, a query may still show an overdue lodgement as open.
 - The desk has no list of parcels or owners, and takes any well-formed parcel name. Judging a dealing is the examiner's job.
 - A reference belongs to one lodger for good. Using it for a different lodgement gets `ERR reference_used`.
+- There's no quota on lodgements or histories. One conveyancer can fill the register, and SHOW sends a history whole.
 - Nobody has both roles. The users file is read at each start.
+- If a lodger is removed or changes role, nobody acts for them. Their caveats and requisitions run their time.
 - A connection is closed after a failed sign-in, a line of over 2,048 bytes, 30 seconds of silence before HELLO, or 30 minutes after it. A line that has been started has to be finished within 30 seconds.

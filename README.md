@@ -10,6 +10,8 @@ Each line of the users file has a name, a role (1 for a conveyancer, 2 for an ex
 
 `--caveat-term 30d` sets how long new caveats stand, which is otherwise 90 days. There's no TLS, so put a tunnel in front of it on a network that you don't trust. Before you change to another build, stop the old one with SIGTERM, since a build won't replay another's log. After the first start, set `DATA_THERE=1`, or a mistyped `--data` starts an empty register that numbers from 1 again.
 
+**Keep the machine's clock right, because the desk trusts it.** If it's set ahead, the next query or act lapses every caveat and rejects every requisitioned dealing that then looks overdue, and the dealings behind them can register. That's for good: putting the clock back undoes none of it.
+
 ## The protocol
 A request is one line of UTF-8. A reply is `OK`, `OK value` or `ERR reason`, and a listing is `OK n` followed by n lines. You can send requests without waiting, and the replies come in order. If you leave many long replies unread, a QUEUE, OPEN or SHOW may get `ERR try_later`.
 
