@@ -101,6 +101,30 @@ test "a restart takes up the users file's new tokens and roles" {
   })
 }
 
+// ## Connections for each user
+
+fn hello(connection: Str, name: Str) -> Text { send(connection, "HELLO token-for-tests-{name}") }
+
+// Sends a HELLO with a lodgement behind it, and expects only the refusal.
+fn expect_one_too_many(token_owner: Str) {
+  requests = "HELLO token-for-tests-{token_owner}\nLODGE a1 LOT1 lease x\n"
+  reply = write_bytes("extra", requests, 1s)
+  expect reply.bytes() == "ERR too_many_connections\n" and reply.is_closed()
+  close("extra")
+}
+
+test "a user's ninth connection is refused, and everyone's others carry on" {
+  scenarios.run(main, settings: arguments.words().list(), files: [("users", users_file)], () => {
+    for n in 1..=8 { expect hello("ann-{n}", "ann") == "OK ann conveyancer" }
+
+    expect_one_too_many("ann")
+    expect hello("bob", "bob") == "OK bob conveyancer"
+    expect hello("eve", "eve") == "OK eve examiner"
+    expect send("bob", "LODGE b1 LOT1 caveat as purchaser") == "OK 1"
+    for n in 1..=8 { expect send("ann-{n}", "QUEUE LOT2") == "OK 0" }
+  })
+}
+
 // ## Limits on a connection
 
 // Listens on a connection, and expects the desk to close it within a second of `limit` from now.
