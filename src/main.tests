@@ -125,6 +125,94 @@ test "a user's ninth connection is refused, and everyone's others carry on" {
   })
 }
 
+// A user of each role, each with a second token.
+type Caller = ann | eve
+
+const spare_tokens = "ann 1 token-for-tests-ann-spare\neve 2 token-for-tests-eve-spare\n"
+
+type Ending = hang_up | reset | long_line | unfinished_line
+
+type Visit =
+  | sign_in(Caller, has_spare_token: Bool)
+  | leave(Caller, Ending, has_request_waiting: Bool)
+
+// The connections that are signed in, by the test's own count.
+type Callers { connections: List<(Caller, Text)> = [], opened: Int = 0 }
+
+fn Callers.count_of(self, caller: Caller) -> Int { @connections.count(it => it.0 == caller) }
+
+// Expects a HELLO to be accepted exactly when that user has fewer than 8 connections.
+fn Callers.sign_in(edit self, caller: Caller, has_spare_token: Bool = false) {
+  token_owner = "{caller.name}{if has_spare_token { "-spare" } else { "" }}"
+  if @count_of(caller) == 8 { return expect_one_too_many(token_owner) }
+
+  @opened += 1
+  connection = "connection-{@opened}"
+  expect hello(connection, token_owner).starts_with("OK {caller.name} ")
+  @connections.push((caller, connection))
+}
+
+// Expects the user to have room for just the rest of their 8.
+fn Callers.fill_up(edit self, caller: Caller) {
+  for _ in @count_of(caller)..=8 { @sign_in(caller) }
+}
+
+fn Callers.leave(edit self, caller: Caller, ending: Ending, has_request_waiting: Bool) {
+  index = @connections.find_where(it => it.0 == caller) else return
+  connection = copy @connections[index].1
+  if has_request_waiting {
+    // These take a sync each, and the second outlasts any of the endings.
+    set_disk_fault(:slow(20s))
+    request = if caller is :ann { "WITHDRAW 1\n" } else { "REGISTER 1\n" }
+    for _ in 0..2 { _ = write_bytes(connection, request, 50ms) }
+  }
+
+  end_connection(connection, ending)
+  if has_request_waiting {
+    @fill_up(caller)  // The connection still counts.
+    set_disk_fault(:ok)
+    wait(45s)
+  }
+
+  _ = @connections.remove(index)
+}
+
+fn end_connection(connection: Str, ending: Ending) {
+  match ending {
+    :hang_up => close(connection)
+    :reset => {
+      // Hanging up with a reply unread resets the connection.
+      _ = write_bytes(connection, "DANCE\n", 0s)
+      wait(21s)
+      close(connection)
+    }
+    :long_line => _ = write_bytes(connection, "x".repeat(3_000), 1s)
+    :unfinished_line => _ = write_bytes(connection, "QUEUE", 31s)
+  }
+
+  wait(100ms)
+}
+
+test "however users come and go, each has room for 8 connections and no more" (visits: [Visit; 6]) {
+  files: List<(Str, [u8])> = [("users", users_file + spare_tokens)]
+  scenarios.run(main, settings: arguments.words().list(), files: files, () => {
+    var callers = Callers {}
+    for caller in Caller.all {
+      for _ in 0..7 { callers.sign_in(caller) }
+    }
+
+    for visit in visits {
+      match visit {
+        :sign_in(caller, has_spare_token) => callers.sign_in(caller, has_spare_token)
+        :leave(caller, ending, is_waiting) => callers.leave(caller, ending, is_waiting)
+      }
+    }
+
+    for caller in Caller.all { callers.fill_up(caller) }
+    for (_, connection) in callers.connections { expect send(connection, "OPEN") == "OK 0" }
+  })
+}
+
 // ## Limits on a connection
 
 // Listens on a connection, and expects the desk to close it within a second of `limit` from now.
