@@ -1,7 +1,7 @@
 # Notes
 
 ## Open questions about the spec
-None.
+1. **Should connections that aren't signed in be limited too?** Here they aren't, since they have no user. A silent one gives way to a new client, but one that was refused and keeps sending takes up room for as long as 8 seconds. So a steady flood of those can still keep others out, and it needs no token. The alternative is a limit for each address, which firms behind one tunnel would share.
 
 ## Rules that must always hold
 1. Lodgement numbers go up by one with no gaps, in the order that the lodgements arrive.
@@ -12,10 +12,14 @@ None.
 6. A registration, rejection, withdrawal or lapse is final.
 7. Only examiners decide on dealings, and only its own lodger fixes a dealing or withdraws a caveat.
 8. Only its lodger and the examiners see a lodgement's reference, details and history. Anyone who has signed in may see the summary of an open one.
+9. No user ever has more signed-in connections than the limit, and nobody else's count against mine.
+10. A connection that has ended never uses up my allowance for good.
 
 ## Other rules
 - A request arrives when the desk reads the end of its line. It reads no further on a connection while 100 requests there are unanswered, or while the client isn't taking its replies.
-- A client that hangs up still counts towards the number of connections until its requests have been carried out.
+- The limit on a user's connections goes by name, whichever token or address is used, and is the same for both roles. The desk won't start with a limit under 1.
+- Nothing that's sent after a HELLO over that limit is carried out, and it doesn't count as a wrong token.
+- However a connection ends, it counts towards its user's limit until its requests have been carried out. One that hangs up also counts towards the desk's total until then. If a client vanishes without a word, its connection ends after the 30 minutes of silence.
 - A query gets `ERR try_later` if 1.5 MB of replies are already waiting for its connection, or 256 KB while memory is short. No other request is refused for that.
 - A caveat takes a number from the same series as dealings. Examiners can't register, requisition or reject one.
 - A caveat lapses at the end of the registry's term. Only a caveat can be withdrawn, and never a dealing.

@@ -10,6 +10,8 @@ Each line of the users file has a name, a role (1 for a conveyancer, 2 for an ex
 
 `--caveat-term 30d` sets how long new caveats stand, which is otherwise 90 days. There's no TLS, so put a tunnel in front of it on a network that you don't trust. Before you change to another build, stop the old one with SIGTERM, since a build won't replay another's log. After the first start, set `DATA_THERE=1`, or a mistyped `--data` starts an empty register that numbers from 1 again.
 
+A user may have 8 connections signed in at once, and `--connections-per-user N` sets another limit. In all, the desk has room for one connection for each 4 MB of the limit in `STET_MEMORY`, or of the machine's memory: 25 with `100M`, 256 with `1G` and 1,024 with `4G`. They also have to fit in three quarters of the process's file descriptors. When it's full, a new client gets `ERR try_later`. So keep N times the number of users below that room, with some to spare for connections that are signing in or closing.
+
 **Keep the machine's clock right, because the desk trusts it.** If it's set ahead, the next query or act lapses every caveat and rejects every requisitioned dealing that then looks overdue, and the dealings behind them can register. That's for good: putting the clock back undoes none of it.
 
 ## The protocol
@@ -17,7 +19,7 @@ A request is one line of UTF-8. A reply is `OK`, `OK value` or `ERR reason`, and
 
 | Request | From | What it does |
 |-|-|-|
-| `HELLO token` | anyone, first | Signs in. |
+| `HELLO token` | anyone, first | Signs in. If the user is at their limit, it gets `ERR too_many_connections` and the connection is closed. |
 | `LODGE reference parcel kind details` | conveyancer | Replies with the lodgement number. The kind is `transfer`, `mortgage`, `discharge`, `lease`, `other` or `caveat`. |
 | `FIX number correction` | its lodger | Answers a requisition before its deadline. The dealing is pending again, in its old place. |
 | `WITHDRAW number` | its lodger | Withdraws a caveat. |
@@ -60,6 +62,7 @@ These hold for the desk in memory, for any command or query that reaches it. A c
 
 These hold from a connection's sign-in until its request is left in the tray, where requests wait for the desk.
 - **Who may do what.** Only an examiner's REGISTER, REQUISITION or REJECT gets there, and only a conveyancer's LODGE, FIX or WITHDRAW. Nothing does before a sign-in, or in another user's name.
+- **Connections.** A connection is welcomed only once it has a place in its user's name. No user has more places than the limit, and one is refused exactly when that user's own places have reached it. A connection keeps its place until the tray is told that it has ended, and after that only while the tray still counts a request from it as waiting.
 - A command carries a time from the server's clock, and the caveat term that the server gave the connection.
 
 ## What's checked as it runs
@@ -71,6 +74,7 @@ A start stops if its snapshot has a dealing that was registered out of turn, or 
 - That a request's time is when it arrived, and that `--caveat-term` sets the term.
 - That what was confirmed survives kills, power cuts and disk faults. The proofs stop at the commands and rows that are handed to the library that saves them.
 - The limits on a connection: its timeouts, the size of a line, the number of unanswered requests and the size of its unsent replies. Also that hanging up doesn't get round them, and that bursts of queries fit in memory.
+- That the tray is told of every way that a connection ends and counts its waiting requests rightly, so that each place does come back. Also that `--connections-per-user` sets the limit, and that one user's leak leaves room for others.
 - That other accounts on the machine can't read the data files, and that details stay out of the server's log.
 
 A plain model of the spec is also compared with the desk, from the request's line to the reply's.

@@ -7,7 +7,7 @@ import server/listener
 import server/state_machine
 import ./desk { Command, Desk, Engine }
 import ./talk
-import ./tray { Tray }
+import ./tray { ConnectionLimit, Tray }
 import ./users { Users }
 
 // Requests have one way to the register, so none can skip the checks in `handle_connection`.
@@ -20,10 +20,11 @@ claim never uses state_machine.look_up
 type CaveatTerm = Duration where 1s <= it <= 876_000h, "has to be from a second to a century"
 
 data Options is cli.Cli {
-  listen: net.Address,               // where conveyancers and examiners connect
-  data: cli.File,                    // the folder that holds the register
-  users: cli.File,                   // the file of names, roles and tokens
-  caveat_term: CaveatTerm = 2_160h,  // how long a new caveat stands
+  listen: net.Address,                        // where conveyancers and examiners connect
+  data: cli.File,                             // the folder that holds the register
+  users: cli.File,                            // the file of names, roles and tokens
+  caveat_term: CaveatTerm = 2_160h,           // how long a new caveat stands
+  connections_per_user: ConnectionLimit = 8,  // how many one user may have signed in at once
 }
 
 fn serve(address: net.Address, known: Users, caveat_term: Duration) {
@@ -43,7 +44,7 @@ fn main() {
   system.private_file_modes()  // so that this machine's other users can't read the register
   options = cli.read<Options>("lodgement-desk")
   known = users.load(options.users.path())
-  with Engine = state_machine.new(), Tray = tray.new() {
+  with Engine = state_machine.new(), Tray = tray.new(options.connections_per_user) {
     state_machine.run(
       Engine,
       options.data.path(),

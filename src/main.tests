@@ -125,6 +125,68 @@ test "a user's ninth connection is refused, and everyone's others carry on" {
   })
 }
 
+// Starts the server with room for one connection for each user, and none signed in.
+fn with_one_each(scenario: fn()) {
+  settings = "{arguments} --connections-per-user 1"
+  files: List<(Str, [u8])> = [("users", users_file + "fay 2 token-for-tests-fay\n")]
+  scenarios.run(main, settings: settings.words().list(), files: files, scenario)
+}
+
+test "a HELLO over the limit does nothing, however often it's sent" {
+  with_one_each(() => {
+    expect hello("ann", "ann") == "OK ann conveyancer"
+    for _ in 0..50 { expect_one_too_many("ann") }
+
+    expect send("ann", "OPEN") == "OK 0"
+    end_connection("ann", :hang_up)
+    expect hello("ann", "ann") == "OK ann conveyancer"
+  })
+}
+
+test "a reset, a long line and 30 minutes of silence each give a connection's place back" {
+  with_one_each(() => {
+    expect hello("first", "eve") == "OK eve examiner"
+    end_connection("first", :reset)
+    expect hello("second", "eve") == "OK eve examiner"
+    end_connection("second", :long_line)
+    expect hello("third", "eve") == "OK eve examiner"
+    expect_closed_after("third", 30m)
+    expect hello("fourth", "eve") == "OK eve examiner"
+    expect_one_too_many("eve")
+    expect hello("fay", "fay") == "OK fay examiner"
+  })
+}
+
+test "a client that never reads its welcome or its replies gives its place back" {
+  with_one_each(() => {
+    (requests, hangs_up) = each(("", true), ("DANCE\n".repeat(10_000), false))
+    _ = write_bytes("first", "HELLO token-for-tests-ann\n{requests}", 0s)
+    if hangs_up { close("first") }
+    wait(3m)
+    expect hello("second", "ann") == "OK ann conveyancer"
+  })
+}
+
+test "when users sign in at the same time, each gets just their own limit" {
+  with_one_each(() => {
+    replies = simulate(only: [], () => {
+      tasks.map_index(6, i => hello("connection-{i}", if i % 2 == 0 { "ann" } else { "eve" }))
+    })
+
+    expect replies.sorted()
+      == List<Text>.filled(4, "ERR too_many_connections")
+        + ["OK ann conveyancer", "OK eve examiner"]
+  })
+}
+
+test "the desk won't start with a limit of under one connection, and says why" {
+  scenarios.run(main, autostart: false, files: [("users", users_file)], () => {
+    ended = run_command("{arguments} --connections-per-user {each(0, -1)}")
+    expect ended.exit_code == 2
+    expect ended.stderr.contains("--connections-per-user") and ended.stderr.contains("at least 1")
+  })
+}
+
 // A user of each role, each with a second token.
 type Caller = ann | eve
 

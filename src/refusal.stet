@@ -2,7 +2,8 @@
 pub type Refusal =
   | sign_in_first
   | bad_token
-  | try_later  // Too many wrong tokens, or no room for the request.
+  | try_later             // Too many wrong tokens, or no room for the request.
+  | too_many_connections  // The user already has as many as the limit.
   | unknown_command
   | bad_arguments
   | not_allowed     // It's for the other role.

@@ -3,7 +3,7 @@
 import net
 import server/listener
 import ./protocol
-import ./tray { Content, Seat }
+import ./tray { Content, Seat, Tray }
 import ./users { User, Users }
 
 const sign_in_timeout = 30s
@@ -38,6 +38,13 @@ pub fn handle_connection(
       and if content is :request(request) { protocol.is_stamped(request, arrived, caveat_term) }
   }
 
+  // **Connections.** Each counts once, against the user who signed in, before they're welcomed.
+  claim Tray.add_seat.calls.size <= 1
+  claim before protocol.welcome(user) { Tray.add_seat(user.name) returned some(_) }
+  claim before Tray.add_seat(name) {
+    any Users.sign_in(_, _, _) returned user { user.name == name }
+  }
+
   connection.mark_idle()  // A shutdown doesn't wait for a connection that is between requests.
   connection.idle_timeout = sign_in_timeout
   hello = connection.read_line(protocol.max_line_size)
@@ -45,10 +52,13 @@ pub fn handle_connection(
     return connection.send(protocol.reply(:refused(reason)))
   }
 
+  var seat = tray.take_seat(user.name) catch reason {
+    return connection.send(protocol.reply(:refused(reason)))
+  }
+
   connection.idle_timeout = options.idle_timeout
   connection.send(protocol.welcome(user))
 
-  var seat = tray.take_seat()
   serve_requests(edit connection, edit seat, user, caveat_term) catch reason {
     // A client that has gone keeps its place until its requests are done. Otherwise it could get
     // round `max_unanswered` by hanging up and calling again.

@@ -3,7 +3,6 @@
 import server/scenarios { close, set_disk_fault, wait, write_bytes }
 import server/state_machine
 import ./desk { Desk, Engine }
-import ./tray { Tray }
 
 with scenarios
 
@@ -23,7 +22,7 @@ fn serve_one_at_a_time(known: Users) {
 
 fn main() {
   known = users.load("users")
-  with Engine = state_machine.new(), Tray = tray.new() {
+  with Engine = state_machine.new(), Tray = tray.new(8) {
     state_machine.run(
       Engine,
       "data",

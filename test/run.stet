@@ -13,9 +13,11 @@ const lodgements_each = 2_000
 
 fn port() -> net.Port { settings.port("PORT") else panic("PORT isn't set") }
 
-fn start_server(folder: Str, memory: Setting) -> exec.Child {
+// The checks under load send all of their clients' requests as one user.
+fn start_server(folder: Str, memory: Setting, per_user: Int = client_count) -> exec.Child {
   program = Env.get("PROGRAM") else panic("PROGRAM isn't set")
-  arguments = "--listen 127.0.0.1:{port()} --users users --data {folder}"
+  arguments =
+    "--listen 127.0.0.1:{port()} --users users --data {folder} --connections-per-user {per_user}"
   start = exec.Start {
     output: :pipe,
     error: :inherit,
@@ -137,6 +139,22 @@ fn check_a_burst_for_a_long_history() {
   stop_server(server)
 }
 
+// This much memory has room for 25 connections in all.
+fn check_a_user_who_leaks_connections() {
+  server = start_server("leak", "100M", per_user: 8)
+  var leaked = List<net.Conn>()
+  for count in 1..=256 {
+    socket = net.connect("127.0.0.1", port())
+    socket.add("HELLO token-for-tests-ann\n".bytes)
+    expected = if count <= 8 { "OK ann conveyancer\n" } else { "ERR too_many_connections\n" }
+    check(socket.next()?.utf8_lossy() == expected, "a user gets 8 connections")
+    leaked.push(socket)
+  }
+
+  check(exchange("eve", ["OPEN"]) == ["OK 0"], "another user can still sign in")
+  stop_server(server)
+}
+
 fn check_files_are_private(folder: Path) {
   names = io.list_names(folder)
   check(not names.is_empty(), "the register is in its folder")
@@ -152,4 +170,5 @@ fn main() {
   check_files_are_private("busy")
   check_a_full_register()
   check_a_burst_for_a_long_history()
+  check_a_user_who_leaks_connections()
 }
