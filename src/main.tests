@@ -578,6 +578,49 @@ test "a reply that's owed to a client who has gone isn't sent to the next one" {
   })
 }
 
+// ## An examiner's own lodgements
+
+fn restart_with_ann_as_an_examiner() {
+  send_sigterm()
+  scenarios.write_file("users", users_file.replace("ann 1", "ann 2"))
+  start([])
+  for name in everyone {
+    close(name)
+    expect hello(name, name).starts_with("OK {name} ")
+  }
+}
+
+test "an examiner can't decide on their own dealing, which keeps its place for another" {
+  with_server(() => {
+    expect send("ann", "LODGE a1 LOT1 transfer to Cy") == "OK 1"
+    expect send("bob", "LODGE b1 LOT1 mortgage to the bank") == "OK 2"
+    restart_with_ann_as_an_examiner()
+    for decision in ["REGISTER 1", "REJECT 1 no", "REQUISITION 1 {after(day)} no witness"] {
+      expect send("ann", decision) == "ERR own_lodgement"
+    }
+
+    expect show("ann", 1) == ["1 LOT1 transfer ann pending", "ann lodged a1 to Cy"]
+    expect send("ann", "OPEN") == "OK 2\n1 LOT1 transfer ann pending\n2 LOT1 mortgage bob pending"
+    expect send("ann", "REGISTER 2") == "ERR out_of_turn"
+    expect send("eve", "REGISTER 1") == "OK"
+    expect send("ann", "REGISTER 2") == "OK"
+    expect send("ann", "REGISTER 1") == "ERR own_lodgement"
+    expect send("ann", "REGISTER 3") == "ERR not_found"
+  })
+}
+
+test "an examiner's own caveat still stands, and nobody can end it" {
+  with_server(() => {
+    expect send("ann", "LODGE a1 LOT2 caveat as purchaser") == "OK 1"
+    expect send("bob", "LODGE b1 LOT2 lease to Di") == "OK 2"
+    restart_with_ann_as_an_examiner()
+    expect send("ann", "REJECT 1 no") == "ERR own_lodgement"
+    expect send("ann", "WITHDRAW 1") == "ERR not_allowed"
+    expect send("eve", "REJECT 1 no") == "ERR not_a_dealing"
+    expect send("eve", "REGISTER 2") == "ERR caveated"
+  })
+}
+
 // ## Caveats
 
 test "a caveat blocks later dealings on its parcel until its lodger withdraws it" {
