@@ -13,7 +13,7 @@ import ./refusal { Refusal }
 import ./register { Register }
 import ./rules {
   Scope, has_nothing_overdue, has_same_reference, is_aged, is_allowed, is_carried_out,
-  is_newly_lodged, is_page, is_reference_free,
+  is_newly_lodged, is_own_decision, is_page, is_reference_free,
 }
 import ./users { Role, User }
 
@@ -234,6 +234,19 @@ pub fn Desk.execute(edit self, command: Command) -> Answer fails Refusal {
       } else {
         is_aged(entry, @register.lodgements[index], act.at)
       }
+    }
+  }
+
+  // **Own lodgements.** A lodger's decision on one is refused for that reason, before any other.
+  claim if command is :act(number, act) and before.get(number - 1) is some(entry) {
+    if is_own_decision(entry, act) { fails :own_lodgement }
+  }
+
+  // Whatever the command is, no history gains a decision by its own lodger. This isn't a claim of
+  // `Lodgement`, since a register that already has such a decision has to open.
+  claim every index, entry in before {
+    every place, act in @register.lodgements[index].history {
+      place < entry.history.size or not is_own_decision(entry, act)
     }
   }
 

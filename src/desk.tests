@@ -10,6 +10,7 @@ const term_seconds = 3
 
 // With so few of each, random steps often meet.
 type Lodger = ann | bob
+type Examiner = eve | ann  // Ann's role can change between any two steps.
 type Lot = lot1 | lot2
 type Pick = Int where 1 <= it <= 6
 type Seconds = Int where -1 <= it <= 2
@@ -17,9 +18,9 @@ type Seconds = Int where -1 <= it <= 2
 type Step =
   | lodge(Lodger, Lot, is_caveat: Bool)
   | lodge_again(Pick)
-  | register(Pick)
-  | reject(Pick)
-  | requisition(Pick, Seconds)
+  | register(Examiner, Pick)
+  | reject(Examiner, Pick)
+  | requisition(Examiner, Pick, Seconds)
   | fix(Lodger, Pick)
   | withdraw(Lodger, Pick)
   | move_clock(Seconds)
@@ -66,6 +67,10 @@ fn Model.change(edit self, number: Int, from: Str, to: Str, due: Int? = none) ->
   true
 }
 
+fn Model.is_own(self, examiner: Examiner, number: Int) -> Bool {
+  @entries.get(number - 1) is some(entry) and entry.lodger.name == examiner.name
+}
+
 fn Model.register(edit self, number: Int) -> Bool {
   @end_overdue()
   lot = @entries.get(number - 1)?.lot else return false
@@ -103,8 +108,8 @@ fn Model.listing(self, is_wanted: fn(Entry) -> Bool) -> Text {
 // ## The real desk
 
 // Runs a line as the tray and the engine would.
-fn Desk.send(edit self, name: Str, line: Str, second: Int) -> Text {
-  user = User { name, role: if name == "eve" { :examiner } else { :conveyancer } }
+fn Desk.send(edit self, name: Str, line: Str, second: Int, is_examiner: Bool = false) -> Text {
+  user = User { name, role: if is_examiner or name == "eve" { :examiner } else { :conveyancer } }
   now = moment(second)
   outcome: protocol.Outcome = match protocol.parse(line, user, now, term_seconds * 1s) {
     :execute(command) => protocol.Outcome.answered(@execute(command)) catch reason {
@@ -117,6 +122,18 @@ fn Desk.send(edit self, name: Str, line: Str, second: Int) -> Text {
   }
 
   protocol.reply(outcome)
+}
+
+fn Desk.decide(edit self, step: Step, now: Int) -> Text {
+  (examiner, line) = match step {
+    :register(examiner, number) => (examiner, "REGISTER {number}")
+    :reject(examiner, number) => (examiner, "REJECT {number} forged")
+    :requisition(examiner, number, seconds) =>
+      (examiner, "REQUISITION {number} {time.format(moment(now + seconds))} unsigned")
+    else => panic("the step isn't a decision")
+  }
+
+  @send(examiner.name, line, now, is_examiner: true)
 }
 
 fn Desk.reloaded(edit self) -> Desk {
@@ -155,13 +172,15 @@ fn expect_lodged(edit real: Desk, model: Model, number: Int) {
 fn take_step(edit real: Desk, edit model: Model, step: Step) {
   now = model.now
   (reply, is_allowed) = match step {
-    :register(number) => (real.send("eve", "REGISTER {number}", now), model.register(number))
-    :reject(number) =>
-      (real.send("eve", "REJECT {number} forged", now), model.change(number, "pending", "rejected"))
-    :requisition(number, seconds) => (
-      real.send("eve", "REQUISITION {number} {time.format(moment(now + seconds))} unsigned", now),
-      model.requisition(number, seconds),
-    )
+    :register(examiner, number) | :reject(examiner, number) | :requisition(examiner, number, _)
+        if model.is_own(examiner, number) => {
+      model.end_overdue()
+      expect real.decide(step, now) == "ERR own_lodgement\n"
+      return
+    }
+    :register(_, number) => (real.decide(step, now), model.register(number))
+    :reject(_, number) => (real.decide(step, now), model.change(number, "pending", "rejected"))
+    :requisition(_, number, seconds) => (real.decide(step, now), model.requisition(number, seconds))
     :fix(lodger, number) => (
       real.send(lodger.name, "FIX {number} signed", now),
       model.change_own(lodger, number, "requisitioned", "pending"),
@@ -206,11 +225,12 @@ test "the desk agrees with a plain model" (first: [(Lodger, Lot, Bool); 4], step
 
 test "the desk agrees with the model on every short history of one parcel" {
   steps: List<Step> = [
-    :register(1),
-    :register(3),
-    :reject(1),
-    :requisition(1, 1),
-    :requisition(3, 2),
+    :register(:eve, 1),
+    :register(:ann, 1),
+    :register(:eve, 3),
+    :reject(:eve, 1),
+    :requisition(:eve, 1, 1),
+    :requisition(:eve, 3, 2),
     :fix(:ann, 1),
     :withdraw(:bob, 2),
     :move_clock(1),

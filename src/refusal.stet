@@ -10,6 +10,7 @@ pub type Refusal =
   | reference_used  // The lodger has given it to a different lodgement.
   | not_found
   | not_yours      // Another conveyancer lodged it.
+  | own_lodgement  // The examiner lodged it.
   | closed         // It has left the queue for good.
   | out_of_turn    // An earlier dealing on the parcel is still open.
   | caveated       // An earlier caveat on the parcel still stands.

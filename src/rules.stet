@@ -59,15 +59,19 @@ pub spec fn is_allowed(lodgements: [Lodgement], number: Int, act: Act) -> Bool {
   entry = lodgements.get(number - 1) else return false
   is_by_lodger = act.user == entry.application.lodger
   match (entry.status, act.action) {
-    (:pending, :register) => every index in 0..number - 1 {
+    (:pending, :register) => not is_by_lodger and every index in 0..number - 1 {
       not holds_up(lodgements[index], entry, act.at)
     }
-    (:pending, :reject(_)) => true
-    (:pending, :requisition(deadline, _)) => act.at < deadline <= act.at + 366 * 24h
+    (:pending, :reject(_)) => not is_by_lodger
+    (:pending, :requisition(deadline, _)) => not is_by_lodger and act.at < deadline <= act.at + 366 * 24h
     (:requisitioned(deadline), :fix(_)) => is_by_lodger and act.at < deadline
     (:standing(until), :withdraw) => is_by_lodger and act.at < until
     else => false
   }
+}
+
+pub spec fn is_own_decision(entry: Lodgement, act: Act) -> Bool {
+  act.user == entry.application.lodger and act.action is :register | :reject(_) | :requisition(_, _)
 }
 
 spec fn holds_up(earlier: Lodgement, later: Lodgement, now: Moment) -> Bool {
