@@ -12,8 +12,9 @@
 6. A registration, rejection, withdrawal or lapse is final.
 7. Only examiners decide on dealings, and only its own lodger fixes a dealing or withdraws a caveat.
 8. Only its lodger and the examiners see a lodgement's reference, details and history. Anyone who has signed in may see the summary of an open one.
-9. No user ever has more signed-in connections than the limit, and nobody else's count against mine.
-10. A connection that has ended never uses up my allowance for good.
+9. Nobody registers, requisitions or rejects a dealing that they lodged.
+10. No user ever has more signed-in connections than the limit, and nobody else's count against mine.
+11. A connection that has ended never uses up my allowance for good.
 
 ## Other rules
 - A request arrives when the desk reads the end of its line. It reads no further on a connection while 100 requests there are unanswered, or while the client isn't taking its replies.
@@ -36,5 +37,7 @@
 - A reference belongs to one lodger for good. Using it for a different lodgement gets `ERR reference_used`.
 - There's no quota on lodgements or histories. One conveyancer can fill the register, and SHOW sends a history whole.
 - Nobody has both roles. The users file is read at each start.
+- A REGISTER, REQUISITION or REJECT from an examiner with the lodger's name gets `ERR own_lodgement`, before any reason that depends on the lodgement's kind, status or place, and before `bad_deadline`. The dealing keeps its place for any other examiner, and its lodger still sees it as an examiner does.
+- Such a decision that an earlier build accepted stays final, and a register that has one still opens.
 - If a lodger is removed or changes role, nobody acts for them. Their caveats and requisitions run their time.
 - A connection is closed after a failed sign-in, a line of over 2,048 bytes, 30 seconds of silence before HELLO, or 30 minutes after it. A line that has been started has to be finished within 30 seconds.

@@ -30,6 +30,8 @@ A request is one line of UTF-8. A reply is `OK`, `OK value` or `ERR reason`, and
 | `OPEN [after]` | either | Lists your open lodgements, or for an examiner everyone's. |
 | `SHOW number` | its lodger, examiner | Lists a lodgement's summary, and then its history as `time user event`. |
 
+An examiner who lodged something while they were a conveyancer can't decide on it. That gets `ERR own_lodgement`, and the dealing waits in its place for another examiner.
+
 A summary is `number parcel kind lodger status`. A dealing is `pending`, `requisitioned DEADLINE`, `registered` or `rejected`, and a caveat is `standing UNTIL`, `withdrawn` or `lapsed`. QUEUE and OPEN give 100 summaries at a time, so pass the last number as `after` for more.
 
 References and parcels are up to 64 letters, digits and `-/._`, and a parcel's case is ignored. Free text is up to 1,000 bytes, with no control characters.
@@ -50,7 +52,8 @@ After `ERR uncertain`, or no reply, a request may or may not have taken effect. 
 These hold for the desk in memory, for any command or query that reaches it. A command that gets `ERR try_later`, as a timely FIX does while the disk is full, counts as never sent. The claims are on `Desk`, `Desk.execute` and `Desk.look_up`, which the server runs, and src/rules.stet has most of their terms.
 - **Numbers.** A lodgement with a new reference is accepted, gets the next number and is kept as it was sent.
 - **Never twice.** Sent again, it gets its first number and changes nothing, even once it's closed. A different lodgement with that lodger's reference is refused.
-- **Priority.** No dealing is registered while an earlier dealing on its parcel is pending or can still be fixed, or an earlier caveat stands. A pending dealing with none of those ahead of it can always be registered.
+- **Priority.** No dealing is registered while an earlier dealing on its parcel is pending or can still be fixed, or an earlier caveat stands. A pending dealing with none of those ahead of it can always be registered, by any examiner but its lodger.
+- **Own lodgements.** A REGISTER, REQUISITION or REJECT in the lodger's name is refused as `own_lodgement`, whatever the lodgement's kind or status. No command adds such a decision to a history.
 - **Caveats.** A new one stands for the term that it was given, unless its lodger withdraws it, which they can until then.
 - **Requisitions.** A fix is accepted exactly when it's from the lodger and before the deadline, and the dealing is then pending in its old place. Nothing else changes it before the deadline.
 - **Deadlines.** An act, or the expiry that's sent ahead of a query, first rejects every dealing that wasn't fixed in time and lapses every caveat whose term has ended. Neither happens early.
@@ -75,6 +78,7 @@ A start stops if its snapshot has a dealing that was registered out of turn, or 
 - That what was confirmed survives kills, power cuts and disk faults. The proofs stop at the commands and rows that are handed to the library that saves them.
 - The limits on a connection: its timeouts, the size of a line, the number of unanswered requests and the size of its unsent replies. Also that hanging up doesn't get round them, and that bursts of queries fit in memory.
 - That the tray is told of every way that a connection ends and counts its waiting requests rightly, so that each place does come back. Also that `--connections-per-user` sets the limit, and that one user's leak leaves room for others.
+- That a register still opens if an earlier build let someone decide on their own dealing.
 - That other accounts on the machine can't read the data files, and that details stay out of the server's log.
 
 A plain model of the spec is also compared with the desk, from the request's line to the reply's.

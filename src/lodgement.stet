@@ -111,8 +111,11 @@ pub fn Lodgement.new(
 
 // Returns the status that an act would lead to, or fails if it isn't allowed.
 pub fn Lodgement.status_after(self, act: Act) -> Status fails Refusal {
-  if act.action is :fix(_) | :withdraw and act.user != @application.lodger {
-    fail Refusal.not_yours
+  is_by_lodger = act.user == @application.lodger
+  match act.action {
+    :fix(_) | :withdraw => if not is_by_lodger { fail Refusal.not_yours }
+    :register | :reject(_) | :requisition(_, _) => if is_by_lodger { fail Refusal.own_lodgement }
+    :expire => {}
   }
 
   match @status {

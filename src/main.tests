@@ -1,4 +1,5 @@
 // These tests run the real main on a simulated network, disk and clock.
+import codec
 import concurrency_check { Timing }
 import tasks
 import time
@@ -618,6 +619,34 @@ test "an examiner's own caveat still stands, and nobody can end it" {
     expect send("ann", "WITHDRAW 1") == "ERR not_allowed"
     expect send("eve", "REJECT 1 no") == "ERR not_a_dealing"
     expect send("eve", "REGISTER 2") == "ERR caveated"
+  })
+}
+
+// The data folder that an earlier build left at SIGTERM, after ann had lodged a transfer and then
+// registered it herself.
+fn write_an_earlier_register() {
+  hex = [
+    "0a".repeat(46),
+    "33353530303432303333202333203137300a0a31323430353133343431203020528402bdaecba4cd7ed0",
+    "85503b1ba9c2aab1b896d7c0039d42613145746f204379444c4f543143616e6ea1038a3ead429bea4361",
+    "6e6e1e648504bf796406c0a85cc088891e985b04bf7964060a0a323138343231333439362031200a",
+  ]
+  snapshot = codec.from_hex(hex.join("")) else panic("it's hex")
+  scenarios.write_file("data/state_machine.0", snapshot)
+  scenarios.write_file("data/state_machine.1", "\n{"-".repeat(62)}\n")
+}
+
+test "a register opens with a decision that its own lodger made earlier, which stays final" {
+  scenarios.run(main, autostart: false, files: [("users", users_file)], () => {
+    write_an_earlier_register()
+    start(arguments.words().map(word => word))
+    sign_everyone_in()
+    expect show("eve", 1)
+      == ["1 LOT1 transfer ann registered", "ann lodged a1 to Cy", "ann registered"]
+    expect send("bob", "LODGE b1 LOT1 lease to Di") == "OK 2"
+    restart(each(Stop.all))
+    expect send("eve", "REJECT 1 registered by its lodger") == "ERR closed"
+    expect send("eve", "REGISTER 2") == "OK"
   })
 }
 

@@ -95,11 +95,13 @@ pub fn Register.add(edit self, take entry: Lodgement) -> Number {
 
 // Carries out an act on a lodgement. Nothing else changes one.
 pub fn Register.apply(edit self, number: Number, act: Act) fails Refusal {
-  // A pending dealing can always register once its turn has come, and not before.
+  // A pending dealing can always register once its turn has come, and not before, unless the act
+  // is its own lodger's.
   claim if act.action is :register {
     succeeds
       == (number <= old @lodgements.size
         and (old @lodgements)[number - 1].status is :pending
+        and (old @lodgements)[number - 1].application.lodger != act.user
         and has_nothing_ahead(old @lodgements, number - 1))
   }
 

@@ -59,11 +59,11 @@ pub spec fn is_allowed(lodgements: [Lodgement], number: Int, act: Act) -> Bool {
   entry = lodgements.get(number - 1) else return false
   is_by_lodger = act.user == entry.application.lodger
   match (entry.status, act.action) {
-    (:pending, :register) => not is_by_lodger and every index in 0..number - 1 {
-      not holds_up(lodgements[index], entry, act.at)
-    }
+    (:pending, :register) => not is_by_lodger
+      and every index in 0..number - 1 { not holds_up(lodgements[index], entry, act.at) }
     (:pending, :reject(_)) => not is_by_lodger
-    (:pending, :requisition(deadline, _)) => not is_by_lodger and act.at < deadline <= act.at + 366 * 24h
+    (:pending, :requisition(deadline, _)) =>
+      not is_by_lodger and act.at < deadline <= act.at + 366 * 24h
     (:requisitioned(deadline), :fix(_)) => is_by_lodger and act.at < deadline
     (:standing(until), :withdraw) => is_by_lodger and act.at < until
     else => false

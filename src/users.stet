@@ -14,7 +14,7 @@ pub data User { name: Text, role: Role }
 
 pub type Users { tokens: config.Tokens, roles: Map<Text, Role> }
 
-// Each name needs exactly one role, so that nobody can both lodge and examine.
+// Each name needs exactly one role, so that nobody can lodge and examine at the same time.
 pub fn load(file: Path) -> Users {
   tokens = config.tokens_from_file(file)
   var roles = Map<Text, Role>()
