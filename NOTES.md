@@ -1,7 +1,7 @@
 # Notes
 
 ## Open questions about the spec
-1. **Should connections that aren't signed in be limited too?** Here they aren't, since they have no user. A silent one gives way to a new client, but one that was refused and keeps sending takes up room for as long as 8 seconds. So a steady flood of those can still keep others out, and it needs no token. The alternative is a limit for each address, which firms behind one tunnel would share.
+None.
 
 ## Rules that must always hold
 1. Lodgement numbers go up by one with no gaps, in the order that the lodgements arrive.
@@ -15,10 +15,14 @@
 9. Nobody registers, requisitions or rejects a dealing that they lodged.
 10. No user ever has more signed-in connections than the limit, and nobody else's count against mine.
 11. A connection that has ended never uses up my allowance for good.
+12. My settlement's dealings always have the same status. Nobody ever sees some of them registered or rejected and others not, even after a crash.
+13. A settlement is lodged whole or not at all, never twice, and with nothing numbered between its dealings.
+14. A settlement never overtakes an earlier open dealing or caveat on any of its parcels, and no later dealing there overtakes it.
 
 ## Other rules
 - A request arrives when the desk reads the end of its line. It reads no further on a connection while 100 requests there are unanswered, or while the client isn't taking its replies.
 - The limit on a user's connections goes by name, whichever token or address is used, and is the same for both roles. The desk won't start with a limit under 1.
+- Connections that haven't signed in have no limit. A silent one gives way to a new client, but one that was refused and keeps sending takes up room for as long as 8 seconds, so a flood of them can keep users out.
 - Nothing that's sent after a HELLO over that limit is carried out, and it doesn't count as a wrong token.
 - However a connection ends, it counts towards its user's limit until its requests have been carried out. One that hangs up also counts towards the desk's total until then. If a client vanishes without a word, its connection ends after the 30 minutes of silence.
 - A query gets `ERR try_later` if 1.5 MB of replies are already waiting for its connection, or 256 KB while memory is short. No other request is refused for that.
@@ -34,7 +38,11 @@
 - A fix is added to the history, and doesn't replace the details that were lodged.
 - An expiry is recorded by the first query or act that follows it, in the history of its lodgement as `- expired`. Putting the clock back doesn't undo one that's recorded. While the disk is full, a query may still show an overdue lodgement as open.
 - The desk has no list of parcels or owners, and takes any well-formed parcel name. Judging a dealing is the examiner's job.
-- A reference belongs to one lodger for good. Using it for a different lodgement gets `ERR reference_used`.
+- A reference belongs to one lodger for good, and names one lodgement or one whole settlement. Using it for anything else gets `ERR reference_used`, even for a LODGE of one of that settlement's dealings.
+- A settlement that's sent again is the same one if it has the same dealings in the same order. A parcel's case and the spaces around a `|` don't count.
+- A settlement that's held up on one parcel keeps its place on all of them. So a caveat on one can delay later dealings on the others.
+- A held-up settlement's REGISTER gets `ERR caveated` or `ERR out_of_turn` by what's at the front of the queue of its lowest-numbered dealing that's held up, whichever number was sent. Its own dealings never hold each other up.
+- AHEAD lists only what's on the parcels of that dealing or settlement, and not what those lodgements are waiting for in turn. A dealing under requisition is listed what's ahead of it too.
 - There's no quota on lodgements or histories. One conveyancer can fill the register, and SHOW sends a history whole.
 - Nobody has both roles. The users file is read at each start.
 - A REGISTER, REQUISITION or REJECT from an examiner with the lodger's name gets `ERR own_lodgement`, before any reason that depends on the lodgement's kind, status or place, and before `bad_deadline`. The dealing keeps its place for any other examiner, and its lodger still sees it as an examiner does.
