@@ -12,6 +12,8 @@ Each line of the users file has a name, a role (1 for a conveyancer, 2 for an ex
 
 A user may have 8 connections signed in at once, and `--connections-per-user N` sets another limit. In all, the desk has room for one connection for each 4 MB of the limit in `STET_MEMORY`, or of the machine's memory: 25 with `100M`, 256 with `1G` and 1,024 with `4G`. They also have to fit in three quarters of the process's file descriptors. When it's full, a new client gets `ERR try_later`. So keep N times the number of users below that room, with some to spare for connections that are signing in or closing.
 
+**Open the port only to firms that you know.** Connections that haven't signed in have no limit, so a flood of them can keep users out, and it needs no token.
+
 **Keep the machine's clock right, because the desk trusts it.** If it's set ahead, the next query or act lapses every caveat and rejects every requisitioned dealing that then looks overdue, and the dealings behind them can register. That's for good: putting the clock back undoes none of it.
 
 ## The protocol
