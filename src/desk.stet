@@ -5,15 +5,18 @@ part privacy
 import bytes { Bytes }
 import sorted
 import server/state_machine
-import ./lodgement { Act, Application, Kind, Lodgement, Number, Parcel, Reference, Status }
+import ./lodgement {
+  Act, Application, Kind, Lodgement, Number, Parcel, Reference, Settlement, Span, Status,
+}
 import ./open_index { OpenIndex }
 import ./paging { is_on_or_past, is_ordered_page }
 import ./protocol { may_send }
 import ./refusal { Refusal }
 import ./register { Register }
 import ./rules {
-  Scope, has_nothing_overdue, has_same_reference, is_aged, is_allowed, is_carried_out,
-  is_newly_lodged, is_own_decision, is_page, is_reference_free,
+  Scope, first_number, goes_with, has_nothing_overdue, has_reference, has_same_reference,
+  has_whole_settlements, is_aged, is_allowed, is_carried_out, is_kept_at, is_newly_lodged,
+  is_newly_settled, is_own_decision, is_page, is_reference_free,
 }
 import ./users { Role, User }
 
@@ -23,6 +26,7 @@ pub shared port Engine = state_machine.Machine<Desk, Command, Query, Answer, Ref
 
 pub type Command =
   | lodge(Application, at: Moment, caveat_term: Duration)
+  | settle(Settlement, at: Moment)
   | act(Number, Act)
   | expire(now: Moment)  // It goes before each query, since a query can't change the state.
 
@@ -31,7 +35,7 @@ pub Command is Bytes
 // The role that may give a command, or none if only the desk may.
 pub fn Command.role(self) -> Role? {
   match self {
-    :lodge(_, _, _) => :conveyancer
+    :lodge(_, _, _) | :settle(_, _) => :conveyancer
     :act(_, act) => match act.action {
       :register | :reject(_) | :requisition(_, _) => :examiner
       :fix(_) | :withdraw => :conveyancer
@@ -42,9 +46,9 @@ pub fn Command.role(self) -> Role? {
 }
 
 // Only new lodgements are refused when memory is short, so that nobody misses a deadline for that.
-pub fn Command.may_grow(self) -> Bool { self is :lodge(_, _, _) }
+pub fn Command.may_grow(self) -> Bool { self is :lodge(_, _, _) | :settle(_, _) }
 
-pub type Answer = lodged(Number) | done
+pub type Answer = lodged(Number) | settled(Span) | done
 
 // A listing has the first `page_size` lodgements whose numbers are greater than `after`.
 pub type Query =
@@ -62,26 +66,35 @@ pub type Desk {
   by_reference: Map<(Text, Reference), Number> = Map(),  // Each lodger has their own references.
   open: OpenIndex = OpenIndex.new(),
   snapshot: Snapshot? = none,
+  restoring: List<Lodgement> = [],  // A settlement's rows wait here until its last has been read.
 }
-  // **Never twice.** No two lodgements have the same lodger and reference.
+  // **Never twice.** No two lodgements have the same lodger and reference, unless they're dealings
+  // of one settlement.
   claim every later, entry in @register.lodgements {
     every earlier in 0..later {
       not has_same_reference(@register.lodgements[earlier].application, entry.application)
+        or goes_with(entry, later + 1, earlier + 1)
     }
   }
+
+  // **Settlements.** Each is there whole, with nothing numbered between its dealings.
+  claim has_whole_settlements(@register.lodgements)
 
   // **Finality.** No lodgement is lost, renumbered or reworded, and a closed one never changes.
   claim every method {
     @register.lodgements.size >= old @register.lodgements.size
       and every index, entry in old @register.lodgements {
         @register.lodgements[index].application == entry.application
+          and @register.lodgements[index].settlement == entry.settlement
           and (entry.status.is_open() or @register.lodgements[index] == entry)
       }
   }
 
-  // `by_reference` has every lodgement, open or closed, and nothing else.
+  // `by_reference` has every lodgement, open or closed, and nothing else. It has a settlement by
+  // its first number.
   claim every index, entry in @register.lodgements {
-    @by_reference.get((entry.application.lodger, entry.application.reference)) == index + 1
+    @by_reference.get((entry.application.lodger, entry.application.reference)) is some(number)
+      and number == first_number(entry, index + 1)
   }
   claim every key, number in @by_reference {
     @register.lodgements.get(number - 1) is some(entry)
@@ -165,10 +178,31 @@ pub Desk is state_machine.InRows {
   }
 
   fn restore(edit self, row: Lodgement) {
-    claim @register.lodgements == old @register.lodgements + [row]
+    claim @register.lodgements + @restoring == old @register.lodgements + old @restoring + [row]
 
-    _ = @add(row)
+    // A row only waits while its settlement has more to come.
+    claim @restoring.is_empty()
+      or (row.settlement is some(span) and @register.lodgements.size + @restoring.size < span.last)
+
+    first = @register.lodgements.size + 1
+    @restoring.push(row)
+    if row.settlement is some(span) and first + @restoring.size <= span.last { return }
+
+    entries = replace(edit @restoring, [])
+    if not is_whole(entries, first) { panic("a snapshot has a settlement that isn't whole") }
+    _ = @add(entries)
   }
+}
+
+// Whether these are a single lodgement or one whole settlement, if they're numbered from `first`.
+fn is_whole(entries: [Lodgement], first: Int) -> Bool {
+  head = entries.first() else return false
+  span = head.settlement else return entries.size == 1
+  span.first == first and span.size() == entries.size and entries.all(entry => {
+    entry.settlement == span
+      and entry.application.lodger == head.application.lodger
+      and entry.application.reference == head.application.reference
+  })
 }
 
 // Keeps an `:expire` that has nothing to do out of the log, so that most queries write nothing.
@@ -193,7 +227,7 @@ pub fn Desk.execute(edit self, command: Command) -> Answer fails Refusal {
   // It's kept as it was sent. A dealing starts as pending, and a caveat stands for the term it was
   // given.
   claim if command is :lodge(application, at, caveat_term)
-      and is_reference_free(before, application) {
+      and is_reference_free(before, application.lodger, application.reference) {
     succeeds
       and result is :lodged(number)
       and number == before.size + 1
@@ -208,8 +242,38 @@ pub fn Desk.execute(edit self, command: Command) -> Answer fails Refusal {
     every index, entry in before {
       if has_same_reference(entry.application, application) {
         @register.lodgements == before
-          and if entry.application == application {
+          and if entry.application == application and entry.settlement is none {
             succeeds and result is :lodged(number) and number == index + 1
+          } else {
+            fails :reference_used
+          }
+      }
+    }
+  }
+
+  // **Settlements.** A new one is always accepted, and changes no other lodgement. Its dealings get
+  // the next numbers in the order that they were written, and start as pending.
+  claim if command is :settle(settlement, at)
+      and is_reference_free(before, settlement.lodger, settlement.reference) {
+    succeeds
+      and result is :settled(span)
+      and span.first == before.size + 1
+      and span.last == @register.lodgements.size
+      and before.is_prefix_of(@register.lodgements)
+      and is_kept_at(@register.lodgements, span, settlement)
+      and every index in before.size..span.last {
+        is_newly_settled(@register.lodgements[index], span, at)
+      }
+  }
+
+  // Sent again, it gets its first numbers, whatever has become of it since. It's refused if its
+  // reference was given to anything else. Neither changes anything.
+  claim if command is :settle(settlement, _) {
+    every entry in before {
+      if has_reference(entry, settlement.lodger, settlement.reference) {
+        @register.lodgements == before
+          and if entry.settlement is some(span) and is_kept_at(before, span, settlement) {
+            succeeds and result == :settled(span)
           } else {
             fails :reference_used
           }
@@ -270,6 +334,7 @@ pub fn Desk.execute(edit self, command: Command) -> Answer fails Refusal {
     :lodge(application, at, caveat_term) => {
       return :lodged(@lodge(Lodgement(application, at, caveat_term)))
     }
+    :settle(settlement, at) => return :settled(@settle(settlement, at))
     :act(number, act) => {
       @expire(act.at)
       @apply(number, act)
@@ -283,20 +348,52 @@ pub fn Desk.execute(edit self, command: Command) -> Answer fails Refusal {
 // An application that's sent again gets the number that it got the first time.
 inline fn Desk.lodge(edit self, take entry: Lodgement) -> Number {
   number = @by_reference.get((entry.application.lodger, entry.application.reference))
-    else return @add(entry)
-  if @entry(number).application != entry.application { fail Refusal.reference_used }
+    else return @add([entry])
+  earlier = @entry(number)
+  if earlier.application != entry.application or earlier.settlement is not none {
+    fail Refusal.reference_used
+  }
+
   number
 }
 
-fn Desk.add(edit self, take entry: Lodgement) -> Number {
-  key = (entry.application.lodger, entry.application.reference)
-  number = @register.add(entry)
-  if @by_reference.put(key, number) is not none {
+// A settlement that's sent again gets the numbers that it got the first time.
+fn Desk.settle(edit self, settlement: Settlement, at: Moment) -> Span {
+  if @by_reference.get((settlement.lodger, settlement.reference)) is some(number) {
+    span = @entry(number).settlement else fail Refusal.reference_used
+    if not @has_at(span, settlement) { fail Refusal.reference_used }
+    return span
+  }
+
+  count = @register.lodgements.size
+  span = Span { first: count + 1, last: count + settlement.dealings.size }
+  _ = @add(settlement.lodgements(span, at))
+  span
+}
+
+// Whether the lodgements with these numbers are just this settlement's dealings, in its order.
+fn Desk.has_at(self, span: Span, settlement: Settlement) -> Bool {
+  span.size() == settlement.dealings.size and every index in 0..span.size() {
+    @entry(span.first + index).application == settlement.application(index)
+  }
+}
+
+// Adds a single lodgement or a settlement's dealings, and returns the first one's number.
+fn Desk.add(edit self, take entries: List<Lodgement>) -> Number {
+  proved require is_whole(entries, @register.lodgements.size + 1)
+
+  first = @register.lodgements.size + 1
+  key = (entries[0].application.lodger, entries[0].application.reference)
+  if @by_reference.put(key, first) is not none {
     panic("a snapshot has a reference that was lodged twice")
   }
 
-  @open.add(number, @register.lodgements[number - 1])
-  number
+  for entry in take entries {
+    number = @register.add(entry)
+    @open.add(number, @register.lodgements[number - 1])
+  }
+
+  first
 }
 
 fn Desk.apply(edit self, number: Number, act: Act) {

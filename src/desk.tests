@@ -300,3 +300,19 @@ test "a snapshot isn't loaded if it has a reference twice, or a dealing register
   expect not is_loadable([pending, registered])
   expect not is_loadable([registered, registered])
 }
+
+test "a snapshot isn't loaded if a settlement's dealings are apart, misnumbered or there twice" {
+  sim.allow_panics(4)
+  var real = Desk.new()
+  expect real.send("ann", "SETTLE s1 LOT1 lease x | LOT2 lease y", 0) == "OK 1 2\n"
+  expect real.send("ann", "LODGE r1 LOT3 lease z", 0) == "OK 3\n"
+  (first, second, single) = (real.entry(1), real.entry(2), real.entry(3))
+  expect is_loadable([first, second, single])
+  expect not is_loadable([first, single, second])
+  expect not is_loadable([single, first, second])
+  expect not is_loadable([first, second, first, second])
+
+  var other = Desk.new()
+  expect other.send("bob", "SETTLE s1 LOT1 lease x | LOT2 lease y", 0) == "OK 1 2\n"
+  expect not is_loadable([first, other.entry(2)])
+}

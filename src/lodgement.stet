@@ -43,6 +43,24 @@ pub data Application {
   details: Remarks,
 }
 
+// Dealings that a conveyancer hands in together, to stand or fall as one.
+pub data Settlement { lodger: Text, reference: Reference, dealings: Dealings }
+
+pub type Dealings = List<Dealing> where 2 <= it.size <= 10
+pub data Dealing { parcel: Parcel, kind: DealingKind, details: Remarks }
+pub type DealingKind = Kind where it is not :caveat
+
+// The application that one of its dealings is kept as.
+pub fn Settlement.application(self, index: Int) -> Application {
+  Dealing { parcel, kind, details } = @dealings[index]
+  Application { lodger: @lodger, reference: @reference, parcel, kind, details }
+}
+
+// A run of lodgement numbers, including both ends.
+pub data Span { first: Number, last: Number } where first <= last
+
+pub fn Span.size(self) -> Int { @last - @first + 1 }
+
 pub type Status =
   // A dealing is one of these.
   | pending
@@ -89,6 +107,7 @@ pub type Lodgement {
   pub readonly lodged_at: Moment,
   pub readonly status: Status,
   pub readonly history: List<Act> = [],
+  pub readonly settlement: Span? = none,  // The numbers of all of its settlement's dealings.
 }
   // A caveat is never registered or rejected, and a dealing is never withdrawn and never lapses.
   claim (@application.kind is :caveat) == (@status is :standing(_) | :withdrawn | :lapsed)
@@ -107,6 +126,13 @@ pub fn Lodgement.new(
   }
 
   Lodgement { application, lodged_at, status }
+}
+
+// The lodgements that a new settlement becomes, once it has been given these numbers.
+pub fn Settlement.lodgements(self, span: Span, lodged_at: Moment) -> List<Lodgement> {
+  List.filled_by(@dealings.size, index => {
+    Lodgement { application: @application(index), lodged_at, status: :pending, settlement: span }
+  })
 }
 
 // Returns the status that an act would lead to, or fails if it isn't allowed.

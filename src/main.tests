@@ -837,6 +837,67 @@ test "a deadline has to be within the coming year" {
   })
 }
 
+// ## Lodging a settlement
+
+test "a settlement's dealings get consecutive numbers, and each has its summary and history" {
+  with_server(() => {
+    expect send("bob", "LODGE b1 LOT2 lease to Di") == "OK 1"
+    expect send("ann", "SETTLE s1 LOT2 transfer to Cy | LOT1 mortgage by Cy") == "OK 2 3"
+    restart(each(Stop.all))
+    expect send("bob", "LODGE b2 LOT1 lease to Di") == "OK 4"
+    expect send("ann", "OPEN") == "OK 2\n2 LOT2 transfer ann pending\n3 LOT1 mortgage ann pending"
+    expect send("cat", "QUEUE LOT1")
+      == "OK 2\n3 LOT1 mortgage ann pending\n4 LOT1 lease bob pending"
+    expect show("ann", 2)[1..] == ["ann lodged s1 to Cy", "ann settlement 2 3"]
+    expect show("eve", 3)[1..] == ["ann lodged s1 by Cy", "ann settlement 2 3"]
+
+    times = send("ann", "SHOW 3").lines().filter_map(line => time.parse(line.cut(' ').0))
+    expect times is [lodged, settled] and lodged == settled
+  })
+}
+
+test "a settlement that's sent again gets its first reply, and its reference fits nothing else" {
+  with_server(() => {
+    expect send("ann", "SETTLE s1 LOT1 transfer a | LOT2 mortgage b") == "OK 1 2"
+    expect send("ann", "LODGE a1 LOT1 lease x | y") == "OK 3"
+    expect send("eve", "REGISTER 1") == "OK"
+    restart(each(Stop.all))
+    expect send("ann", "SETTLE s1 lot1 transfer a|lot2 mortgage b") == "OK 1 2"
+    for request in [
+      "SETTLE s1 LOT2 mortgage b | LOT1 transfer a",
+      "SETTLE s1 LOT1 transfer a | LOT2 mortgage b | LOT3 lease c",
+      "SETTLE s1 LOT1 transfer a | LOT2 mortgage c",
+      "LODGE s1 LOT1 transfer a",
+      "SETTLE a1 LOT1 lease x | LOT2 lease y",
+    ] {
+      expect send("ann", request) == "ERR reference_used"
+    }
+
+    expect send("bob", "SETTLE s1 LOT1 transfer a | LOT2 mortgage b") == "OK 4 5"
+    expect show("ann", 3) == ["3 LOT1 lease ann pending", "ann lodged a1 x | y"]
+  })
+}
+
+fn leases(count: Size) -> Text { List.filled_by(count, i => "LOT{i} lease x").join(" | ") }
+
+test "a settlement has 2 to 10 well-formed dealings, and a refused one uses nothing up" {
+  with_server(() => {
+    for request in [
+      "SETTLE s1 LOT1 lease x",
+      "SETTLE s1 LOT1 lease x | LOT2 caveat y",
+      "SETTLE s1 LOT1 lease x | LOT2 lease",
+      "SETTLE s1 LOT1 lease x | LOT2 lease y |",
+      "SETTLE s1 {leases(11)}",
+    ] {
+      expect send("ann", request) == "ERR bad_arguments"
+    }
+
+    expect send("eve", "SETTLE s1 LOT1 lease x | LOT2 lease y") == "ERR not_allowed"
+    expect send("ann", "SETTLE s1 {leases(10)}") == "OK 1 10"
+    expect send("ann", "SETTLE s1 {leases(9)}") == "ERR reference_used"
+  })
+}
+
 // ## Listings
 
 test "an examiner is listed everything that's open, and a conveyancer just their own" {

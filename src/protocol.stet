@@ -3,7 +3,8 @@ import time
 import server/state_machine
 import ./desk { Answer, Command, Query, Summary, View }
 import ./lodgement {
-  Act, Action, Application, Kind, Lodgement, Number, Parcel, Reference, Remarks, Status,
+  Act, Action, Application, Dealing, DealingKind, Dealings, Kind, Lodgement, Number, Parcel,
+  Reference, Remarks, Settlement, Status,
 }
 import ./refusal { Refusal }
 import ./users { User }
@@ -32,6 +33,7 @@ pub fn parse(line: [u8], user: User, now: Moment, caveat_term: Duration) -> Requ
   request: Request? = match verb.utf8() else "" {
     "LODGE" =>
       words.application(user).map(application => :execute(:lodge(application, now, caveat_term)))
+    "SETTLE" => words.settlement(user).map(settlement => :execute(:settle(settlement, now)))
     "QUEUE" => words.queue_query().map(query => :look_up(query))
     "OPEN" => words.after().map(after => :look_up(:open(user, after)))
     "SHOW" => words.number().map(number => :look_up(:show(number, user)))
@@ -55,6 +57,7 @@ pub spec fn may_send(user: User, request: Request) -> Bool {
   match request {
     :execute(:lodge(application, _, _)) =>
       user.role is :conveyancer and application.lodger == user.name
+    :execute(:settle(settlement, _)) => user.role is :conveyancer and settlement.lodger == user.name
     :execute(:act(_, act)) => act.user == user.name and match act.action {
       :register | :reject(_) | :requisition(_, _) => user.role is :examiner
       :fix(_) | :withdraw => user.role is :conveyancer
@@ -71,7 +74,7 @@ pub spec fn is_stamped(request: Request, now: Moment, caveat_term: Duration) -> 
   match request {
     :execute(:lodge(_, at, term)) => at == now and term == caveat_term
     :execute(:act(_, act)) => act.at == now
-    :execute(:expire(at)) => at == now
+    :execute(:settle(_, at) | :expire(at)) => at == now
     :look_up(_) => true
   }
 }
@@ -105,6 +108,24 @@ fn Words.application(edit self, lodger: User) -> Application? {
   Application { lodger: lodger.name, reference, parcel, kind, details: try @remarks() }
 }
 
+// Takes the rest of the line.
+fn Words.settlement(edit self, lodger: User) -> Settlement? {
+  reference = try Reference.of(@next())
+  var dealings = List<Dealing>()
+  for part in replace(edit @rest, "").split('|') {
+    var words = Words { rest: part }
+    dealings.push(try words.dealing())
+  }
+
+  Settlement { lodger: lodger.name, reference, dealings: try Dealings.of(dealings) }
+}
+
+fn Words.dealing(edit self) -> Dealing? {
+  parcel = try @parcel()
+  kind = try DealingKind.of(try Kind.from_name(@next()))
+  Dealing { parcel, kind, details: try @remarks() }
+}
+
 fn Words.requisition(edit self) -> Action? {
   deadline = try time.parse(@next())
   :requisition(deadline, try @remarks())
@@ -134,6 +155,7 @@ pub fn welcome(user: User) -> Text { "OK {user.name} {user.role.name}\n" }
 pub fn reply(outcome: Outcome) -> Text {
   match outcome {
     :answered(:lodged(number)) => "OK {number}\n"
+    :answered(:settled(span)) => "OK {span.first} {span.last}\n"
     :answered(:done) => "OK\n"
     :looked_up(:listing(summaries)) => counted(summaries.map(summary => summary_line(summary)))
     :looked_up(:record(summary, entry)) => counted([summary_line(summary)] + history_lines(entry))
@@ -168,7 +190,12 @@ fn describe_status(status: Status) -> Text {
 
 fn history_lines(entry: Lodgement) -> List<Text> {
   Application { lodger, reference, details, .. } = entry.application
-  var lines: List<Text> = ["{time.format(entry.lodged_at)} {lodger} lodged {reference} {details}"]
+  lodged_at = time.format(entry.lodged_at)
+  var lines: List<Text> = ["{lodged_at} {lodger} lodged {reference} {details}"]
+  if entry.settlement is some(span) {
+    lines.push("{lodged_at} {lodger} settlement {span.first} {span.last}")
+  }
+
   for act in entry.history {
     lines.push("{time.format(act.at)} {act.user} {describe_action(act.action)}")
   }

@@ -12,6 +12,16 @@ test "a request with a missing, extra or invalid part is refused" {
     "LODGE r* LOT1 lease x",
     "LODGE r1 LOT1 lease a\rOK 7",
     "LODGE r1 LOT1 lease \u{1b}[2J",
+    "SETTLE s1",
+    "SETTLE s* LOT1 lease x | LOT2 lease y",
+    "SETTLE s1 | LOT1 lease x | LOT2 lease y",
+    "SETTLE s1 LOT1 lease x || LOT2 lease y",
+    "SETTLE s1 LOT1 lease | LOT2 lease y",
+    "SETTLE s1 LOT1 caveat x | LOT2 lease y",
+    "SETTLE s1 LOT1 lease x | LÖT lease y",
+    "SETTLE s1 LOT1 lease x | LOT2 gift y",
+    "SETTLE s1 LOT1 lease a\rb | LOT2 lease y",
+    "SETTLE s1 LOT1 lease x | LOT2 lease {"d".repeat(1_001)}",
     "QUEUE",
     "QUEUE LOT1 -1",
     "QUEUE LOT1 1 2",
@@ -32,6 +42,7 @@ test "each request is accepted from its own role, and refused from the other" {
   (line, is_allowed) = each(
     ("LODGE r1 LOT1 lease x", role is :conveyancer),
     ("LODGE r1 LOT1 caveat x", role is :conveyancer),
+    ("SETTLE s1 LOT1 lease x | LOT2 lease y", role is :conveyancer),
     ("FIX 1 x", role is :conveyancer),
     ("WITHDRAW 1", role is :conveyancer),
     ("REGISTER 1", role is :examiner),
@@ -72,6 +83,17 @@ test "a lodgement is read as it was sent, but for its parcel's case" {
     == :execute(:lodge(application, Moment.epoch(), 1h))
 }
 
+test "a settlement is read as it was sent, whatever spaces are around each bar" {
+  (bar, details) = (each("|", " | ", "   |", "|  "), "é".repeat(500))
+  dealings: Dealings = [
+    Dealing { parcel: "LOT1", kind: :discharge, details: "of  M1" },
+    Dealing { parcel: "LOT2", kind: :other, details },
+  ]
+
+  expect parse_as_ann("SETTLE Job-1 lot1 discharge of  M1{bar}Lot2 other {details}")
+    == :execute(:settle(Settlement { lodger: "ann", reference: "Job-1", dealings }, Moment.epoch()))
+}
+
 test "an act is read as it was sent, with up to 1,000 bytes of text" {
   text = each("No  witness", "é".repeat(500))
   (role, line, action) = each(
@@ -89,6 +111,10 @@ test "an act is read as it was sent, with up to 1,000 bytes of text" {
 
 test "no line makes the parser panic" (tail: List<u8>) {
   for verb in ["", "LODGE ", "LODGE r P lease ", "QUEUE ", "OPEN ", "FIX 1 ", "REQUISITION 1 "] {
+    _ = parse_as_ann(concat([verb, tail])) catch _ { continue }
+  }
+
+  for verb in ["SETTLE ", "SETTLE s P lease x|"] {
     _ = parse_as_ann(concat([verb, tail])) catch _ { continue }
   }
 }

@@ -7,7 +7,7 @@ pub type Refusal =
   | unknown_command
   | bad_arguments
   | not_allowed     // It's for the other role.
-  | reference_used  // The lodger has given it to a different lodgement.
+  | reference_used  // The lodger has given it to a different lodgement or settlement.
   | not_found
   | not_yours      // Another conveyancer lodged it.
   | own_lodgement  // The examiner lodged it.

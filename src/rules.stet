@@ -1,6 +1,6 @@
 // The terms of the desk's claims. They say what SPEC.md and NOTES.md ask for, and call none of the
 // code that they judge, so a slip there can't change them too.
-import ./lodgement { Act, Application, Lodgement, Parcel }
+import ./lodgement { Act, Application, Lodgement, Parcel, Reference, Settlement, Span }
 import ./paging { is_on_or_past, is_ordered_page }
 
 // ## Lodging
@@ -9,8 +9,12 @@ pub spec fn has_same_reference(a: Application, b: Application) -> Bool {
   a.lodger == b.lodger and a.reference == b.reference
 }
 
-pub spec fn is_reference_free(lodgements: [Lodgement], application: Application) -> Bool {
-  every entry in lodgements { not has_same_reference(entry.application, application) }
+pub spec fn has_reference(entry: Lodgement, lodger: Text, reference: Reference) -> Bool {
+  entry.application.lodger == lodger and entry.application.reference == reference
+}
+
+pub spec fn is_reference_free(lodgements: [Lodgement], lodger: Text, reference: Reference) -> Bool {
+  every entry in lodgements { not has_reference(entry, lodger, reference) }
 }
 
 pub spec fn is_newly_lodged(
@@ -22,11 +26,58 @@ pub spec fn is_newly_lodged(
   entry.application == application
     and entry.lodged_at == at
     and entry.history.is_empty()
+    and entry.settlement is none
     and if application.kind is :caveat {
       entry.status is :standing(until) and until == at + caveat_term
     } else {
       entry.status is :pending
     }
+}
+
+// ## Settlements
+
+// Whether `other` is the lodgement's own number, or that of another dealing in its settlement.
+pub spec fn goes_with(entry: Lodgement, number: Int, other: Int) -> Bool {
+  if entry.settlement is some(span) { span.first <= other <= span.last } else { other == number }
+}
+
+// The number that a lodgement's reference was first given to.
+pub spec fn first_number(entry: Lodgement, number: Int) -> Int {
+  if entry.settlement is some(span) { span.first } else { number }
+}
+
+// Every number from a settlement's first to its last is one of its dealings, with its reference.
+pub spec fn has_whole_settlements(lodgements: [Lodgement]) -> Bool {
+  every index, entry in lodgements {
+    if entry.settlement is some(span) {
+      span.first <= index + 1 <= span.last <= lodgements.size
+        and every other in span.first - 1..span.last {
+          lodgements[other].settlement == span
+            and has_same_reference(lodgements[other].application, entry.application)
+        }
+    }
+  }
+}
+
+// These numbers have the settlement's dealings as they were sent, in the order that they were
+// written.
+pub spec fn is_kept_at(lodgements: [Lodgement], span: Span, settlement: Settlement) -> Bool {
+  span.last <= lodgements.size
+    and span.last - span.first + 1 == settlement.dealings.size
+    and every place, dealing in settlement.dealings {
+      entry = lodgements[span.first - 1 + place]
+      has_reference(entry, settlement.lodger, settlement.reference)
+        and entry.application.parcel == dealing.parcel
+        and entry.application.kind == dealing.kind
+        and entry.application.details == dealing.details
+    }
+}
+
+pub spec fn is_newly_settled(entry: Lodgement, span: Span, at: Moment) -> Bool {
+  entry.settlement == span
+    and entry.lodged_at == at
+    and entry.history.is_empty()
+    and entry.status is :pending
 }
 
 // ## Deadlines
@@ -99,6 +150,7 @@ spec fn is_recorded(before: Lodgement, after: Lodgement, act: Act) -> Bool {
   after.history == before.history + [act]
     and after.application == before.application
     and after.lodged_at == before.lodged_at
+    and after.settlement == before.settlement
 }
 
 // ## Listings
