@@ -14,9 +14,9 @@ import ./protocol { may_send }
 import ./refusal { Refusal }
 import ./register { Register }
 import ./rules {
-  Scope, first_number, goes_with, has_nothing_overdue, has_reference, has_same_reference,
-  has_whole_settlements, is_aged, is_allowed, is_carried_out, is_kept_at, is_newly_lodged,
-  is_newly_settled, is_own_decision, is_page, is_reference_free,
+  Scope, first_number, goes_with, has_nothing_overdue, has_one_status_per_settlement, has_reference,
+  has_same_reference, has_whole_settlements, is_aged, is_allowed, is_carried_out, is_kept_at,
+  is_newly_lodged, is_newly_settled, is_own_decision, is_page, is_reference_free,
 }
 import ./users { Role, User }
 
@@ -77,8 +77,10 @@ pub type Desk {
     }
   }
 
-  // **Settlements.** Each is there whole, with nothing numbered between its dealings.
+  // **Settlements.** Each is there whole, with nothing numbered between its dealings, and they
+  // all have the same status.
   claim has_whole_settlements(@register.lodgements)
+  claim has_one_status_per_settlement(@register.lodgements)
 
   // **Finality.** No lodgement is lost, renumbered or reworded, and a closed one never changes.
   claim every method {
@@ -200,6 +202,7 @@ fn is_whole(entries: [Lodgement], first: Int) -> Bool {
   span = head.settlement else return entries.size == 1
   span.first == first and span.size() == entries.size and entries.all(entry => {
     entry.settlement == span
+      and entry.status == head.status
       and entry.application.lodger == head.application.lodger
       and entry.application.reference == head.application.reference
   })
@@ -288,12 +291,13 @@ pub fn Desk.execute(edit self, command: Command) -> Answer fails Refusal {
       and every index, entry in before { is_aged(entry, @register.lodgements[index], now) }
   }
 
-  // **Acts.** One is accepted exactly when the rules allow it, and is then carried out. Either way,
-  // all that happens to any other lodgement is that it's closed if it's overdue.
+  // **Acts.** One is accepted exactly when the rules allow it, and is then carried out on that
+  // lodgement, or on every dealing of its settlement. Either way, all that happens to any other
+  // lodgement is that it's closed if it's overdue.
   claim if command is :act(number, act) { succeeds == is_allowed(before, number, act) }
   claim if command is :act(number, act) {
     @register.lodgements.size == before.size and every index, entry in before {
-      if succeeds and index == number - 1 {
+      if succeeds and goes_with(entry, index + 1, number) {
         is_carried_out(entry, @register.lodgements[index], act)
       } else {
         is_aged(entry, @register.lodgements[index], act.at)
@@ -315,11 +319,13 @@ pub fn Desk.execute(edit self, command: Command) -> Answer fails Refusal {
   }
 
   // **Harm.** Whatever the command is, nothing overtakes a caveat that's within its term, or a
-  // dealing that's pending or can still be fixed.
+  // dealing that's pending or can still be fixed. A settlement's dealings register together, so
+  // they don't overtake each other.
   claim every later, entry in @register.lodgements {
     every earlier in 0..min(later, before.size) {
       if entry.status is :registered
-          and entry.application.parcel == before[earlier].application.parcel {
+          and entry.application.parcel == before[earlier].application.parcel
+          and not goes_with(entry, later + 1, earlier + 1) {
         match before[earlier].status {
           :pending => false
           :requisitioned(deadline) | :standing(deadline) =>
@@ -396,17 +402,25 @@ fn Desk.add(edit self, take entries: List<Lodgement>) -> Number {
   first
 }
 
+// Carries out an act on a single lodgement, or on all of a settlement's dealings. Those have one
+// lodger and status, so once their turns have been checked, only the first can refuse it.
 fn Desk.apply(edit self, number: Number, act: Act) {
   entry = @register.get(number) else fail Refusal.not_found
-  if edit @snapshot is some(snapshot) and snapshot.next <= number <= snapshot.last {
-    _ = snapshot.originals.get_or_insert(number, entry)
+  if entry.settlement is some(settlement) and entry.status_after(act) is :registered {
+    @register.check_turns(settlement)
   }
 
-  before = entry.status
-  @register.apply(number, act)
-  changed = @register.lodgements[number - 1]
-  @open.remove(number, changed.application.lodger, before)
-  @open.add(number, changed)
+  (span, before) = (entry.span(number), entry.status)
+  for member in span.first..=span.last {
+    if edit @snapshot is some(snapshot) and snapshot.next <= member <= snapshot.last {
+      _ = snapshot.originals.get_or_insert(member, @register.lodgements[member - 1])
+    }
+
+    @register.apply(member, act)
+    changed = @register.lodgements[member - 1]
+    @open.remove(member, changed.application.lodger, before)
+    @open.add(member, changed)
+  }
 }
 
 // Closes each lodgement that's out of time. That's saved, so it stays closed even if the clock is

@@ -301,8 +301,8 @@ test "a snapshot isn't loaded if it has a reference twice, or a dealing register
   expect not is_loadable([registered, registered])
 }
 
-test "a snapshot isn't loaded if a settlement's dealings are apart, misnumbered or there twice" {
-  sim.allow_panics(4)
+test "a snapshot isn't loaded if a settlement's dealings are apart, disagree or are there twice" {
+  sim.allow_panics(5)
   var real = Desk.new()
   expect real.send("ann", "SETTLE s1 LOT1 lease x | LOT2 lease y", 0) == "OK 1 2\n"
   expect real.send("ann", "LODGE r1 LOT3 lease z", 0) == "OK 3\n"
@@ -315,4 +315,8 @@ test "a snapshot isn't loaded if a settlement's dealings are apart, misnumbered 
   var other = Desk.new()
   expect other.send("bob", "SETTLE s1 LOT1 lease x | LOT2 lease y", 0) == "OK 1 2\n"
   expect not is_loadable([first, other.entry(2)])
+
+  var later = copy real
+  expect later.send("eve", "REJECT 1 forged", 0) == "OK\n"
+  expect not is_loadable([first, later.entry(2)])
 }

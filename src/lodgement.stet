@@ -135,6 +135,11 @@ pub fn Settlement.lodgements(self, span: Span, lodged_at: Moment) -> List<Lodgem
   })
 }
 
+// The numbers that an act on this lodgement applies to, if it has this number.
+pub fn Lodgement.span(self, number: Number) -> Span {
+  @settlement else Span { first: number, last: number }
+}
+
 // Returns the status that an act would lead to, or fails if it isn't allowed.
 pub fn Lodgement.status_after(self, act: Act) -> Status fails Refusal {
   is_by_lodger = act.user == @application.lodger

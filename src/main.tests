@@ -898,6 +898,126 @@ test "a settlement has 2 to 10 well-formed dealings, and a refused one uses noth
   })
 }
 
+// ## Deciding on a settlement
+
+test "a settlement registers as one, and nothing lands between its dealings" {
+  with_server(() => {
+    sale = "LOT1 discharge of M1 | lot1 transfer to Cy|LOT1 mortgage by Cy"
+    expect send("ann", "SETTLE s1 {sale}") == "OK 1 3"
+    expect send("bob", "LODGE b1 LOT1 caveat as creditor") == "OK 4"
+    expect listed("bob", "QUEUE LOT1") == [1, 2, 3, 4]
+    expect send("bob", "QUEUE LOT1").lines()[2] == "2 LOT1 transfer ann pending"
+    expect send("bob", "SHOW 3") == "ERR not_yours"
+
+    expect send("eve", "REGISTER 2") == "OK"
+    restart(each(Stop.all))
+    expect listed("bob", "QUEUE LOT1") == [4]
+    expect send("eve", "REGISTER 1") == "ERR closed"
+    expect show("ann", 3) == [
+      "3 LOT1 mortgage ann registered",
+      "ann lodged s1 by Cy",
+      "ann settlement 1 3",
+      "eve registered",
+    ]
+  })
+}
+
+// Returns the numbers in a listing.
+fn listed(user: Str, request: Str) -> List<Int> {
+  reply = send(user, request)
+  lines = reply.lines()
+  expect lines[0] == "OK {lines.size - 1}"
+  lines[1..].map(line => line.cut(' ').0.to_int() else panic("a summary begins with a number"))
+}
+
+test "a settlement waits for all of its parcels, and later dealings there wait for it" {
+  with_server(() => {
+    expect send("bob", "LODGE b1 LOT3 lease to Di") == "OK 1"
+    expect send("bob", "LODGE b2 LOT2 caveat as creditor") == "OK 2"
+    sale = "LOT1 transfer a | LOT2 transfer b | LOT3 transfer c | LOT2 mortgage d"
+    expect send("ann", "SETTLE s1 {sale}") == "OK 3 6"
+    expect send("bob", "LODGE b3 LOT1 lease to Di") == "OK 7"
+    restart(each(Stop.all))
+    for number in [3, 5] { expect send("eve", "REGISTER {number}") == "ERR caveated" }
+
+    expect send("eve", "REGISTER 7") == "ERR out_of_turn"
+    expect send("bob", "WITHDRAW 2") == "OK"
+    expect send("eve", "REGISTER 4") == "ERR out_of_turn"
+    for number in [1, 6, 7] { expect send("eve", "REGISTER {number}") == "OK" }
+
+    expect send("eve", "OPEN") == "OK 0"
+  })
+}
+
+// Ann's settlement is 1 and 2, and is under requisition. Bob's lease is behind the first. Returns
+// the deadline.
+fn requisition_a_settlement(time_to_fix: Duration) -> Text {
+  expect send("ann", "SETTLE s1 LOT1 transfer a | LOT2 mortgage b") == "OK 1 2"
+  expect send("bob", "LODGE b1 LOT1 lease to Di") == "OK 3"
+  deadline = after(time_to_fix)
+  expect send("eve", "REQUISITION 2 {deadline} unsigned") == "OK"
+  deadline
+}
+
+test "a requisition, a fix and a rejection each act on all of a settlement's dealings" {
+  with_server(() => {
+    scenarios.write_file("users", users_file + "fay 2 token-for-tests-fay\n")
+    deadline = requisition_a_settlement(day)
+    restart(each(Stop.all))
+    expect hello("fay", "fay") == "OK fay examiner"
+    status = "requisitioned {deadline}"
+    expect send("ann", "OPEN") == "OK 2\n1 LOT1 transfer ann {status}\n2 LOT2 mortgage ann {status}"
+    for request in ["REGISTER 1", "REJECT 1 no"] {
+      expect send("eve", request) == "ERR requisitioned"
+    }
+
+    expect send("eve", "REGISTER 3") == "ERR out_of_turn"
+    expect send("ann", "WITHDRAW 1") == "ERR not_a_caveat"
+    expect send("bob", "FIX 2 signed") == "ERR not_yours"
+    expect send("ann", "FIX 1 signed") == "OK"
+    expect send("ann", "FIX 2 signed") == "ERR not_requisitioned"
+    expect send("fay", "REJECT 2 forged") == "OK"
+    for number in [1, 2] {
+      expect status_of(number) == "rejected"
+      expect show("ann", number)[3..]
+        == ["eve {status} unsigned", "ann fixed signed", "fay rejected forged"]
+    }
+
+    expect send("eve", "REGISTER 3") == "OK"
+  })
+}
+
+test "a settlement that isn't fixed in time is all rejected, even if the desk was down" {
+  with_server(() => {
+    deadline = requisition_a_settlement(2s)
+    power_loss()
+    move_clock(2s)
+    start([])
+    reconnect()
+    expect send("ann", "FIX 1 signed") == "ERR closed"
+    for number in [1, 2] {
+      expect status_of(number) == "rejected"
+      expect show("ann", number)[3..] == ["eve requisitioned {deadline} unsigned", "- expired"]
+    }
+
+    expect send("eve", "REGISTER 3") == "OK"
+  })
+}
+
+test "a held-up settlement's other refusals come first, as a single dealing's do" {
+  with_server(() => {
+    expect send("bob", "LODGE b1 LOT2 caveat as creditor") == "OK 1"
+    expect send("ann", "SETTLE s1 LOT1 transfer a | LOT2 mortgage b") == "OK 2 3"
+    restart_with_ann_as_an_examiner()
+    expect send("ann", "REGISTER 3") == "ERR own_lodgement"
+    expect send("eve", "REQUISITION 3 {after(0s)} unsigned") == "ERR bad_deadline"
+    expect send("eve", "REQUISITION 3 {after(1h)} unsigned") == "OK"
+    expect send("eve", "REGISTER 2") == "ERR requisitioned"
+    move_clock(1h)
+    expect send("eve", "REGISTER 2") == "ERR closed"
+  })
+}
+
 // ## Listings
 
 test "an examiner is listed everything that's open, and a conveyancer just their own" {

@@ -2,7 +2,7 @@
 must only panic explicitly
 
 import sorted { SortedMap }
-import ./lodgement { Act, Lodgement, Number, Parcel }
+import ./lodgement { Act, Lodgement, Number, Parcel, Span }
 import ./paging { page_after }
 import ./refusal { Refusal }
 import ./rules { is_page }
@@ -137,10 +137,20 @@ pub fn Register.apply(edit self, number: Number, act: Act) fails Refusal {
   }
 }
 
-// Only the dealing at the front of its queue may register.
-fn Register.check_turn(self, number: Number, parcel: Parcel) fails Refusal {
+// An open settlement may register once none of its dealings is held up. The first one that is gives
+// the reason.
+pub fn Register.check_turns(self, settlement: Span) fails Refusal {
+  for number in settlement.first..=settlement.last {
+    entry = @get(number) else panic("a settlement is in the register whole")
+    @check_turn(settlement.first, entry.application.parcel)
+  }
+}
+
+// A dealing may only register if its queue has nothing before `first`, which is its own number or
+// its settlement's first.
+fn Register.check_turn(self, first: Number, parcel: Parcel) fails Refusal {
   front = @front(parcel) else panic("an open lodgement is in a queue")
-  if front == number { return }
+  if front >= first { return }
   is_caveat = @lodgements[front - 1].application.kind is :caveat
   fail if is_caveat { Refusal.caveated } else { Refusal.out_of_turn }
 }

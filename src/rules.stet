@@ -73,6 +73,14 @@ pub spec fn is_kept_at(lodgements: [Lodgement], span: Span, settlement: Settleme
     }
 }
 
+pub spec fn has_one_status_per_settlement(lodgements: [Lodgement]) -> Bool {
+  every entry in lodgements {
+    if entry.settlement is some(span) {
+      every other in span.first - 1..span.last { lodgements.get(other)?.status == entry.status }
+    }
+  }
+}
+
 pub spec fn is_newly_settled(entry: Lodgement, span: Span, at: Moment) -> Bool {
   entry.settlement == span
     and entry.lodged_at == at
@@ -110,8 +118,13 @@ pub spec fn is_allowed(lodgements: [Lodgement], number: Int, act: Act) -> Bool {
   entry = lodgements.get(number - 1) else return false
   is_by_lodger = act.user == entry.application.lodger
   match (entry.status, act.action) {
-    (:pending, :register) => not is_by_lodger
-      and every index in 0..number - 1 { not holds_up(lodgements[index], entry, act.at) }
+    (:pending, :register) => not is_by_lodger and every index, dealing in lodgements {
+      if goes_with(entry, number, index + 1) {
+        every earlier in 0..min(index, first_number(entry, number) - 1) {
+          not holds_up(lodgements[earlier], dealing, act.at)
+        }
+      }
+    }
     (:pending, :reject(_)) => not is_by_lodger
     (:pending, :requisition(deadline, _)) =>
       not is_by_lodger and act.at < deadline <= act.at + 366 * 24h
