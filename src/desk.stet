@@ -55,6 +55,7 @@ pub type Query =
   | queue(Parcel, after: Int)
   | open(asker: User, after: Int)
   | show(Number, asker: User)
+  | ahead(Number, asker: User, after: Int)
 
 pub type View = listing(List<Summary>) | record(Summary, Lodgement) | refused(Refusal)
 
@@ -453,15 +454,28 @@ pub fn Desk.look_up(self, query: Query) -> View {
     }
     :open(asker, after) => :listing(@open_page(asker, after).map(number => @summary(number)))
     :show(number, asker) => {
-      entry = @register.get(number) else return :refused(:not_found)
-      may_see = asker.role is :examiner or asker.name == entry.application.lodger
-      if may_see { :record(@summary(number), entry) } else { :refused(:not_yours) }
+      entry = @entry_for(asker, number) catch reason { return :refused(reason) }
+      :record(@summary(number), entry)
+    }
+    :ahead(number, asker, after) => {
+      entry = @entry_for(asker, number) catch reason { return :refused(reason) }
+      if entry.status is not :pending | :requisitioned(_) { return :listing([]) }
+      :listing(@register.ahead(entry.span(number), after, page_size).map(ahead => @summary(ahead)))
     }
   }
 }
 
+// Only its lodger and the examiners may ask about a lodgement.
+fn Desk.entry_for(self, asker: User, number: Number) -> read Lodgement fails Refusal {
+  entry = @register.get(number) else fail Refusal.not_found
+  may_see = asker.role is :examiner or asker.name == entry.application.lodger
+  if not may_see { fail Refusal.not_yours }
+  entry
+}
+
 // **Listings and privacy.** A listing has the right lodgements, and only their summaries. The rest
-// of a lodgement is shown to its lodger and the examiners, and to nobody else.
+// of a lodgement, and what it's waiting for, is shown to its lodger and the examiners, and to
+// nobody else.
 pub spec fn is_view_of(view: View, lodgements: [Lodgement], query: Query) -> Bool {
   match query {
     :queue(parcel, after) => is_listing(view, lodgements, :parcel(parcel), after)
@@ -472,6 +486,17 @@ pub spec fn is_view_of(view: View, lodgements: [Lodgement], query: Query) -> Boo
         view is :record(summary, shown) and summary == summary_of(number, entry) and shown == entry
       } else {
         view is :refused(:not_yours)
+      }
+    }
+    :ahead(number, asker, after) => {
+      entry = lodgements.get(number - 1) else return view is :refused(:not_found)
+      if asker.role is not :examiner and asker.name != entry.application.lodger {
+        view is :refused(:not_yours)
+      } else if entry.application.kind is :caveat or entry.status is :registered | :rejected {
+        view is :listing(summaries) and summaries.is_empty()
+      } else {
+        span = entry.settlement else Span { first: number, last: number }
+        is_listing(view, lodgements, :ahead_of(span), after)
       }
     }
   }

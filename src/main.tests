@@ -530,7 +530,7 @@ test "another conveyancer's replies don't depend on a lodgement's reference, det
 
     expect send("ann", "LODGE {secret}-5 LOT2 caveat {secret}") == "OK 5"
     for n in 1..=5 {
-      for request in ["SHOW {n}", "FIX {n} r1", "WITHDRAW {n}"] {
+      for request in ["SHOW {n}", "AHEAD {n}", "FIX {n} r1", "WITHDRAW {n}"] {
         expect send("bob", request) == "ERR not_yours"
       }
     }
@@ -907,7 +907,11 @@ test "a settlement registers as one, and nothing lands between its dealings" {
     expect send("bob", "LODGE b1 LOT1 caveat as creditor") == "OK 4"
     expect listed("bob", "QUEUE LOT1") == [1, 2, 3, 4]
     expect send("bob", "QUEUE LOT1").lines()[2] == "2 LOT1 transfer ann pending"
-    expect send("bob", "SHOW 3") == "ERR not_yours"
+    expect send("ann", "AHEAD 3") == "OK 0"
+    expect send("bob", "AHEAD 4") == "OK 0"
+    for request in ["AHEAD 3", "SHOW 3"] { expect send("bob", request) == "ERR not_yours" }
+
+    expect send("bob", "AHEAD 5") == "ERR not_found"
 
     expect send("eve", "REGISTER 2") == "OK"
     restart(each(Stop.all))
@@ -938,6 +942,9 @@ test "a settlement waits for all of its parcels, and later dealings there wait f
     expect send("ann", "SETTLE s1 {sale}") == "OK 3 6"
     expect send("bob", "LODGE b3 LOT1 lease to Di") == "OK 7"
     restart(each(Stop.all))
+    expect listed("ann", "AHEAD 3") == [1, 2]
+    expect listed("ann", "AHEAD 6 1") == [2]
+    expect send("bob", "AHEAD 7") == "OK 1\n3 LOT1 transfer ann pending"
     for number in [3, 5] { expect send("eve", "REGISTER {number}") == "ERR caveated" }
 
     expect send("eve", "REGISTER 7") == "ERR out_of_turn"
@@ -994,6 +1001,7 @@ test "a settlement that isn't fixed in time is all rejected, even if the desk wa
     move_clock(2s)
     start([])
     reconnect()
+    expect send("bob", "AHEAD 3") == "OK 0"
     expect send("ann", "FIX 1 signed") == "ERR closed"
     for number in [1, 2] {
       expect status_of(number) == "rejected"
@@ -1045,6 +1053,20 @@ test "a long listing comes in pages of 100" {
       expect first_page.ends_with("\n100 LOT1 lease ann pending")
       expect send(user, "{request} 100") == "OK 1\n101 LOT1 lease ann pending"
     }
+  })
+}
+
+test "what's ahead of a settlement comes in pages of 100, until it's closed" {
+  with_server(() => {
+    _ = send("bob", List.filled_by(120, i => "LODGE r{i} LOT{i % 2 + 1} lease to Di").join("\n"))
+    expect send("ann", "SETTLE s1 LOT2 transfer a | LOT1 transfer b") == "OK 121 122"
+    expect listed("ann", "AHEAD 121") == List.filled_by(100, i => i + 1)
+    expect listed("ann", "AHEAD 121 100") == List.filled_by(20, i => i + 101)
+    expect send("ann", "AHEAD 121 {each(120, 121, Int.max_value())}") == "OK 0"
+    restart_with_ann_as_an_examiner()
+    expect send("ann", "REJECT 122 no") == "ERR own_lodgement"
+    expect send("eve", "REJECT 122 no") == "OK"
+    expect send("ann", "AHEAD 121") == "OK 0"
   })
 }
 

@@ -19,7 +19,7 @@ pub proof fn queries_keep_secrets(a: Desk, b: Desk, name: Text, query: Query) {
   claim a.look_up(query) == b.look_up(query)
 
   if a.look_up(query) is :listing(first) and b.look_up(query) is :listing(second) {
-    if query is :queue(_, after) | :open(_, after) {
+    if query is :queue(_, after) | :open(_, after) | :ahead(_, _, after) {
       pages_agree(numbers_of(first), numbers_of(second), after)
     }
   }

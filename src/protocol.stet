@@ -37,6 +37,7 @@ pub fn parse(line: [u8], user: User, now: Moment, caveat_term: Duration) -> Requ
     "QUEUE" => words.queue_query().map(query => :look_up(query))
     "OPEN" => words.after().map(after => :look_up(:open(user, after)))
     "SHOW" => words.number().map(number => :look_up(:show(number, user)))
+    "AHEAD" => words.ahead_query(user).map(query => :look_up(query))
     "FIX" => words.act(user, now, (edit tail) => :fix(try tail.remarks()))
     "WITHDRAW" => words.act(user, now, _ => :withdraw)
     "REGISTER" => words.act(user, now, _ => :register)
@@ -64,7 +65,7 @@ pub spec fn may_send(user: User, request: Request) -> Bool {
       :expire => false
     }
     :execute(:expire(_)) => false
-    :look_up(:open(asker, _) | :show(_, asker)) => asker == user
+    :look_up(:open(asker, _) | :show(_, asker) | :ahead(_, asker, _)) => asker == user
     :look_up(:queue(_, _)) => true
   }
 }
@@ -134,6 +135,11 @@ fn Words.requisition(edit self) -> Action? {
 fn Words.queue_query(edit self) -> Query? {
   parcel = try @parcel()
   :queue(parcel, try @after())
+}
+
+fn Words.ahead_query(edit self, asker: User) -> Query? {
+  number = try @number()
+  :ahead(number, asker, try @after())
 }
 
 // Reads a lodgement's number, and then what's to be done to it.

@@ -28,6 +28,10 @@ test "a request with a missing, extra or invalid part is refused" {
     "OPEN x",
     "SHOW 0",
     "SHOW 99999999999999999999",
+    "AHEAD",
+    "AHEAD 0",
+    "AHEAD 1 -1",
+    "AHEAD 1 2 3",
     "FIX 1",
     "WITHDRAW 1 now",
   )
@@ -51,6 +55,7 @@ test "each request is accepted from its own role, and refused from the other" {
     ("QUEUE LOT1", true),
     ("OPEN", true),
     ("SHOW 1", true),
+    ("AHEAD 1", true),
   )
   user = User { name: "ann", role }
   if is_allowed {
@@ -114,7 +119,7 @@ test "no line makes the parser panic" (tail: List<u8>) {
     _ = parse_as_ann(concat([verb, tail])) catch _ { continue }
   }
 
-  for verb in ["SETTLE ", "SETTLE s P lease x|"] {
+  for verb in ["SETTLE ", "SETTLE s P lease x|", "AHEAD 1 "] {
     _ = parse_as_ann(concat([verb, tail])) catch _ { continue }
   }
 }

@@ -64,6 +64,32 @@ pub fn Register.queue(self, parcel: Parcel, after: Int, limit: Size) -> List<Int
   page_after(queue, after, limit)
 }
 
+// The same for all the queues that a dealing or a settlement is in, up to its first number.
+pub fn Register.ahead(self, span: Span, after: Int, limit: Size) -> List<Int> {
+  proved require span.last <= @lodgements.size
+  claim is_page(result, @lodgements, :ahead_of(span), after, limit)
+
+  var page = List<Int>()
+  while page.size < limit {
+    page.push(@next_ahead(span, page.last() else after) else break)
+  }
+
+  page
+}
+
+// Returns the lowest of those numbers that's over `after`.
+fn Register.next_ahead(self, span: Span, after: Int) -> Int? {
+  proved require span.last <= @lodgements.size
+
+  var lowest: Int = span.first
+  for index in span.first - 1..span.last {
+    parcel = @lodgements[index].application.parcel
+    if @queue(parcel, after, 1) is [number] { lowest = min(lowest, number) }
+  }
+
+  if lowest < span.first { lowest } else { none }
+}
+
 fn Register.front(self, parcel: Parcel) -> Int? {
   claim if result is some(number) { 1 <= number <= @lodgements.size }
 

@@ -168,7 +168,11 @@ spec fn is_recorded(before: Lodgement, after: Lodgement, act: Act) -> Bool {
 
 // ## Listings
 
-pub type Scope = everyone | lodger(Text) | parcel(Parcel)
+pub type Scope =
+  | everyone
+  | lodger(Text)
+  | parcel(Parcel)
+  | ahead_of(Span)  // Before the first of these numbers, on the parcel of any of them.
 
 // The page has the numbers of the first `limit` open lodgements in the scope that are over `after`.
 pub spec fn is_page(
@@ -179,18 +183,23 @@ pub spec fn is_page(
   limit: Int,
 ) -> Bool {
   is_ordered_page(page, after, limit)
-    and (every number in page {
-      lodgements.get(number - 1) is some(entry) and is_listed(entry, scope)
-    })
-    and every index, entry in lodgements {
-      if index + 1 > after and is_listed(entry, scope) { is_on_or_past(page, index + 1, limit) }
+    and (every number in page { is_listed(lodgements, number, scope) })
+    and every index in 0..lodgements.size {
+      if index + 1 > after and is_listed(lodgements, index + 1, scope) {
+        is_on_or_past(page, index + 1, limit)
+      }
     }
 }
 
-spec fn is_listed(entry: Lodgement, scope: Scope) -> Bool {
+pub spec fn is_listed(lodgements: [Lodgement], number: Int, scope: Scope) -> Bool {
+  entry = lodgements.get(number - 1) else return false
   entry.status is :pending | :requisitioned(_) | :standing(_) and match scope {
     :everyone => true
     :lodger(name) => entry.application.lodger == name
     :parcel(parcel) => entry.application.parcel == parcel
+    :ahead_of(span) => number < span.first and any index in span.first - 1..span.last {
+      lodgements.get(index) is some(dealing)
+        and dealing.application.parcel == entry.application.parcel
+    }
   }
 }
