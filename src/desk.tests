@@ -17,6 +17,7 @@ type Seconds = Int where -1 <= it <= 2
 
 type Step =
   | lodge(Lodger, Lot, is_caveat: Bool)
+  | settle(Lodger, Lot, Lot, third: Lot?)
   | lodge_again(Pick)
   | register(Examiner, Pick)
   | reject(Examiner, Pick)
@@ -31,7 +32,15 @@ fn moment(second: Int) -> Moment { Moment.from_seconds(1_800_000_000 + second) }
 
 // ## The model
 
-data Entry { lodger: Lodger, lot: Lot, is_caveat: Bool, state: Text, due: Int? = none }
+data Entry {
+  reference: Int,  // Only a settlement's dealings share one.
+  lodger: Lodger,
+  lot: Lot,
+  is_caveat: Bool,
+  state: Text,
+  due: Int? = none,
+  changes: Int = 0,
+}
 
 type Model { entries: List<Entry> = [], now: Int = 0 }
 
@@ -42,28 +51,49 @@ fn Model.end_overdue(edit self) {
     if entry.due is some(due) and due <= @now {
       entry.state = if entry.is_caveat { "lapsed" } else { "rejected" }
       entry.due = none
+      entry.changes += 1
     }
   }
 }
 
 fn Model.lodge(edit self, lodger: Lodger, lot: Lot, is_caveat: Bool) -> Int {
+  reference = @entries.size + 1
   @entries.push(
     if is_caveat {
-      Entry { lodger, lot, is_caveat, state: "standing", due: @now + term_seconds }
+      Entry { reference, lodger, lot, is_caveat, state: "standing", due: @now + term_seconds }
     } else {
-      Entry { lodger, lot, is_caveat, state: "pending" }
+      Entry { reference, lodger, lot, is_caveat, state: "pending" }
     }
   )
   @entries.size
 }
 
-// Moves a lodgement from one state to another if it can, and returns whether it did.
+fn Model.settle(edit self, lodger: Lodger, lots: [Lot]) -> Int {
+  reference = @entries.size + 1
+  for lot in lots {
+    @entries.push(Entry { reference, lodger, lot, is_caveat: false, state: "pending" })
+  }
+
+  @entries.size
+}
+
+// The lodgement with this number, or all of its settlement's dealings.
+fn Model.group(self, number: Int) -> List<Entry> {
+  @entries.filter(entry => entry.reference == @entries[number - 1].reference)
+}
+
+// Moves a lodgement or its settlement from one state to another if it can, and returns whether it
+// did.
 fn Model.change(edit self, number: Int, from: Str, to: Str, due: Int? = none) -> Bool {
   @end_overdue()
-  edit entry = @entries.get(number - 1) else return false
-  if entry.state != from { return false }
-  entry.state = to
-  entry.due = due
+  if @entries.get(number - 1)?.state != from { return false }
+  reference = @entries[number - 1].reference
+  for edit entry in @entries {
+    if entry.reference == reference {
+      entry = Entry { ..entry, state: to, due, changes: entry.changes + 1 }
+    }
+  }
+
   true
 }
 
@@ -71,11 +101,26 @@ fn Model.is_own(self, examiner: Examiner, number: Int) -> Bool {
   @entries.get(number - 1) is some(entry) and entry.lodger.name == examiner.name
 }
 
-fn Model.register(edit self, number: Int) -> Bool {
+// Returns the reply.
+fn Model.register(edit self, number: Int) -> Text {
   @end_overdue()
-  lot = @entries.get(number - 1)?.lot else return false
-  is_held_up = @entries[..number - 1].any(earlier => earlier.lot == lot and earlier.is_waiting())
-  not is_held_up and @change(number, "pending", "registered")
+  match @entries.get(number - 1)?.state else "" {
+    "" => return "ERR not_found\n"
+    "requisitioned" => return "ERR requisitioned\n"
+    "standing" => return "ERR not_a_dealing\n"
+    "pending" => {}
+    else => return "ERR closed\n"
+  }
+
+  for dealing in @group(number) {
+    if @entries.first_where(it => it.lot == dealing.lot and it.is_waiting()) is some(front)
+        and front.reference != dealing.reference {
+      return if front.is_caveat { "ERR caveated\n" } else { "ERR out_of_turn\n" }
+    }
+  }
+
+  _ = @change(number, "pending", "registered")
+  "OK\n"
 }
 
 fn Model.requisition(edit self, number: Int, seconds: Int) -> Bool {
@@ -89,7 +134,7 @@ fn Model.change_own(edit self, lodger: Lodger, number: Int, from: Str, to: Str) 
 }
 
 fn Model.line(self, index: Int) -> Text {
-  Entry { lodger, lot, is_caveat, state, due } = @entries[index]
+  Entry { lodger, lot, is_caveat, state, due, .. } = @entries[index]
   kind = if is_caveat { "caveat" } else { "lease" }
   until = due.map(second => " {time.format(moment(second))}") else ""
   "{index + 1} {lot.name.upper_ascii()} {kind} {lodger.name} {state}{until}\n"
@@ -103,6 +148,13 @@ fn Model.listing(self, is_wanted: fn(Entry) -> Bool) -> Text {
 
   lines.truncate(100)  // the first page
   "OK {lines.size}\n{lines.join("")}"
+}
+
+fn Model.ahead(self, number: Int) -> Text {
+  entry = @entries[number - 1]
+  if entry.is_caveat or not entry.is_waiting() { return "OK 0\n" }
+  lots = @group(number).map(dealing => dealing.lot)
+  @listing(other => other.reference < entry.reference and lots.has(other.lot))
 }
 
 // ## The real desk
@@ -157,14 +209,25 @@ fn expect_same_listings(edit real: Desk, edit model: Model) {
     expect real.send("ann", "QUEUE {lot.name}", model.now) == model.listing(it => it.lot == lot)
   }
 
-  for index in 0..model.entries.size {
-    expect real.send("eve", "SHOW {index + 1}", model.now).contains("\n{model.line(index)}")
+  for index, entry in model.entries {
+    number = index + 1
+    line_count = entry.changes + if model.group(number).size > 1 { 3 } else { 2 }
+    expect real.send("eve", "SHOW {number}", model.now)
+      .starts_with("OK {line_count}\n{model.line(index)}")
+    expect real.send("eve", "AHEAD {number}", model.now) == model.ahead(number)
   }
 }
 
-// Sends the LODGE for one of the model's entries, which gets that entry's number.
+// Sends the LODGE or SETTLE for one of the model's entries, which gets the model's numbers.
 fn expect_lodged(edit real: Desk, model: Model, number: Int) {
-  Entry { lodger, lot, is_caveat, .. } = model.entries[number - 1]
+  Entry { reference, lodger, lot, is_caveat, .. } = model.entries[number - 1]
+  dealings = model.group(number).map(dealing => "{dealing.lot.name} lease x")
+  if dealings.size > 1 {
+    expect real.send(lodger.name, "SETTLE r{reference} {dealings.join(" | ")}", model.now)
+      == "OK {reference} {reference + dealings.size - 1}\n"
+    return
+  }
+
   kind = if is_caveat { "caveat" } else { "lease" }
   expect real.send(lodger.name, "LODGE r{number} {lot.name} {kind} x", model.now) == "OK {number}\n"
 }
@@ -178,7 +241,10 @@ fn take_step(edit real: Desk, edit model: Model, step: Step) {
       expect real.decide(step, now) == "ERR own_lodgement\n"
       return
     }
-    :register(_, number) => (real.decide(step, now), model.register(number))
+    :register(_, number) => {
+      expect real.decide(step, now) == model.register(number)
+      return
+    }
     :reject(_, number) => (real.decide(step, now), model.change(number, "pending", "rejected"))
     :requisition(_, number, seconds) => (real.decide(step, now), model.requisition(number, seconds))
     :fix(lodger, number) => (
@@ -191,6 +257,10 @@ fn take_step(edit real: Desk, edit model: Model, step: Step) {
     )
     :lodge(lodger, lot, is_caveat) => {
       number = model.lodge(lodger, lot, is_caveat)
+      return expect_lodged(edit real, model, number)
+    }
+    :settle(lodger, first, second, third) => {
+      number = model.settle(lodger, [first, second, third].filter_map(lot => lot))
       return expect_lodged(edit real, model, number)
     }
     :lodge_again(number) => {
@@ -223,7 +293,41 @@ test "the desk agrees with a plain model" (first: [(Lodger, Lot, Bool); 4], step
   expect_same_listings(edit real, edit model)
 }
 
+test "the desk agrees with the model on settlements" (
+  single: (Lodger, Lot, Bool),
+  settlements: [(Lodger, Lot, Lot, Lot?); 2],
+  steps: List<Step>,
+) {
+  var real = Desk.new(), model = Model {}
+  take_step(edit real, edit model, :lodge(single.0, single.1, single.2))
+  for (lodger, first, second, third) in settlements {
+    take_step(edit real, edit model, :settle(lodger, first, second, third))
+  }
+
+  for step in steps { take_step(edit real, edit model, step) }
+
+  expect_same_listings(edit real, edit model)
+}
+
+// Follows the opening with every sequence of four of the steps.
+fn try_every_history(opening: [Step], steps: [Step]) {
+  for history in 0..steps.size.pow(4) {
+    var real = Desk.new(), model = Model {}
+    for step in opening { take_step(edit real, edit model, step) }
+    for place in 0..4 {
+      take_step(edit real, edit model, steps[history / steps.size.pow(place) % steps.size])
+    }
+
+    expect_same_listings(edit real, edit model)
+  }
+}
+
 test "the desk agrees with the model on every short history of one parcel" {
+  opening: List<Step> = [
+    :lodge(:ann, :lot1, false),
+    :lodge(:bob, :lot1, true),
+    :lodge(:bob, :lot1, false),
+  ]
   steps: List<Step> = [
     :register(:eve, 1),
     :register(:ann, 1),
@@ -239,17 +343,29 @@ test "the desk agrees with the model on every short history of one parcel" {
     :list,
     :reload,
   ]
-  for history in 0..steps.size.pow(4) {
-    var real = Desk.new(), model = Model {}
-    take_step(edit real, edit model, :lodge(:ann, :lot1, false))
-    take_step(edit real, edit model, :lodge(:bob, :lot1, true))
-    take_step(edit real, edit model, :lodge(:bob, :lot1, false))
-    for place in 0..4 {
-      take_step(edit real, edit model, steps[history / steps.size.pow(place) % steps.size])
-    }
+  try_every_history(opening, steps)
+}
 
-    expect_same_listings(edit real, edit model)
-  }
+test "the desk agrees with the model on every short history of a settlement" {
+  opening: List<Step> = [
+    :lodge(:bob, :lot2, true),
+    :lodge(:bob, :lot1, false),
+    :settle(:ann, :lot1, :lot2, :lot1),
+    :lodge(:bob, :lot2, false),
+  ]
+  steps: List<Step> = [
+    :withdraw(:bob, 1),
+    :register(:eve, 2),
+    :register(:eve, 4),
+    :register(:eve, 6),
+    :reject(:eve, 5),
+    :requisition(:eve, 4, 1),
+    :fix(:ann, 3),
+    :lodge_again(3),
+    :move_clock(2),
+    :reload,
+  ]
+  try_every_history(opening, steps)
 }
 
 test "a snapshot holds the register as it was at the start, whatever happens meanwhile" (
@@ -260,6 +376,7 @@ test "a snapshot holds the register as it was at the start, whatever happens mea
     take_step(edit real, edit model, :lodge(:ann, :lot1, is_caveat))
   }
 
+  take_step(edit real, edit model, :settle(:bob, :lot2, :lot2, none))
   at_start = copy real.register.lodgements
   real.begin_rows()
   for steps in between_rows {
@@ -271,6 +388,19 @@ test "a snapshot holds the register as it was at the start, whatever happens mea
     rows.push(real.next_row() else panic("a row is missing"))
   }
 
+  while real.next_row() is some(row) { rows.push(row) }
+
+  expect rows == at_start
+}
+
+test "a snapshot has a settlement as it was, even if it's decided on between two of its rows" {
+  var real = Desk.new(), rows = List<Lodgement>()
+  expect real.send("ann", "SETTLE s1 LOT1 lease x | LOT2 lease y | LOT1 lease z", 0) == "OK 1 3\n"
+  at_start = copy real.register.lodgements
+  real.begin_rows()
+  for _ in 0..each(0..=3) { rows.push(real.next_row() else panic("a row is missing")) }
+
+  expect real.send("eve", "REGISTER {each(1..=3)}", 0) == "OK\n"
   while real.next_row() is some(row) { rows.push(row) }
 
   expect rows == at_start
