@@ -1191,6 +1191,44 @@ test "when two examiners decide on a dealing at once, only one decision is made"
   })
 }
 
+test "settlements that are sent at once are each lodged once, with nothing between their dealings" {
+  with_server(() => {
+    expect send("ann-2", "HELLO token-for-tests-ann") == "OK ann conveyancer"
+    sale = "SETTLE s1 LOT1 transfer a | LOT1 mortgage b"
+    replies = simulate(
+      only: [],
+      () => tasks.all(
+        () => send("ann", sale),
+        () => send("ann-2", sale),
+        () => send("bob", "LODGE b1 LOT1 caveat as creditor"),
+      ),
+    )
+
+    expect replies is ("OK 1 2", "OK 1 2", "OK 3") | ("OK 2 3", "OK 2 3", "OK 1")
+    expect listed("eve", "OPEN") == [1, 2, 3]
+  })
+}
+
+test "when examiners decide on a settlement's dealings at once, nobody sees them differ" {
+  with_server(() => {
+    expect send("eve-2", "HELLO token-for-tests-eve") == "OK eve examiner"
+    expect send("ann", "SETTLE s1 LOT1 transfer a | LOT2 mortgage b") == "OK 1 2"
+    (registration, rejection, seen) = simulate(
+      only: [],
+      () => tasks.all(
+        () => send("eve", "REGISTER 1"),
+        () => send("eve-2", "REJECT 2 forged"),
+        () => listed("ann", "OPEN"),
+      ),
+    )
+
+    expect seen is [] | [1, 2]
+    expect (registration, rejection, status_of(1)) is ("OK", "ERR closed", "registered")
+      | ("ERR closed", "OK", "rejected")
+    expect status_of(2) == status_of(1)
+  })
+}
+
 fn status_of(number: Int) -> Text {
   show("eve", number)[0].words().get(4) else panic("a summary has a status")
 }
@@ -1201,7 +1239,8 @@ test "a lodgement that can't be saved uses no number, and queues can still be re
   with_server(() => {
     expect send("ann", "LODGE r1 LOT1 transfer to Cy") == "OK 1"
     set_disk_fault(:full)
-    expect send("ann", "LODGE r2 LOT1 lease to Di") == "ERR try_later"
+    request = each("LODGE r2 LOT1 lease to Di", "SETTLE r2 LOT1 lease to Di | LOT2 lease to Di")
+    expect send("ann", request) == "ERR try_later"
     expect send("bob", "QUEUE LOT1") == "OK 1\n1 LOT1 transfer ann pending"
 
     set_disk_fault(:ok)
@@ -1270,10 +1309,55 @@ test "whatever fails, a confirmed act is kept, and a refused one isn't" {
   })
 }
 
+test "whatever fails, a settlement is lodged whole or not at all, and never twice" {
+  with_server(() => {
+    sale = "SETTLE s1 LOT1 discharge a | LOT2 transfer b | LOT1 mortgage c"
+    reply = simulate(() => send("ann", sale))
+    reconnect()
+    seen = listed("eve", "OPEN")
+    match reply {
+      "OK 1 3" => expect seen == [1, 2, 3]
+      "ERR try_later" => expect seen == []
+      else => expect reply is "" | "ERR uncertain" and seen is [] | [1, 2, 3]
+    }
+
+    expect send("bob", "LODGE b1 LOT1 lease to Di") == "OK {seen.size + 1}"
+    restart(:power_cut)
+    expect send("ann", sale) == if seen.is_empty() { "OK 2 4" } else { "OK 1 3" }
+    expect listed("eve", "OPEN") == [1, 2, 3, 4]
+  })
+}
+
+test "whatever fails, a settlement's dealings have one status and one history" {
+  with_server(() => {
+    _ = requisition_a_settlement(1h)
+    expect send("cat", "SETTLE s1 LOT3 transfer a | LOT4 mortgage b") == "OK 4 5"
+    (user, request, first, before, changed) = each(
+      ("ann", "FIX 2 signed", 1, "requisitioned", "pending"),
+      ("eve", "REGISTER 5", 4, "pending", "registered"),
+      ("eve", "REJECT 4 forged", 4, "pending", "rejected"),
+    )
+    reply = simulate(() => send(user, request))
+    reconnect()
+    seen = status_of(first)
+    match reply {
+      "OK" => expect seen == changed
+      "ERR try_later" => expect seen == before
+      else => expect reply is "" | "ERR uncertain" and (seen == before or seen == changed)
+    }
+
+    expect status_of(first + 1) == seen
+    restart(:power_cut)
+    expect status_of(first) == seen and status_of(first + 1) == seen
+    expect show("eve", first)[2..] == show("eve", first + 1)[2..]
+  })
+}
+
 test "whatever fails while a snapshot is written, the register is kept" {
   with_server(() => {
     _ = requisition_the_first_of_two()
     expect send("cat", "LODGE r1 LOT1 caveat as lender") == "OK 3"
+    expect send("cat", "SETTLE s1 LOT1 transfer a | LOT1 mortgage b") == "OK 4 5"
     queue = send("cat", "QUEUE LOT1")
     simulate(() => {
       send_sigterm()
