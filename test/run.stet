@@ -87,6 +87,112 @@ fn check_a_long_queue_through_a_kill() {
   stop_server(second)
 }
 
+// Sends all the requests without waiting, and returns the whole replies that came before the server
+// died. `on_progress` is told how many have come so far.
+fn exchange_until_killed(
+  user: Str,
+  requests: [Text],
+  on_progress: concurrent fn(Int),
+) -> List<Text> {
+  socket = net.connect("127.0.0.1", port())
+  (_, received) = tasks.all(
+    () => socket.add("HELLO token-for-tests-{user}\n{requests.join("\n")}\n".bytes) catch _ {},
+    () => {
+      var bytes = List<u8>()
+      while (socket.next() catch _ { none }) is some(more) {
+        bytes.extend(more)
+        on_progress(bytes.count(byte => byte == '\n') - 1)
+      }
+
+      bytes.utf8_lossy()
+    },
+  )
+  lines = received.cut_last('\n').0.lines()
+  lines.last_items(max(lines.size - 1, 0)).map(line => line)
+}
+
+// A thousand settlements, each on three parcels of its own.
+fn settlements_of(lodger: Str) -> List<Text> {
+  List.filled_by(1_000, i => {
+    "SETTLE s{i} {lodger}-{i}A discharge a | {lodger}-{i}B transfer b | {lodger}-{i}C mortgage c"
+  })
+}
+
+fn check_settlements_through_a_kill() {
+  first = start_server("settle", "2G")
+  registrations = List.filled_by(2_000, i => "REGISTER {3 * i + 1 + i % 3}")
+  (anns, bobs, eves) = tasks.all(
+    () => exchange_until_killed("ann", settlements_of("ann"), count => {
+      if count >= 300 { _ = exec.stop(first, :kill, 10s) }
+    }),
+    () => exchange_until_killed("bob", settlements_of("bob"), _ => {}),
+    () => exchange_until_killed("eve", registrations, _ => {}),
+  )
+
+  second = start_server("settle", "2G")
+  statuses = statuses_of_settlements()
+  check(statuses.size >= anns.size + bobs.size, "each settlement that was confirmed is there")
+  for index, reply in eves {
+    check(reply is "OK" | "ERR not_found", "a settlement registers once it's there")
+    if reply == "OK" {
+      check(statuses[index] == "registered", "a registration survives a kill")
+    }
+  }
+
+  var replies = List<Text>()
+  for (lodger, confirmed) in [("ann", anns), ("bob", bobs)] {
+    again = exchange(lodger, settlements_of(lodger))
+    check(again.first_items(confirmed.size) == confirmed, "a settlement keeps its first reply")
+    replies.append(again)
+  }
+
+  check(
+    replies.sorted() == List.filled_by(2_000, i => "OK {3 * i + 1} {3 * i + 3}").sorted(),
+    "the settlements cover 1 to 6,000 with no gap or overlap",
+  )
+  stop_server(second)
+}
+
+// Checks that the register holds only whole settlements of three, and returns the status of each.
+fn statuses_of_settlements() -> List<Text> {
+  lines = exchange("eve", List.filled_by(6_000, i => "SHOW {i + 1}"))
+  summaries = lines.filter(line => line.cut(' ').0.to_int() is not none)
+  check(summaries.size % 3 == 0, "no settlement is there in part")
+  check(summaries.size + lines.count(line => line == "ERR not_found") == 6_000, "all are shown")
+  List.filled_by(summaries.size / 3, i => {
+    [_, parcel, _, lodger, status] = summaries[3 * i].words().list() else panic("it's a summary")
+    stem = parcel.trim_suffix("A")
+    expected: List<Text> = [
+      "{3 * i + 1} {stem}A discharge {lodger} {status}",
+      "{3 * i + 2} {stem}B transfer {lodger} {status}",
+      "{3 * i + 3} {stem}C mortgage {lodger} {status}",
+    ]
+    check(summaries[3 * i..3 * i + 3] == expected, "a settlement is whole, with one status")
+    status
+  })
+}
+
+// Each has ten dealings, and its line is within a few bytes of the limit.
+fn check_a_register_full_of_settlements() {
+  server = start_server("full-of-settlements", "100M")
+  dealings = List.filled_by(10, i => "{i.zero_pad(64)} discharge {"d".repeat(121)}").join("|")
+  replies = exchange("ann", List.filled_by(30_000, i => "SETTLE {i.zero_pad(64)} {dealings}"))
+  accepted = replies.filter(reply => reply != "ERR try_later")
+  check(replies.size == 30_000 and 10 < accepted.size < 30_000, "memory runs short")
+  check(
+    accepted == List.filled_by(accepted.size, i => "OK {10 * i + 1} {10 * i + 10}"),
+    "a settlement that's refused uses no number",
+  )
+
+  // What's already lodged can still be dealt with.
+  requisition_and_fix(5, rounds: 1)
+  check(exchange("eve", ["REGISTER 10"]) == ["OK"], "it can register a settlement")
+  last = accepted.size * 10
+  check(exchange("ann", ["AHEAD {last}"]).size == 101, "it can list what's ahead")
+  check_bursts("AHEAD {last}", clients: 20, size: 300)
+  stop_server(server)
+}
+
 fn check_a_full_register() {
   server = start_server("full", "100M")
   parcel = "P".repeat(64)
@@ -165,10 +271,15 @@ fn check_files_are_private(folder: Path) {
 }
 
 fn main() {
-  io.save("users", "ann 1 token-for-tests-ann\neve 2 token-for-tests-eve\n")
+  io.save(
+    "users",
+    "ann 1 token-for-tests-ann\nbob 1 token-for-tests-bob\neve 2 token-for-tests-eve\n",
+  )
   check_a_long_queue_through_a_kill()
   check_files_are_private("busy")
+  check_settlements_through_a_kill()
   check_a_full_register()
+  check_a_register_full_of_settlements()
   check_a_burst_for_a_long_history()
   check_a_user_who_leaks_connections()
 }
