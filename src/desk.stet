@@ -12,7 +12,7 @@ import ./open_index { OpenIndex }
 import ./paging { is_on_or_past, is_ordered_page }
 import ./protocol { may_send }
 import ./refusal { Refusal }
-import ./register { Register }
+import ./register { Register, has_turn, is_applied }
 import ./rules {
   Scope, first_number, goes_with, has_nothing_overdue, has_one_status_per_settlement, has_reference,
   has_same_reference, has_whole_settlements, is_aged, is_allowed, is_carried_out, is_kept_at,
@@ -108,24 +108,10 @@ pub type Desk {
   claim @open.has_numbers_of(@register.lodgements)
 
   // **Snapshots.** Each row that's still to be written can be had as it was at the start.
-  claim if @snapshot is some(snapshot) {
-    snapshot.last == snapshot.rows.size <= @register.lodgements.size
-      and every index, row in snapshot.rows {
-        index + 1 < snapshot.next or match snapshot.originals.get(index + 1) {
-          some(original) => original == row
-          none => @register.lodgements[index] == row
-        }
-      }
-  }
+  claim if @snapshot is some(snapshot) { snapshot.can_finish(@register.lodgements) }
 
   // No command changes which rows those are.
-  claim every method except [begin_rows, next_row] {
-    match (old @snapshot, @snapshot) {
-      (some(before), some(after)) => after.rows == before.rows and after.next == before.next
-      (none, none) => true
-      else => false
-    }
-  }
+  claim every method except [begin_rows, next_row] { has_same_rows(old @snapshot, @snapshot) }
 
 // A snapshot that's partly written. It has to hold the register as it was at the start.
 type Snapshot {
@@ -133,6 +119,23 @@ type Snapshot {
   last: Int,
   originals: Map<Number, Lodgement> = Map(),  // Those that changed before they were written.
   rows: ProofOnly<List<Lodgement>>,           // The whole register at the start.
+}
+
+spec fn Snapshot.can_finish(self, lodgements: [Lodgement]) -> Bool {
+  @last == @rows.size <= lodgements.size and every index, row in @rows {
+    index + 1 < @next or match @originals.get(index + 1) {
+      some(original) => original == row
+      none => lodgements[index] == row
+    }
+  }
+}
+
+spec fn has_same_rows(earlier: Snapshot?, later: Snapshot?) -> Bool {
+  match (earlier, later) {
+    (some(before), some(after)) => after.rows == before.rows and after.next == before.next
+    (none, none) => true
+    else => false
+  }
 }
 
 pub fn Desk.new() -> Desk { Desk {} }
@@ -354,6 +357,8 @@ pub fn Desk.execute(edit self, command: Command) -> Answer fails Refusal {
 
 // An application that's sent again gets the number that it got the first time.
 inline fn Desk.lodge(edit self, take entry: Lodgement) -> Number {
+  proved require entry.settlement is none
+
   number = @by_reference.get((entry.application.lodger, entry.application.reference))
     else return @add([entry])
   earlier = @entry(number)
@@ -365,7 +370,7 @@ inline fn Desk.lodge(edit self, take entry: Lodgement) -> Number {
 }
 
 // A settlement that's sent again gets the numbers that it got the first time.
-fn Desk.settle(edit self, settlement: Settlement, at: Moment) -> Span {
+inline fn Desk.settle(edit self, settlement: Settlement, at: Moment) -> Span {
   if @by_reference.get((settlement.lodger, settlement.reference)) is some(number) {
     span = @entry(number).settlement else fail Refusal.reference_used
     if not @has_at(span, settlement) { fail Refusal.reference_used }
@@ -386,8 +391,10 @@ fn Desk.has_at(self, span: Span, settlement: Settlement) -> Bool {
 }
 
 // Adds a single lodgement or a settlement's dealings, and returns the first one's number.
-fn Desk.add(edit self, take entries: List<Lodgement>) -> Number {
+inline fn Desk.add(edit self, take entries: List<Lodgement>) -> Number {
   proved require is_whole(entries, @register.lodgements.size + 1)
+  claim result == old @register.lodgements.size + 1
+  claim @register.lodgements == old @register.lodgements + old entries
 
   first = @register.lodgements.size + 1
   key = (entries[0].application.lodger, entries[0].application.reference)
@@ -395,7 +402,11 @@ fn Desk.add(edit self, take entries: List<Lodgement>) -> Number {
     panic("a snapshot has a reference that was lodged twice")
   }
 
-  for entry in take entries {
+  for index, entry in take entries {
+    invariant @register.lodgements == old @register.lodgements + (old entries)[..index]
+    invariant @open.has_deadlines_of(@register.lodgements)
+    invariant @open.has_numbers_of(@register.lodgements)
+
     number = @register.add(entry)
     @open.add(number, @register.lodgements[number - 1])
   }
@@ -406,22 +417,105 @@ fn Desk.add(edit self, take entries: List<Lodgement>) -> Number {
 // Carries out an act on a single lodgement, or on all of a settlement's dealings. Those have one
 // lodger and status, so once their turns have been checked, only the first can refuse it.
 fn Desk.apply(edit self, number: Number, act: Act) {
+  spec earlier = old @register.lodgements
+  claim @register.lodgements.size == earlier.size
+  claim if number > earlier.size { fails Refusal.not_found }
+  claim if earlier.get(number - 1) is some(entry) {
+    if entry.status_after(act) fails reason { fails reason }
+  }
+
+  claim if earlier.get(number - 1) is some(entry) and entry.status_after(act) succeeds {
+    succeeds
+      == (act.action is not :register
+        or has_turn(earlier, entry.span(number).first, entry.span(number).last))
+  }
+
+  claim every index, entry in earlier {
+    if succeeds and goes_with(entry, index + 1, number) {
+      is_applied(entry, @register.lodgements[index], act)
+    } else {
+      @register.lodgements[index] == entry
+    }
+  }
+
+  claim if succeeds and act.action is :expire {
+    @open.deadline_count() < (old @open).deadline_count()
+  }
+
+  claim never panics except [sorted.SortedMap.count_one_more]
+
   entry = @register.get(number) else fail Refusal.not_found
   if entry.settlement is some(settlement) and entry.status_after(act) is :registered {
     @register.check_turns(settlement)
   }
 
-  (span, before) = (entry.span(number), entry.status)
-  for member in span.first..=span.last {
+  span = entry.span(number)
+  for member in span.first..span.last + 1 {
+    invariant @register.lodgements.size == earlier.size
+    invariant every index, original in earlier {
+      if span.first <= index + 1 < member {
+        is_applied(original, @register.lodgements[index], act)
+      } else {
+        @register.lodgements[index] == original
+      }
+    }
+
+    invariant member == span.first or earlier[number - 1].status_after(act) succeeds
+    invariant if member > span.first and act.action is :register {
+      has_turn(earlier, span.first, span.last)
+    }
+
+    invariant @open.has_deadlines_of(@register.lodgements)
+    invariant @open.has_numbers_of(@register.lodgements)
+    invariant if act.action is :expire {
+      @open.deadline_count() <= (old @open).deadline_count() - (member - span.first)
+    }
+
+    invariant has_same_rows(old @snapshot, @snapshot)
+    invariant if @snapshot is some(snapshot) { snapshot.can_finish(@register.lodgements) }
+
     if edit @snapshot is some(snapshot) and snapshot.next <= member <= snapshot.last {
       _ = snapshot.originals.get_or_insert(member, @register.lodgements[member - 1])
     }
 
-    @register.apply(member, act)
-    changed = @register.lodgements[member - 1]
-    @open.remove(member, changed.application.lodger, before)
-    @open.add(member, changed)
+    apply_to_one(edit @register, edit @open, member, act)
   }
+}
+
+// It doesn't take the desk, whose claims don't hold partway through a settlement.
+fn apply_to_one(edit register: Register, edit open: OpenIndex, number: Number, act: Act)
+    fails Refusal {
+  spec earlier = old register.lodgements
+  proved require number <= register.lodgements.size
+  proved require open.has_deadlines_of(register.lodgements)
+  proved require open.has_numbers_of(register.lodgements)
+  claim open.has_deadlines_of(register.lodgements)
+  claim open.has_numbers_of(register.lodgements)
+  claim register.lodgements.size == earlier.size
+  claim every index, entry in earlier {
+    if succeeds and index == number - 1 {
+      is_applied(entry, register.lodgements[index], act)
+    } else {
+      register.lodgements[index] == entry
+    }
+  }
+
+  claim if earlier[number - 1].status_after(act) fails reason { fails reason }
+  claim if earlier[number - 1].status_after(act) succeeds {
+    succeeds == (act.action is not :register or has_turn(earlier, number, number))
+  }
+
+  claim if succeeds and act.action is :expire {
+    open.deadline_count() < (old open).deadline_count()
+  }
+
+  claim never panics except [sorted.SortedMap.count_one_more]
+
+  before = register.lodgements[number - 1].status
+  register.apply(number, act)
+  changed = register.lodgements[number - 1]
+  open.remove(number, changed.application.lodger, before)
+  open.add(number, changed)
 }
 
 // Closes each lodgement that's out of time. That's saved, so it stays closed even if the clock is

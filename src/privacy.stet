@@ -2,8 +2,8 @@
 // listing, a count, an order or a refusal. Nothing calls this code.
 part of desk
 
-// The two desks may differ in any way in the references, details, times and histories of the
-// lodgements that aren't this conveyancer's, and in no other way.
+// The two desks may differ in any way in the references, details, times, histories and settlements
+// of the lodgements that aren't this conveyancer's, and in no other way.
 spec fn look_alike(a: [Lodgement], b: [Lodgement], conveyancer: Text) -> Bool {
   a.size == b.size and every index, entry in a {
     summary_of(index + 1, entry) == summary_of(index + 1, b[index])

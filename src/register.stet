@@ -3,9 +3,9 @@ must only panic explicitly
 
 import sorted { SortedMap }
 import ./lodgement { Act, Lodgement, Number, Parcel, Span }
-import ./paging { page_after }
+import ./paging { is_ordered_page, page_after }
 import ./refusal { Refusal }
-import ./rules { is_page }
+import ./rules { is_listed, is_page, is_recorded }
 
 pub type Register {
   // Lodgement number n is at index n - 1.
@@ -71,6 +71,17 @@ pub fn Register.ahead(self, span: Span, after: Int, limit: Size) -> List<Int> {
 
   var page = List<Int>()
   while page.size < limit {
+    invariant is_ordered_page(page, after, limit)
+    invariant every number in page { is_listed(@lodgements, number, :ahead_of(span)) }
+
+    // Nothing has been skipped so far.
+    invariant every number: Int {
+      if after < number <= (page.last() else after)
+          and is_listed(@lodgements, number, :ahead_of(span)) {
+        page.has(number)
+      }
+    }
+
     page.push(@next_ahead(span, page.last() else after) else break)
   }
 
@@ -80,9 +91,28 @@ pub fn Register.ahead(self, span: Span, after: Int, limit: Size) -> List<Int> {
 // Returns the lowest of those numbers that's over `after`.
 fn Register.next_ahead(self, span: Span, after: Int) -> Int? {
   proved require span.last <= @lodgements.size
+  claim if result is some(next) {
+    next > after and is_listed(@lodgements, next, :ahead_of(span))
+  }
+
+  claim every number: Int {
+    if number > after and is_listed(@lodgements, number, :ahead_of(span)) {
+      result is some(next) and next <= number
+    }
+  }
 
   var lowest: Int = span.first
   for index in span.first - 1..span.last {
+    invariant lowest == span.first
+      or (lowest > after and is_listed(@lodgements, lowest, :ahead_of(span)))
+    invariant every done in span.first - 1..index {
+      every other, entry in @lodgements {
+        if other + 1 > after and is_open_on(entry, @lodgements[done].application.parcel) {
+          lowest <= other + 1
+        }
+      }
+    }
+
     parcel = @lodgements[index].application.parcel
     if @queue(parcel, after, 1) is [number] { lowest = min(lowest, number) }
   }
@@ -143,7 +173,7 @@ pub fn Register.apply(edit self, number: Number, act: Act) fails Refusal {
 
   // An act that's accepted takes effect, and touches no other lodgement.
   claim if succeeds {
-    @lodgements[number - 1].status == (old @lodgements)[number - 1].status_after(act)
+    is_applied((old @lodgements)[number - 1], @lodgements[number - 1], act)
   }
 
   claim if fails { identical(self, old self) }
@@ -163,12 +193,36 @@ pub fn Register.apply(edit self, number: Number, act: Act) fails Refusal {
   }
 }
 
+pub spec fn is_applied(before: Lodgement, after: Lodgement, act: Act) -> Bool {
+  before.status_after(act) returns status
+    and after.status == status
+    and is_recorded(before, after, act)
+}
+
 // An open settlement may register once none of its dealings is held up. The first one that is gives
 // the reason.
 pub fn Register.check_turns(self, settlement: Span) fails Refusal {
-  for number in settlement.first..=settlement.last {
-    entry = @get(number) else panic("a settlement is in the register whole")
-    @check_turn(settlement.first, entry.application.parcel)
+  proved require settlement.last <= @lodgements.size
+  proved require every index in settlement.first - 1..settlement.last {
+    @lodgements[index].status.is_open()
+  }
+
+  claim succeeds == has_turn(@lodgements, settlement.first, settlement.last)
+  claim never panics
+
+  for index in settlement.first - 1..settlement.last {
+    invariant has_turn(@lodgements, settlement.first, index)
+
+    @check_turn(settlement.first, @lodgements[index].application.parcel)
+  }
+}
+
+// Nothing before `first` is open on the parcel of any of the numbers from `first` to `last`.
+pub spec fn has_turn(lodgements: [Lodgement], first: Int, last: Int) -> Bool {
+  every index in first - 1..last {
+    every earlier in 0..first - 1 {
+      not is_open_on(lodgements[earlier], lodgements[index].application.parcel)
+    }
   }
 }
 

@@ -159,7 +159,7 @@ pub spec fn is_carried_out(before: Lodgement, after: Lodgement, act: Act) -> Boo
 }
 
 // The act has been added to the history, and what was lodged is as it was.
-spec fn is_recorded(before: Lodgement, after: Lodgement, act: Act) -> Bool {
+pub spec fn is_recorded(before: Lodgement, after: Lodgement, act: Act) -> Bool {
   after.history == before.history + [act]
     and after.application == before.application
     and after.lodged_at == before.lodged_at
