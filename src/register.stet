@@ -71,9 +71,6 @@ pub fn Register.ahead(self, span: Span, after: Int, limit: Size) -> List<Int> {
 
   var page = List<Int>()
   while page.size < limit {
-    invariant is_ordered_page(page, after, limit)
-    invariant every number in page { is_listed(@lodgements, number, :ahead_of(span)) }
-
     // Nothing has been skipped so far.
     invariant every number: Int {
       if after < number <= (page.last() else after)
@@ -103,8 +100,6 @@ fn Register.next_ahead(self, span: Span, after: Int) -> Int? {
 
   var lowest: Int = span.first
   for index in span.first - 1..span.last {
-    invariant lowest == span.first
-      or (lowest > after and is_listed(@lodgements, lowest, :ahead_of(span)))
     invariant every done in span.first - 1..index {
       every other, entry in @lodgements {
         if other + 1 > after and is_open_on(entry, @lodgements[done].application.parcel) {
