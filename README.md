@@ -8,7 +8,7 @@ Each line of the users file has a name, a role (1 for a conveyancer, 2 for an ex
     printf 'ann 1 %s\neve 2 %s\n' $(openssl rand -hex 16) $(openssl rand -hex 16) > users
     tmp/main --listen 127.0.0.1:7000 --data data --users users
 
-`--caveat-term 30d` sets how long new caveats stand, which is otherwise 90 days. There's no TLS, so put a tunnel in front of it on a network that you don't trust. Before you change to another build, stop the old one with SIGTERM, since a build won't replay another's log. After the first start, set `DATA_THERE=1`, or a mistyped `--data` starts an empty register that numbers from 1 again.
+`--caveat-term 30d` sets how long new caveats stand, which is otherwise 90 days. There's no TLS, so put a tunnel in front of it on a network that you don't trust. Before you change to another build, stop the old one with SIGTERM, since a build won't replay another's log. A register from before settlements still opens, but a build from before them can't open it again afterwards. After the first start, set `DATA_THERE=1`, or a mistyped `--data` starts an empty register that numbers from 1 again.
 
 A user may have 8 connections signed in at once, and `--connections-per-user N` sets another limit. In all, the desk has room for one connection for each 4 MB of the limit in `STET_MEMORY`, or of the machine's memory: 25 with `100M`, 256 with `1G` and 1,024 with `4G`. They also have to fit in three quarters of the process's file descriptors. When it's full, a new client gets `ERR try_later`. So keep N times the number of users below that room, with some to spare for connections that are signing in or closing.
 
@@ -17,12 +17,13 @@ A user may have 8 connections signed in at once, and `--connections-per-user N` 
 **Keep the machine's clock right, because the desk trusts it.** If it's set ahead, the next query or act lapses every caveat and rejects every requisitioned dealing that then looks overdue, and the dealings behind them can register. That's for good: putting the clock back undoes none of it.
 
 ## The protocol
-A request is one line of UTF-8. A reply is `OK`, `OK value` or `ERR reason`, and a listing is `OK n` followed by n lines. You can send requests without waiting, and the replies come in order. If you leave many long replies unread, a QUEUE, OPEN or SHOW may get `ERR try_later`.
+A request is one line of UTF-8. A reply is `OK`, `OK value` or `ERR reason`, and a listing is `OK n` followed by n lines. You can send requests without waiting, and the replies come in order. If you leave many long replies unread, a QUEUE, OPEN, SHOW or AHEAD may get `ERR try_later`.
 
 | Request | From | What it does |
 |-|-|-|
 | `HELLO token` | anyone, first | Signs in. If the user is at their limit, it gets `ERR too_many_connections` and the connection is closed. |
 | `LODGE reference parcel kind details` | conveyancer | Replies with the lodgement number. The kind is `transfer`, `mortgage`, `discharge`, `lease`, `other` or `caveat`. |
+| `SETTLE reference dealing \| dealing ...` | conveyancer | Lodges 2 to 10 dealings as one, and replies `OK first last`. Each is `parcel kind details`, and none may be a caveat. |
 | `FIX number correction` | its lodger | Answers a requisition before its deadline. The dealing is pending again, in its old place. |
 | `WITHDRAW number` | its lodger | Withdraws a caveat. |
 | `REGISTER number` | examiner | Registers the pending dealing at the front of its queue. |
@@ -31,10 +32,11 @@ A request is one line of UTF-8. A reply is `OK`, `OK value` or `ERR reason`, and
 | `QUEUE parcel [after]` | either | Lists the parcel's open dealings and caveats, in order. |
 | `OPEN [after]` | either | Lists your open lodgements, or for an examiner everyone's. |
 | `SHOW number` | its lodger, examiner | Lists a lodgement's summary, and then its history as `time user event`. |
+| `AHEAD number [after]` | its lodger, examiner | Lists the earlier open lodgements on a dealing's parcel, or on any of its settlement's parcels. A caveat or a closed dealing has none. |
 
 An examiner who lodged something while they were a conveyancer can't decide on it. That gets `ERR own_lodgement`, and the dealing waits in its place for another examiner.
 
-A summary is `number parcel kind lodger status`. A dealing is `pending`, `requisitioned DEADLINE`, `registered` or `rejected`, and a caveat is `standing UNTIL`, `withdrawn` or `lapsed`. QUEUE and OPEN give 100 summaries at a time, so pass the last number as `after` for more.
+A summary is `number parcel kind lodger status`. A dealing is `pending`, `requisitioned DEADLINE`, `registered` or `rejected`, and a caveat is `standing UNTIL`, `withdrawn` or `lapsed`. QUEUE, OPEN and AHEAD give 100 summaries at a time, so pass the last number as `after` for more.
 
 References and parcels are up to 64 letters, digits and `-/._`, and a parcel's case is ignored. Free text is up to 1,000 bytes, with no control characters.
 
@@ -48,36 +50,47 @@ References and parcels are up to 64 letters, digits and `-/._`, and a parcel's c
                                                         3 LOT1/DP42 mortgage ann pending
     eve> REGISTER 3                                     OK
 
-After `ERR uncertain`, or no reply, a request may or may not have taken effect. Send a LODGE again with the same reference, and you get its number without lodging it twice. While the disk or memory is full, that gets `ERR try_later` even if the first one was lodged, so keep the reference and try again. For any other request, check with SHOW first. Every other `ERR` means that the request did nothing, and src/refusal.stet lists the reasons.
+A settlement's dealings get consecutive numbers, and stand or fall together. A REGISTER, REQUISITION, REJECT or FIX of any of its numbers acts on them all, as a missed deadline does. It can register once no earlier lodgement outside it is open on any of its parcels, and until then it keeps its place on each. Every `|` in a SETTLE separates two dealings, so their details can't have one. Each dealing has its own summary and history, where `settlement first last` follows `lodged`.
+
+    bob> LODGE b7 LOT2 caveat as creditor                             OK 4
+    ann> SETTLE job-20 LOT1 transfer to Cy | LOT2 mortgage by Cy      OK 5 6
+    eve> REGISTER 5                                                   ERR caveated
+    ann> AHEAD 5                                                      OK 1
+                                                                      4 LOT2 caveat bob standing 2027-04-07T09:00:00.000Z
+    bob> WITHDRAW 4                                                   OK
+    eve> REGISTER 5                                                   OK
+
+After `ERR uncertain`, or no reply, a request may or may not have taken effect. Send a LODGE or SETTLE again with the same reference, and you get its first reply without lodging it twice. While the disk or memory is full, that gets `ERR try_later` even if the first one was lodged, so keep the reference and try again. For any other request, check with SHOW first. Every other `ERR` means that the request did nothing, and src/refusal.stet lists the reasons.
 
 ## What's proved
 These hold for the desk in memory, for any command or query that reaches it. A command that gets `ERR try_later`, as a timely FIX does while the disk is full, counts as never sent. The claims are on `Desk`, `Desk.execute` and `Desk.look_up`, which the server runs, and src/rules.stet has most of their terms.
 - **Numbers.** A lodgement with a new reference is accepted, gets the next number and is kept as it was sent.
 - **Never twice.** Sent again, it gets its first number and changes nothing, even once it's closed. A different lodgement with that lodger's reference is refused.
-- **Priority.** No dealing is registered while an earlier dealing on its parcel is pending or can still be fixed, or an earlier caveat stands. A pending dealing with none of those ahead of it can always be registered, by any examiner but its lodger.
+- **Settlements.** One with a new reference is accepted whole, and its dealings get the next numbers in the order written, with nothing between them. Sent again, it gets its first numbers and changes nothing. Any other SETTLE or LODGE with that lodger's reference is refused, as is a SETTLE with a LODGE's. Its dealings always have the same status, and an accepted act or an expiry goes into each one's history.
+- **Priority.** No dealing is registered while an earlier dealing on its parcel is pending or can still be fixed, or an earlier caveat stands, unless that dealing is in its own settlement and registers with it. A pending dealing or settlement with none of those ahead of it on any of its parcels can always be registered, by any examiner but its lodger.
 - **Own lodgements.** A REGISTER, REQUISITION or REJECT in the lodger's name is refused as `own_lodgement`, whatever the lodgement's kind or status. No command adds such a decision to a history.
 - **Caveats.** A new one stands for the term that it was given, unless its lodger withdraws it, which they can until then.
 - **Requisitions.** A fix is accepted exactly when it's from the lodger and before the deadline, and the dealing is then pending in its old place. Nothing else changes it before the deadline.
 - **Deadlines.** An act, or the expiry that's sent ahead of a query, first rejects every dealing that wasn't fixed in time and lapses every caveat whose term has ended. Neither happens early.
-- **Finality.** A lodgement is never removed, renumbered or reworded, and never changes once it's registered, rejected, withdrawn or lapsed. An accepted act is added to its history.
-- **Listings.** Each page of QUEUE and OPEN has the right lodgements, in order, with none skipped.
-- **Privacy.** SHOW gives a lodgement to its lodger and the examiners, and refuses anyone else. No answer or refusal that a conveyancer gets depends on the reference, details or history of someone else's, beyond what its summary says (src/privacy.stet). That says nothing of how long a reply takes.
+- **Finality.** A lodgement is never removed, renumbered, reworded or moved into or out of a settlement, and never changes once it's registered, rejected, withdrawn or lapsed. An accepted act is added to its history.
+- **Listings.** Each page of QUEUE, OPEN and AHEAD has the right lodgements, in order, with none skipped.
+- **Privacy.** SHOW and AHEAD answer a lodgement's lodger and the examiners, and refuse anyone else. No answer or refusal that a conveyancer gets depends on the reference, details, history or settlement of someone else's, beyond what its summary says (src/privacy.stet). That says nothing of how long a reply takes.
 - **Snapshots.** The rows handed over for one are the register as it was when the snapshot began, whatever is done meanwhile.
 - **No crashes.** No command or query makes the desk panic, and no command loops for ever, as long as memory lasts. That doesn't cover the parser, the connections or the tray.
 
 These hold from a connection's sign-in until its request is left in the tray, where requests wait for the desk.
-- **Who may do what.** Only an examiner's REGISTER, REQUISITION or REJECT gets there, and only a conveyancer's LODGE, FIX or WITHDRAW. Nothing does before a sign-in, or in another user's name.
+- **Who may do what.** Only an examiner's REGISTER, REQUISITION or REJECT gets there, and only a conveyancer's LODGE, SETTLE, FIX or WITHDRAW. Nothing does before a sign-in, or in another user's name.
 - **Connections.** A connection is welcomed only once it has a place in its user's name. No user has more places than the limit, and one is refused exactly when that user's own places have reached it. A connection keeps its place until the tray is told that it has ended, and after that only while the tray still counts a request from it as waiting.
 - A command carries a time from the server's clock, and the caveat term that the server gave the connection.
 
 ## What's checked as it runs
-A start stops if its snapshot has a dealing that was registered out of turn, or a reference that was lodged twice. So for what's loaded from a snapshot, those two rules are checked and not proved.
+A start stops if its snapshot has a dealing that was registered out of turn, a reference that was lodged twice, or a settlement whose dealings are apart or differ in status. So for what's loaded from a snapshot, those three rules are checked and not proved.
 
 ## What's only tested
-- That a token signs in the right user with the right role, that a valid line is accepted and read as it was sent, and the wording of replies, including which reason most refusals give.
+- That a token signs in the right user with the right role, that a valid line is accepted and read as it was sent, and the wording of replies, including which reason most refusals give, such as a held-up settlement's.
 - That requests go from the tray to the desk in their order of arrival, each query with its expiry, and that each reply goes back to the client that asked. Simulations try several clients at once, a slow disk and clients that hang up.
 - That a request's time is when it arrived, and that `--caveat-term` sets the term.
-- That what was confirmed survives kills, power cuts and disk faults. The proofs stop at the commands and rows that are handed to the library that saves them.
+- That what was confirmed survives kills, power cuts and disk faults, and that none of them leaves part of a settlement lodged or decided. The proofs stop at the commands and rows that are handed to the library that saves them.
 - The limits on a connection: its timeouts, the size of a line, the number of unanswered requests and the size of its unsent replies. Also that hanging up doesn't get round them, and that bursts of queries fit in memory.
 - That the tray is told of every way that a connection ends and counts its waiting requests rightly, so that each place does come back. Also that `--connections-per-user` sets the limit, and that one user's leak leaves room for others.
 - That a register still opens if an earlier build let someone decide on their own dealing.
@@ -85,4 +98,4 @@ A start stops if its snapshot has a dealing that was registered out of turn, or 
 
 A plain model of the spec is also compared with the desk, from the request's line to the reply's.
 
-The register is kept in memory, where a million lodgements with 200 bytes of details take under 1 GB. At 70% of the limit in `STET_MEMORY`, or the machine's, LODGE gets `ERR try_later` and the other requests go on. Raise the limit then, because decisions and fixes still add to the histories, and at about 85% the desk starts to drop connections.
+The register is kept in memory, where a million lodgements with 200 bytes of details take under 1 GB. At 70% of the limit in `STET_MEMORY`, or the machine's, LODGE and SETTLE get `ERR try_later` and the other requests go on. Raise the limit then, because decisions and fixes still add to the histories, once for each dealing of a settlement, and at about 85% the desk starts to drop connections.
