@@ -1,7 +1,8 @@
 # Notes
 
 ## Open questions about the spec
-None.
+1. May a dealing be corrected onto a parcel where a later dealing has already registered? The ticket gives no refusal for that, but the two would register out of lodgement order, against rule 2. So it gets `ERR overtaken`, and has to be rejected and lodged again, with the rest of its settlement.
+2. Should a corrected dealing go ahead of later dealings and caveats that are open on its new parcel? It does, since the ticket keeps its number and the spec lets a dealing that was lodged before a caveat go ahead. But a conveyancer could lodge on any parcel just to hold an early number, and later move it in front of a caveat. Only the examiner, who sees the correction in its history, can stop that.
 
 ## Rules that must always hold
 1. Lodgement numbers go up by one with no gaps, in the order that the lodgements arrive.
@@ -10,7 +11,7 @@ None.
 4. If I fix a defect before the deadline, my dealing keeps its place. If I don't, it's rejected and later dealings move up.
 5. Whatever the desk has confirmed survives a crash, and sending a lodgement again never lodges it twice.
 6. A registration, rejection, withdrawal or lapse is final.
-7. Only examiners decide on dealings, and only its own lodger fixes a dealing or withdraws a caveat.
+7. Only examiners decide on dealings, and only its own lodger fixes or corrects a dealing or withdraws a caveat.
 8. Only its lodger and the examiners see a lodgement's reference, details and history. Anyone who has signed in may see the summary of an open one.
 9. Nobody registers, requisitions or rejects a dealing that they lodged.
 10. No user ever has more signed-in connections than the limit, and nobody else's count against mine.
@@ -18,6 +19,8 @@ None.
 12. My settlement's dealings always have the same status. Nobody ever sees some of them registered or rejected and others not, even after a crash.
 13. A settlement is lodged whole or not at all, never twice, and with nothing numbered between its dealings.
 14. A settlement never overtakes an earlier open dealing or caveat on any of its parcels, and no later dealing there overtakes it.
+15. A correction changes only my dealing's parcel, and never its number, reference, kind, details, status or deadline.
+16. My dealing's history shows every parcel that it has been on.
 
 ## Other rules
 - A request arrives when the desk reads the end of its line. It reads no further on a connection while 100 requests there are unanswered, or while the client isn't taking its replies.
@@ -32,14 +35,17 @@ None.
 - Dealings can still be lodged behind a caveat, and any pending dealing can be requisitioned or rejected before its turn.
 - While a dealing is under requisition, no examiner can register it, reject it or change its deadline. Once it's fixed, even in time, it can be requisitioned again or rejected.
 - A deadline has to be in the future and within 366 days, so that a mistyped year can't hold up a parcel for good.
-- A fix that arrives exactly at the deadline is late, and gets `ERR closed`. A caveat has lapsed at exactly the end of its term.
+- A fix or a correction that arrives exactly at the deadline is late, and gets `ERR closed`. A caveat has lapsed at exactly the end of its term.
 - Neither downtime nor a full disk extends a deadline or a caveat's term. So a dealing is rejected even if a timely fix got `ERR try_later`.
 - The desk trusts its clock. One that's set ahead lapses caveats and rejects requisitioned dealings for good.
 - A fix is added to the history, and doesn't replace the details that were lodged.
+- Lodgement order goes by number, even for a dealing that came to its parcel by a correction.
+- `ERR overtaken` comes after a correction's other refusals, and applies to a parcel that the dealing was on before too. Only a registration causes it, and never a later lodgement that's open, rejected, withdrawn or lapsed. It tells the lodger that something later has registered there, and not what or whose.
+- A correction of a caveat gets `ERR not_a_dealing` while it stands and `ERR closed` afterwards, even if it names the caveat's own parcel.
 - An expiry is recorded by the first query or act that follows it, in the history of its lodgement as `- expired`. Putting the clock back doesn't undo one that's recorded. While the disk is full, a query may still show an overdue lodgement as open.
 - The desk has no list of parcels or owners, and takes any well-formed parcel name. Judging a dealing is the examiner's job.
 - A reference belongs to one lodger for good, and names one lodgement or one whole settlement. Using it for anything else gets `ERR reference_used`, even for a LODGE of one of that settlement's dealings.
-- A settlement that's sent again is the same one if it has the same dealings in the same order. A parcel's case and the spaces around a `|` don't count.
+- A settlement that's sent again is the same one if it has the same dealings in the same order, as they were before any correction. A parcel's case and the spaces around a `|` don't count.
 - A settlement that's held up on one parcel keeps its place on all of them. So a caveat on one can delay later dealings on the others.
 - A held-up settlement's REGISTER gets `ERR caveated` or `ERR out_of_turn` by what's at the front of the queue of its lowest-numbered dealing that's held up, whichever number was sent. Its own dealings never hold each other up.
 - AHEAD lists only what's on the parcels of that dealing or settlement, and not what those lodgements are waiting for in turn. A dealing under requisition is listed what's ahead of it too.
