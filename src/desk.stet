@@ -16,7 +16,8 @@ import ./register { Register, has_turn, is_applied }
 import ./rules {
   Scope, first_number, goes_with, has_nothing_overdue, has_one_status_per_settlement, has_reference,
   has_same_reference, has_whole_settlements, is_aged, is_allowed, is_carried_out, is_kept_at,
-  is_newly_lodged, is_newly_settled, is_own_decision, is_page, is_reference_free,
+  is_newly_lodged, is_newly_settled, is_own_decision, is_page, is_reached, is_reference_free,
+  parcel_of,
 }
 import ./users { Role, User }
 
@@ -38,7 +39,7 @@ pub fn Command.role(self) -> Role? {
     :lodge(_, _, _) | :settle(_, _) => :conveyancer
     :act(_, act) => match act.action {
       :register | :reject(_) | :requisition(_, _) => :examiner
-      :fix(_) | :withdraw => :conveyancer
+      :fix(_) | :correct(_) | :withdraw => :conveyancer
       :expire => none
     }
     :expire(_) => none
@@ -296,12 +297,12 @@ pub fn Desk.execute(edit self, command: Command) -> Answer fails Refusal {
   }
 
   // **Acts.** One is accepted exactly when the rules allow it, and is then carried out on that
-  // lodgement, or on every dealing of its settlement. Either way, all that happens to any other
-  // lodgement is that it's closed if it's overdue.
+  // lodgement, or on every dealing of its settlement unless it's a correction. Either way, all that
+  // happens to any other lodgement is that it's closed if it's overdue.
   claim if command is :act(number, act) { succeeds == is_allowed(before, number, act) }
   claim if command is :act(number, act) {
     @register.lodgements.size == before.size and every index, entry in before {
-      if succeeds and goes_with(entry, index + 1, number) {
+      if succeeds and is_reached(entry, index + 1, number, act) {
         is_carried_out(entry, @register.lodgements[index], act)
       } else {
         is_aged(entry, @register.lodgements[index], act.at)
@@ -328,7 +329,7 @@ pub fn Desk.execute(edit self, command: Command) -> Answer fails Refusal {
   claim every later, entry in @register.lodgements {
     every earlier in 0..min(later, before.size) {
       if entry.status is :registered
-          and entry.application.parcel == before[earlier].application.parcel
+          and parcel_of(entry) == parcel_of(before[earlier])
           and not goes_with(entry, later + 1, earlier + 1) {
         match before[earlier].status {
           :pending => false
@@ -415,7 +416,8 @@ inline fn Desk.add(edit self, take entries: List<Lodgement>) -> Number {
 }
 
 // Carries out an act on a single lodgement, or on all of a settlement's dealings. Those have one
-// lodger and status, so once their turns have been checked, only the first can refuse it.
+// lodger and status, so once their turns have been checked, only the first can refuse it. A
+// correction is for just the dealing that it names.
 fn Desk.apply(edit self, number: Number, act: Act) {
   spec earlier = old @register.lodgements
   claim @register.lodgements.size == earlier.size
@@ -431,7 +433,7 @@ fn Desk.apply(edit self, number: Number, act: Act) {
   }
 
   claim every index, entry in earlier {
-    if succeeds and goes_with(entry, index + 1, number) {
+    if succeeds and is_reached(entry, index + 1, number, act) {
       is_applied(entry, @register.lodgements[index], act)
     } else {
       @register.lodgements[index] == entry
@@ -449,7 +451,12 @@ fn Desk.apply(edit self, number: Number, act: Act) {
     @register.check_turns(settlement)
   }
 
-  span = entry.span(number)
+  span = if act.action is :correct(_) {
+    Span { first: number, last: number }
+  } else {
+    entry.span(number)
+  }
+
   for member in span.first..span.last + 1 {
     invariant @register.lodgements.size == earlier.size
     invariant every index, original in earlier {
@@ -612,8 +619,8 @@ spec fn is_listing(view: View, lodgements: [Lodgement], scope: Scope, after: Int
 spec fn numbers_of(summaries: [Summary]) -> [Int] { summaries.map(summary => Int(summary.number)) }
 
 spec fn summary_of(number: Number, entry: Lodgement) -> Summary {
-  Application { parcel, kind, lodger, .. } = entry.application
-  Summary { number, parcel, kind, lodger, status: entry.status }
+  Application { kind, lodger, .. } = entry.application
+  Summary { number, parcel: parcel_of(entry), kind, lodger, status: entry.status }
 }
 
 // An examiner works on everyone's lodgements, and a conveyancer follows their own.
@@ -634,7 +641,7 @@ fn Desk.summary(self, number: Number) -> Summary {
   entry = @entry(number)
   Summary {
     number,
-    parcel: entry.application.parcel,
+    parcel: entry.parcel(),
     kind: entry.application.kind,
     lodger: entry.application.lodger,
     status: entry.status,

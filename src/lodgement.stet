@@ -98,16 +98,18 @@ pub type Action =
   | fix(correction: Remarks)
   | withdraw
   | expire  // The desk does this itself, once a deadline has come.
+  | correct(new_parcel: Parcel)
 
 // Who did what to a lodgement, and when.
 pub data Act { at: Moment, user: Text, action: Action }
 
 pub type Lodgement {
-  pub readonly application: Application,
+  pub readonly application: Application,  // As it was first sent, so that it can be sent again.
   pub readonly lodged_at: Moment,
   pub readonly status: Status,
   pub readonly history: List<Act> = [],
   pub readonly settlement: Span? = none,  // The numbers of all of its settlement's dealings.
+  pub readonly corrected_parcel: Parcel? = none,
 }
   // A caveat is never registered or rejected, and a dealing is never withdrawn and never lapses.
   claim (@application.kind is :caveat) == (@status is :standing(_) | :withdrawn | :lapsed)
@@ -135,7 +137,10 @@ pub fn Settlement.lodgements(self, span: Span, lodged_at: Moment) -> List<Lodgem
   })
 }
 
-// The numbers that an act on this lodgement applies to, if it has this number.
+// The parcel that it's on now.
+pub fn Lodgement.parcel(self) -> read Parcel { @corrected_parcel else @application.parcel }
+
+// The numbers that stand or fall with this lodgement, if it has this number.
 pub fn Lodgement.span(self, number: Number) -> Span {
   @settlement else Span { first: number, last: number }
 }
@@ -144,7 +149,7 @@ pub fn Lodgement.span(self, number: Number) -> Span {
 pub fn Lodgement.status_after(self, act: Act) -> Status fails Refusal {
   is_by_lodger = act.user == @application.lodger
   match act.action {
-    :fix(_) | :withdraw => if not is_by_lodger { fail Refusal.not_yours }
+    :fix(_) | :correct(_) | :withdraw => if not is_by_lodger { fail Refusal.not_yours }
     :register | :reject(_) | :requisition(_, _) => if is_by_lodger { fail Refusal.own_lodgement }
     :expire => {}
   }
@@ -158,11 +163,13 @@ pub fn Lodgement.status_after(self, act: Act) -> Status fails Refusal {
         :requisitioned(deadline)
       }
       :fix(_) => fail Refusal.not_requisitioned
+      :correct(_) => :pending
       :withdraw => fail Refusal.not_a_caveat
       :expire => fail Refusal.not_due
     }
     :requisitioned(deadline) => match act.action {
       :fix(_) => if act.at < deadline { :pending } else { fail Refusal.closed }
+      :correct(_) => if act.at < deadline { @status } else { fail Refusal.closed }
       :expire => if act.at >= deadline { :rejected } else { fail Refusal.not_due }
       // The conveyancer was promised until the deadline, so no examiner can cut that short.
       :register | :reject(_) | :requisition(_, _) => fail Refusal.requisitioned
@@ -171,7 +178,8 @@ pub fn Lodgement.status_after(self, act: Act) -> Status fails Refusal {
     :standing(until) => match act.action {
       :withdraw => :withdrawn
       :expire => if act.at >= until { :lapsed } else { fail Refusal.not_due }
-      :register | :reject(_) | :requisition(_, _) | :fix(_) => fail Refusal.not_a_dealing
+      :register | :reject(_) | :requisition(_, _) | :fix(_) | :correct(_) =>
+        fail Refusal.not_a_dealing
     }
     :registered | :rejected | :withdrawn | :lapsed => fail Refusal.closed
   }
@@ -185,10 +193,13 @@ pub fn Lodgement.apply(edit self, act: Act) fails Refusal {
     succeeds == (is_by_lodger and old @status is :requisitioned(deadline) and act.at < deadline)
   }
 
-  // Under a requisition, a dealing can only be fixed, or be rejected once its time is up.
+  // Under a requisition, a dealing can only be fixed, or be rejected once its time is up. A
+  // correction isn't a fix.
   claim if old @status is :requisitioned(deadline) and succeeds {
     if act.action is :fix(_) {
       @status is :pending
+    } else if act.action is :correct(_) {
+      @status == old @status and act.at < deadline
     } else {
       @status is :rejected and act.at >= deadline
     }
@@ -204,5 +215,10 @@ pub fn Lodgement.apply(edit self, act: Act) fails Refusal {
   claim if fails { self == old self }
 
   @status = @status_after(act)
+  if act.action is :correct(parcel) {
+    if parcel == @parcel() { return }
+    @corrected_parcel = parcel
+  }
+
   @history.push(act)
 }

@@ -530,7 +530,7 @@ test "another conveyancer's replies don't depend on a lodgement's reference, det
 
     expect send("ann", "LODGE {secret}-5 LOT2 caveat {secret}") == "OK 5"
     for n in 1..=5 {
-      for request in ["SHOW {n}", "AHEAD {n}", "FIX {n} r1", "WITHDRAW {n}"] {
+      for request in ["SHOW {n}", "AHEAD {n}", "FIX {n} r1", "CORRECT {n} LOT1", "WITHDRAW {n}"] {
         expect send("bob", request) == "ERR not_yours"
       }
     }
@@ -1023,6 +1023,123 @@ test "a held-up settlement's other refusals come first, as a single dealing's do
     expect send("eve", "REGISTER 2") == "ERR requisitioned"
     move_clock(1h)
     expect send("eve", "REGISTER 2") == "ERR closed"
+  })
+}
+
+// ## Correcting a parcel
+
+test "a corrected dealing registers on its new parcel, and its history has the correction once" {
+  with_server(() => {
+    expect send("ann", "LODGE a1 LOT7/DP24 mortgage by Cy") == "OK 1"
+    expect send("ann", "CORRECT 1 lot7/dp42") == "OK"
+    expect send("ann", "QUEUE LOT7/DP24") == "OK 0"
+    expect send("ann", "QUEUE LOT7/DP42") == "OK 1\n1 LOT7/DP42 mortgage ann pending"
+    expect send("ann", "CORRECT 1 LOT7/DP42") == "OK"
+    expect send("eve", "REGISTER 1") == "OK"
+    expect show("ann", 1) == [
+      "1 LOT7/DP42 mortgage ann registered",
+      "ann lodged a1 by Cy",
+      "ann corrected LOT7/DP24 LOT7/DP42",
+      "eve registered",
+    ]
+  })
+}
+
+test "a corrected dealing waits in its new parcel's queue, and holds nothing up in the old one" {
+  with_server(() => {
+    expect send("bob", "LODGE b1 LOT2 lease to Di") == "OK 1"
+    expect send("ann", "LODGE a1 LOT1 transfer to Cy") == "OK 2"
+    expect send("bob", "LODGE b2 LOT1 lease to Di") == "OK 3"
+    expect send("ann", "CORRECT 2 LOT2") == "OK"
+    expect listed("ann", "QUEUE LOT2") == [1, 2]
+    expect listed("ann", "AHEAD 2") == [1]
+    expect send("bob", "AHEAD 3") == "OK 0"
+    expect send("eve", "REGISTER 2") == "ERR out_of_turn"
+    for number in [3, 1, 2] { expect send("eve", "REGISTER {number}") == "OK" }
+  })
+}
+
+test "a correction changes just one of a settlement's dealings, and isn't a fix" {
+  with_server(() => {
+    sale = "LOT1 discharge of M1 | LOT1 transfer to Cy | LOT9 mortgage by Cy"
+    expect send("ann", "SETTLE s1 {sale}") == "OK 1 3"
+    deadline = after(day)
+    expect send("eve", "REQUISITION 3 {deadline} wrong parcel") == "OK"
+    expect send("ann", "CORRECT 3 LOT1") == "OK"
+    dealings = ["1 LOT1 discharge ann", "2 LOT1 transfer ann", "3 LOT1 mortgage ann"]
+    queue = dealings.map(dealing => "{dealing} requisitioned {deadline}")
+    expect send("ann", "QUEUE LOT1") == "OK 3\n{queue.join("\n")}"
+    expect send("eve", "REGISTER 1") == "ERR requisitioned"
+    expect send("ann", "FIX 3 parcel corrected") == "OK"
+    expect send("eve", "REGISTER 1") == "OK"
+    for index, dealing in dealings {
+      lines = show("ann", index + 1)
+      expect lines[0] == "{dealing} registered"
+      expect lines.filter(line => line.starts_with("ann corrected"))
+        == if index == 2 { ["ann corrected LOT9 LOT1"] } else { [] }
+    }
+  })
+}
+
+test "corrections survive restarts, and a lodgement is still sent again as it was first written" {
+  with_server(() => {
+    expect send("ann", "LODGE a1 LOT1 lease x") == "OK 1"
+    expect send("ann", "SETTLE s1 LOT2 transfer a | LOT3 mortgage b") == "OK 2 3"
+    for correction in ["1 LOT4", "1 LOT5", "3 LOT6"] {
+      expect send("ann", "CORRECT {correction}") == "OK"
+    }
+
+    for stop in Stop.all {
+      restart(stop)
+      expect send("ann", "OPEN")
+        == "OK 3\n1 LOT5 lease ann pending\n2 LOT2 transfer ann pending\n3 LOT6 mortgage ann pending"
+      expect show("ann", 1)[2..] == ["ann corrected LOT1 LOT4", "ann corrected LOT4 LOT5"]
+      expect send("ann", "LODGE a1 LOT1 lease x") == "OK 1"
+      expect send("ann", "SETTLE s1 LOT2 transfer a | LOT3 mortgage b") == "OK 2 3"
+      expect send("ann", "LODGE a1 LOT5 lease x") == "ERR reference_used"
+      expect send("ann", "SETTLE s1 LOT2 transfer a | LOT6 mortgage b") == "ERR reference_used"
+    }
+  })
+}
+
+test "only its lodger can correct a dealing, and only while it's open" {
+  with_server(() => {
+    expect send("ann", "LODGE a1 LOT1 lease x") == "OK 1"
+    expect send("ann", "LODGE a2 LOT2 caveat x") == "OK 2"
+    expect send("ann", "LODGE a3 LOT3 lease x") == "OK 3"
+    expect send("eve", "REGISTER 3") == "OK"
+    before = List.filled_by(3, i => show("ann", i + 1))
+    for (user, request, reason) in [
+      ("bob", "CORRECT 1 LOT9", "not_yours"),
+      ("eve", "CORRECT 1 LOT9", "not_allowed"),
+      ("ann", "CORRECT 2 LOT9", "not_a_dealing"),
+      ("ann", "CORRECT 2 LOT2", "not_a_dealing"),
+      ("ann", "CORRECT 3 LOT9", "closed"),
+      ("ann", "CORRECT 3 LOT3", "closed"),
+      ("ann", "CORRECT 4 LOT9", "not_found"),
+      ("ann", "CORRECT 1", "bad_arguments"),
+      ("ann", "CORRECT 1 LOT*9", "bad_arguments"),
+      ("ann", "CORRECT 1 LOT9 please", "bad_arguments"),
+      ("eve", "CORRECT 1 LOT*9", "bad_arguments"),
+    ] {
+      expect send(user, request) == "ERR {reason}"
+    }
+
+    expect List.filled_by(3, i => show("ann", i + 1)) == before
+  })
+}
+
+test "a corrected dealing is still rejected at its deadline" {
+  with_server(() => {
+    expect send("ann", "LODGE a1 LOT1 lease x") == "OK 1"
+    expect send("eve", "REQUISITION 1 {after(2s)} wrong parcel") == "OK"
+    expect send("ann", "CORRECT 1 LOT2") == "OK"
+    move_clock(2s)
+    expect send("ann", "CORRECT 1 LOT3") == "ERR closed"
+    lines = show("ann", 1)
+    expect lines[0] == "1 LOT2 lease ann rejected"
+    expect lines[3..] == ["ann corrected LOT1 LOT2", "- expired"]
+    expect send("ann", "QUEUE LOT2") == "OK 0"
   })
 }
 

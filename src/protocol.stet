@@ -39,6 +39,7 @@ pub fn parse(line: [u8], user: User, now: Moment, caveat_term: Duration) -> Requ
     "SHOW" => words.number().map(number => :look_up(:show(number, user)))
     "AHEAD" => words.ahead_query(user).map(query => :look_up(query))
     "FIX" => words.act(user, now, (edit tail) => :fix(try tail.remarks()))
+    "CORRECT" => words.act(user, now, (edit tail) => :correct(try tail.parcel()))
     "WITHDRAW" => words.act(user, now, _ => :withdraw)
     "REGISTER" => words.act(user, now, _ => :register)
     "REQUISITION" => words.act(user, now, (edit tail) => tail.requisition())
@@ -52,8 +53,9 @@ pub fn parse(line: [u8], user: User, now: Moment, caveat_term: Duration) -> Requ
   parsed
 }
 
-// Only examiners decide on dealings, only conveyancers lodge, fix and withdraw, and nobody acts or
-// asks in another's name. This doesn't call `Command.role`, or a slip there would change it too.
+// Only examiners decide on dealings, only conveyancers lodge, fix, correct and withdraw, and nobody
+// acts or asks in another's name. This doesn't call `Command.role`, or a slip there would change it
+// too.
 pub spec fn may_send(user: User, request: Request) -> Bool {
   match request {
     :execute(:lodge(application, _, _)) =>
@@ -61,7 +63,7 @@ pub spec fn may_send(user: User, request: Request) -> Bool {
     :execute(:settle(settlement, _)) => user.role is :conveyancer and settlement.lodger == user.name
     :execute(:act(_, act)) => act.user == user.name and match act.action {
       :register | :reject(_) | :requisition(_, _) => user.role is :examiner
-      :fix(_) | :withdraw => user.role is :conveyancer
+      :fix(_) | :correct(_) | :withdraw => user.role is :conveyancer
       :expire => false
     }
     :execute(:expire(_)) => false
@@ -202,19 +204,23 @@ fn history_lines(entry: Lodgement) -> List<Text> {
     lines.push("{lodged_at} {lodger} settlement {span.first} {span.last}")
   }
 
+  var parcel = entry.application.parcel
   for act in entry.history {
-    lines.push("{time.format(act.at)} {act.user} {describe_action(act.action)}")
+    lines.push("{time.format(act.at)} {act.user} {describe_action(act.action, parcel)}")
+    if act.action is :correct(new_parcel) { parcel = new_parcel }
   }
 
   lines
 }
 
-fn describe_action(action: Action) -> Text {
+// `parcel` is the one that the lodgement was on until then.
+fn describe_action(action: Action, parcel: Parcel) -> Text {
   match action {
     :register => "registered"
     :reject(reason) => "rejected {reason}"
     :requisition(deadline, defect) => "requisitioned {time.format(deadline)} {defect}"
     :fix(correction) => "fixed {correction}"
+    :correct(new_parcel) => "corrected {parcel} {new_parcel}"
     :withdraw => "withdrew"
     :expire => "expired"
   }

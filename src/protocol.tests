@@ -33,6 +33,11 @@ test "a request with a missing, extra or invalid part is refused" {
     "AHEAD 1 -1",
     "AHEAD 1 2 3",
     "FIX 1",
+    "CORRECT",
+    "CORRECT 0 LOT1",
+    "CORRECT LOT1",
+    "CORRECT 1 LÖT",
+    "CORRECT 1 {"P".repeat(65)}",
     "WITHDRAW 1 now",
   )
   expect parse_as_ann(line) fails Refusal.bad_arguments
@@ -48,6 +53,7 @@ test "each request is accepted from its own role, and refused from the other" {
     ("LODGE r1 LOT1 caveat x", role is :conveyancer),
     ("SETTLE s1 LOT1 lease x | LOT2 lease y", role is :conveyancer),
     ("FIX 1 x", role is :conveyancer),
+    ("CORRECT 1 LOT1", role is :conveyancer),
     ("WITHDRAW 1", role is :conveyancer),
     ("REGISTER 1", role is :examiner),
     ("REJECT 1 x", role is :examiner),
@@ -119,7 +125,7 @@ test "no line makes the parser panic" (tail: List<u8>) {
     _ = parse_as_ann(concat([verb, tail])) catch _ { continue }
   }
 
-  for verb in ["SETTLE ", "SETTLE s P lease x|", "AHEAD 1 "] {
+  for verb in ["SETTLE ", "SETTLE s P lease x|", "AHEAD 1 ", "CORRECT 1 "] {
     _ = parse_as_ann(concat([verb, tail])) catch _ { continue }
   }
 }

@@ -5,13 +5,15 @@ import sorted { SortedMap }
 import ./lodgement { Act, Lodgement, Number, Parcel, Span }
 import ./paging { is_ordered_page, page_after }
 import ./refusal { Refusal }
-import ./rules { is_listed, is_page, is_recorded }
+import ./rules { is_listed, is_page, is_recorded, parcel_of }
+
+type Queues = Map<Parcel, SortedMap<Int, ()>>
 
 pub type Register {
   // Lodgement number n is at index n - 1.
   pub readonly lodgements: List<Lodgement> = [],
   // The numbers of each parcel's open lodgements.
-  queues: Map<Parcel, SortedMap<Int, ()>> = Map(),
+  queues: Queues = Map(),
 }
   // **Priority.** No dealing is registered while an earlier dealing or caveat on its parcel is
   // open.
@@ -30,7 +32,7 @@ pub type Register {
   // A parcel's queue has all of its open lodgements and nothing else.
   claim every index, entry in @lodgements {
     if entry.status.is_open() {
-      @queues.get(entry.application.parcel) is some(queue) and queue.has(index + 1)
+      @queues.get(parcel_of(entry)) is some(queue) and queue.has(index + 1)
     }
   }
   claim every _, queue in @queues { queue.is_valid() }
@@ -43,12 +45,12 @@ pub type Register {
   }
 
 spec fn is_open_on(entry: Lodgement, parcel: Parcel) -> Bool {
-  entry.status.is_open() and entry.application.parcel == parcel
+  entry.status.is_open() and parcel_of(entry) == parcel
 }
 
 spec fn has_nothing_ahead(lodgements: [Lodgement], index: Int) -> Bool {
   every earlier in 0..index {
-    not is_open_on(lodgements[earlier], lodgements[index].application.parcel)
+    not is_open_on(lodgements[earlier], parcel_of(lodgements[index]))
   }
 }
 
@@ -102,13 +104,13 @@ fn Register.next_ahead(self, span: Span, after: Int) -> Int? {
   for index in span.first - 1..span.last {
     invariant every done in span.first - 1..index {
       every other, entry in @lodgements {
-        if other + 1 > after and is_open_on(entry, @lodgements[done].application.parcel) {
+        if other + 1 > after and is_open_on(entry, parcel_of(@lodgements[done])) {
           lowest <= other + 1
         }
       }
     }
 
-    parcel = @lodgements[index].application.parcel
+    parcel = @lodgements[index].parcel()
     if @queue(parcel, after, 1) is [number] { lowest = min(lowest, number) }
   }
 
@@ -131,14 +133,12 @@ pub fn Register.add(edit self, take entry: Lodgement) -> Number {
   claim result == old @lodgements.size + 1
   claim @lodgements == old @lodgements + [old entry]
 
-  if entry.status is :registered and @front(entry.application.parcel) is not none {
+  if entry.status is :registered and @front(entry.parcel()) is not none {
     panic("a snapshot has a dealing that was registered out of turn")
   }
 
   number = @lodgements.size + 1
-  if entry.status.is_open() {
-    _ = @queues.get_or_insert(entry.application.parcel, SortedMap.new()).put(number, ())
-  }
+  if entry.status.is_open() { join_queue(edit @queues, entry.parcel(), number) }
 
   @lodgements.push(entry)
   number
@@ -176,16 +176,27 @@ pub fn Register.apply(edit self, number: Number, act: Act) fails Refusal {
   claim every index, entry in old @lodgements { index == number - 1 or @lodgements[index] == entry }
 
   entry = @get(number) else fail Refusal.not_found
-  parcel = entry.application.parcel
+  parcel = copy entry.parcel()
   status = entry.status_after(act)
   if status is :registered { @check_turn(number, parcel) }
 
   @lodgements[number - 1].apply(act)
-  if not status.is_open() {
-    edit queue = @queues.get(parcel) else panic("an open lodgement is in a queue")
-    _ = queue.remove(number)
-    if queue.is_empty() { _ = @queues.swap_remove(parcel) }
+  if act.action is :correct(new_parcel) {
+    leave_queue(edit @queues, parcel, number)
+    join_queue(edit @queues, new_parcel, number)
+  } else if not status.is_open() {
+    leave_queue(edit @queues, parcel, number)
   }
+}
+
+fn join_queue(edit queues: Queues, parcel: Parcel, number: Number) {
+  _ = queues.get_or_insert(parcel, SortedMap.new()).put(number, ())
+}
+
+fn leave_queue(edit queues: Queues, parcel: Parcel, number: Number) {
+  edit queue = queues.get(parcel) else panic("an open lodgement is in a queue")
+  _ = queue.remove(number)
+  if queue.is_empty() { _ = queues.swap_remove(parcel) }
 }
 
 pub spec fn is_applied(before: Lodgement, after: Lodgement, act: Act) -> Bool {
@@ -208,7 +219,7 @@ pub fn Register.check_turns(self, settlement: Span) fails Refusal {
   for index in settlement.first - 1..settlement.last {
     invariant has_turn(@lodgements, settlement.first, index)
 
-    @check_turn(settlement.first, @lodgements[index].application.parcel)
+    @check_turn(settlement.first, @lodgements[index].parcel())
   }
 }
 
@@ -216,7 +227,7 @@ pub fn Register.check_turns(self, settlement: Span) fails Refusal {
 pub spec fn has_turn(lodgements: [Lodgement], first: Int, last: Int) -> Bool {
   every index in first - 1..last {
     every earlier in 0..first - 1 {
-      not is_open_on(lodgements[earlier], lodgements[index].application.parcel)
+      not is_open_on(lodgements[earlier], parcel_of(lodgements[index]))
     }
   }
 }

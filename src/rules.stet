@@ -3,6 +3,11 @@
 import ./lodgement { Act, Application, Lodgement, Parcel, Reference, Settlement, Span }
 import ./paging { is_on_or_past, is_ordered_page }
 
+// The parcel that a lodgement is on, which is the one that it was lodged on until it's corrected.
+pub spec fn parcel_of(entry: Lodgement) -> Parcel {
+  entry.corrected_parcel else entry.application.parcel
+}
+
 // ## Lodging
 
 pub spec fn has_same_reference(a: Application, b: Application) -> Bool {
@@ -27,6 +32,7 @@ pub spec fn is_newly_lodged(
     and entry.lodged_at == at
     and entry.history.is_empty()
     and entry.settlement is none
+    and entry.corrected_parcel is none
     and if application.kind is :caveat {
       entry.status is :standing(until) and until == at + caveat_term
     } else {
@@ -86,6 +92,7 @@ pub spec fn is_newly_settled(entry: Lodgement, span: Span, at: Moment) -> Bool {
     and entry.lodged_at == at
     and entry.history.is_empty()
     and entry.status is :pending
+    and entry.corrected_parcel is none
 }
 
 // ## Deadlines
@@ -129,6 +136,8 @@ pub spec fn is_allowed(lodgements: [Lodgement], number: Int, act: Act) -> Bool {
     (:pending, :requisition(deadline, _)) =>
       not is_by_lodger and act.at < deadline <= act.at + 366 * 24h
     (:requisitioned(deadline), :fix(_)) => is_by_lodger and act.at < deadline
+    (:pending, :correct(_)) => is_by_lodger
+    (:requisitioned(deadline), :correct(_)) => is_by_lodger and act.at < deadline
     (:standing(until), :withdraw) => is_by_lodger and act.at < until
     else => false
   }
@@ -139,11 +148,17 @@ pub spec fn is_own_decision(entry: Lodgement, act: Act) -> Bool {
 }
 
 spec fn holds_up(earlier: Lodgement, later: Lodgement, now: Moment) -> Bool {
-  earlier.application.parcel == later.application.parcel and match earlier.status {
+  parcel_of(earlier) == parcel_of(later) and match earlier.status {
     :pending => true
     :requisitioned(deadline) | :standing(deadline) => now < deadline
     :registered | :rejected | :withdrawn | :lapsed => false
   }
+}
+
+// Whether an act on `target` is for the lodgement with this number. A correction is for just one
+// dealing, and any other act is for its whole settlement.
+pub spec fn is_reached(entry: Lodgement, number: Int, target: Int, act: Act) -> Bool {
+  if act.action is :correct(_) { number == target } else { goes_with(entry, number, target) }
 }
 
 // What an accepted act does to its lodgement, and all that it does.
@@ -154,13 +169,18 @@ pub spec fn is_carried_out(before: Lodgement, after: Lodgement, act: Act) -> Boo
     :requisition(deadline, _) => after.status == :requisitioned(deadline)
     :fix(_) => after.status is :pending
     :withdraw => after.status is :withdrawn
+    :correct(_) => after.status == before.status
     :expire => false
   }
 }
 
-// The act has been added to the history, and what was lodged is as it was.
+// The act has been added to the history, and what was lodged is as it was. Only a correction
+// changes the parcel, and one that names the parcel it's already on changes nothing.
 pub spec fn is_recorded(before: Lodgement, after: Lodgement, act: Act) -> Bool {
+  if act.action == :correct(parcel_of(before)) { return after == before }
   after.history == before.history + [act]
+    and parcel_of(after)
+      == (if act.action is :correct(parcel) { parcel } else { parcel_of(before) })
     and after.application == before.application
     and after.lodged_at == before.lodged_at
     and after.settlement == before.settlement
@@ -196,10 +216,9 @@ pub spec fn is_listed(lodgements: [Lodgement], number: Int, scope: Scope) -> Boo
   entry.status is :pending | :requisitioned(_) | :standing(_) and match scope {
     :everyone => true
     :lodger(name) => entry.application.lodger == name
-    :parcel(parcel) => entry.application.parcel == parcel
+    :parcel(parcel) => parcel_of(entry) == parcel
     :ahead_of(span) => number < span.first and any index in span.first - 1..span.last {
-      lodgements.get(index) is some(dealing)
-        and dealing.application.parcel == entry.application.parcel
+      lodgements.get(index) is some(dealing) and parcel_of(dealing) == parcel_of(entry)
     }
   }
 }
