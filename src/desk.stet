@@ -16,8 +16,8 @@ import ./register { Register, has_turn, is_applied }
 import ./rules {
   Scope, first_number, goes_with, has_nothing_overdue, has_one_status_per_settlement, has_reference,
   has_same_reference, has_whole_settlements, is_aged, is_allowed, is_carried_out, is_kept_at,
-  is_newly_lodged, is_newly_settled, is_own_decision, is_page, is_reached, is_reference_free,
-  parcel_of,
+  is_newly_lodged, is_newly_settled, is_overtaken, is_own_decision, is_page, is_reached,
+  is_reference_free, parcel_of,
 }
 import ./users { Role, User }
 
@@ -427,9 +427,11 @@ fn Desk.apply(edit self, number: Number, act: Act) {
   }
 
   claim if earlier.get(number - 1) is some(entry) and entry.status_after(act) succeeds {
-    succeeds
-      == (act.action is not :register
-        or has_turn(earlier, entry.span(number).first, entry.span(number).last))
+    succeeds == match act.action {
+      :register => has_turn(earlier, entry.span(number).first, entry.span(number).last)
+      :correct(parcel) => not is_overtaken(earlier, number, parcel)
+      else => true
+    }
   }
 
   claim every index, entry in earlier {
@@ -509,7 +511,11 @@ fn apply_to_one(edit register: Register, edit open: OpenIndex, number: Number, a
 
   claim if earlier[number - 1].status_after(act) fails reason { fails reason }
   claim if earlier[number - 1].status_after(act) succeeds {
-    succeeds == (act.action is not :register or has_turn(earlier, number, number))
+    succeeds == match act.action {
+      :register => has_turn(earlier, number, number)
+      :correct(parcel) => not is_overtaken(earlier, number, parcel)
+      else => true
+    }
   }
 
   claim if succeeds and act.action is :expire {

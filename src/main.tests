@@ -1143,6 +1143,62 @@ test "a corrected dealing is still rejected at its deadline" {
   })
 }
 
+test "a dealing can't be corrected onto a parcel where a later dealing has registered" {
+  with_server(() => {
+    expect send("bob", "LODGE b1 LOT2 lease to Di") == "OK 1"
+    expect send("ann", "SETTLE s1 LOT1 transfer a | LOT9 mortgage b") == "OK 2 3"
+    expect send("bob", "LODGE b2 LOT2 mortgage to the bank") == "OK 4"
+    expect send("ann", "LODGE a1 LOT9 lease x") == "OK 5"
+    for number in [1, 4] { expect send("eve", "REGISTER {number}") == "OK" }
+
+    for stop in Stop.all {
+      restart(stop)
+      expect send("ann", "CORRECT 3 LOT2") == "ERR overtaken"
+      expect send("bob", "CORRECT 3 LOT2") == "ERR not_yours"
+      expect show("ann", 3)
+        == ["3 LOT9 mortgage ann pending", "ann lodged s1 b", "ann settlement 2 3"]
+    }
+
+    // Both registrations there came before this one.
+    expect send("ann", "CORRECT 5 LOT2") == "OK"
+    expect listed("ann", "QUEUE LOT2") == [5]
+  })
+}
+
+test "a dealing can't go back to its old parcel once a later dealing has registered there" {
+  with_server(() => {
+    expect send("ann", "LODGE a1 LOT1 transfer to Cy") == "OK 1"
+    expect send("bob", "LODGE b1 LOT3 mortgage to the bank") == "OK 2"
+    expect send("ann", "CORRECT 1 LOT2") == "OK"
+    expect send("bob", "CORRECT 2 LOT1") == "OK"
+    expect send("eve", "REGISTER 2") == "OK"
+    restart(each(Stop.all))
+    expect send("ann", "CORRECT 1 LOT1") == "ERR overtaken"
+    expect send("ann", "CORRECT 1 LOT3") == "OK"  // Bob's was only lodged there.
+  })
+}
+
+test "a corrected dealing takes its place by number among lodgements that haven't registered" {
+  with_server(() => {
+    expect send("ann", "LODGE a1 LOT9 transfer to Cy") == "OK 1"
+    for index, kind in ["lease", "caveat", "lease", "caveat"] {
+      expect send("bob", "LODGE b{index} LOT1 {kind} x") == "OK {index + 2}"
+    }
+
+    expect send("ann", "LODGE a2 LOT9 mortgage by Cy") == "OK 6"
+    expect send("eve", "REJECT 2 forged") == "OK"
+    expect send("bob", "WITHDRAW 3") == "OK"
+    for number in [6, 1] { expect send("ann", "CORRECT {number} LOT1") == "OK" }
+
+    restart(each(Stop.all))
+    expect listed("bob", "QUEUE LOT1") == [1, 4, 5, 6]
+    expect send("eve", "REGISTER 4") == "ERR out_of_turn"
+    for number in [1, 4] { expect send("eve", "REGISTER {number}") == "OK" }
+
+    expect send("eve", "REGISTER 6") == "ERR caveated"
+  })
+}
+
 // ## Listings
 
 test "an examiner is listed everything that's open, and a conveyancer just their own" {

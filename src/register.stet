@@ -5,7 +5,7 @@ import sorted { SortedMap }
 import ./lodgement { Act, Lodgement, Number, Parcel, Span }
 import ./paging { is_ordered_page, page_after }
 import ./refusal { Refusal }
-import ./rules { is_listed, is_page, is_recorded, parcel_of }
+import ./rules { is_listed, is_overtaken, is_page, is_recorded, parcel_of }
 
 type Queues = Map<Parcel, SortedMap<Int, ()>>
 
@@ -14,6 +14,8 @@ pub type Register {
   pub readonly lodgements: List<Lodgement> = [],
   // The numbers of each parcel's open lodgements.
   queues: Queues = Map(),
+  // The highest number that has registered on each parcel.
+  last_registered: Map<Parcel, Int> = Map(),
 }
   // **Priority.** No dealing is registered while an earlier dealing or caveat on its parcel is
   // open.
@@ -42,6 +44,17 @@ pub type Register {
         1 <= number <= @lodgements.size and is_open_on(@lodgements[number - 1], parcel)
       }
     }
+  }
+
+  claim every index, entry in @lodgements {
+    if entry.status is :registered {
+      @last_registered.get(parcel_of(entry)) is some(last) and index + 1 <= last
+    }
+  }
+  claim every parcel, last in @last_registered {
+    @lodgements.get(last - 1) is some(entry)
+      and entry.status is :registered
+      and parcel_of(entry) == parcel
   }
 
 spec fn is_open_on(entry: Lodgement, parcel: Parcel) -> Bool {
@@ -139,6 +152,7 @@ pub fn Register.add(edit self, take entry: Lodgement) -> Number {
 
   number = @lodgements.size + 1
   if entry.status.is_open() { join_queue(edit @queues, entry.parcel(), number) }
+  if entry.status is :registered { @last_registered[entry.parcel()] = number }
 
   @lodgements.push(entry)
   number
@@ -166,6 +180,14 @@ pub fn Register.apply(edit self, number: Number, act: Act) fails Refusal {
     }
   }
 
+  // Of the other lodgements, only a later one that has registered there can stop a correction.
+  claim if act.action is :correct(new_parcel)
+      and (old @lodgements).get(number - 1) is some(before) {
+    succeeds
+      == (before.status_after(act) succeeds
+        and not is_overtaken(old @lodgements, number, new_parcel))
+  }
+
   // An act that's accepted takes effect, and touches no other lodgement.
   claim if succeeds {
     is_applied((old @lodgements)[number - 1], @lodgements[number - 1], act)
@@ -179,6 +201,7 @@ pub fn Register.apply(edit self, number: Number, act: Act) fails Refusal {
   parcel = copy entry.parcel()
   status = entry.status_after(act)
   if status is :registered { @check_turn(number, parcel) }
+  if act.action is :correct(new_parcel) { @check_not_overtaken(number, new_parcel) }
 
   @lodgements[number - 1].apply(act)
   if act.action is :correct(new_parcel) {
@@ -186,7 +209,14 @@ pub fn Register.apply(edit self, number: Number, act: Act) fails Refusal {
     join_queue(edit @queues, new_parcel, number)
   } else if not status.is_open() {
     leave_queue(edit @queues, parcel, number)
+    if status is :registered { @last_registered[parcel] = number }
   }
+}
+
+// A dealing can't move to a parcel where a later one has registered, since the two would then
+// register out of lodgement order.
+fn Register.check_not_overtaken(self, number: Number, parcel: Parcel) fails Refusal {
+  if @last_registered.get(parcel) is some(last) and last > number { fail Refusal.overtaken }
 }
 
 fn join_queue(edit queues: Queues, parcel: Parcel, number: Number) {

@@ -136,10 +136,18 @@ pub spec fn is_allowed(lodgements: [Lodgement], number: Int, act: Act) -> Bool {
     (:pending, :requisition(deadline, _)) =>
       not is_by_lodger and act.at < deadline <= act.at + 366 * 24h
     (:requisitioned(deadline), :fix(_)) => is_by_lodger and act.at < deadline
-    (:pending, :correct(_)) => is_by_lodger
-    (:requisitioned(deadline), :correct(_)) => is_by_lodger and act.at < deadline
+    (:pending, :correct(parcel)) => is_by_lodger and not is_overtaken(lodgements, number, parcel)
+    (:requisitioned(deadline), :correct(parcel)) =>
+      is_by_lodger and act.at < deadline and not is_overtaken(lodgements, number, parcel)
     (:standing(until), :withdraw) => is_by_lodger and act.at < until
     else => false
+  }
+}
+
+// Whether a dealing with a higher number than this has registered on the parcel.
+pub spec fn is_overtaken(lodgements: [Lodgement], number: Int, parcel: Parcel) -> Bool {
+  any index, entry in lodgements {
+    index + 1 > number and entry.status is :registered and parcel_of(entry) == parcel
   }
 }
 
