@@ -23,6 +23,7 @@ type Step =
   | reject(Examiner, Pick)
   | requisition(Examiner, Pick, Seconds)
   | fix(Lodger, Pick)
+  | correct(Lodger, Pick, Lot)
   | withdraw(Lodger, Pick)
   | move_clock(Seconds)
   | list
@@ -40,6 +41,7 @@ data Entry {
   state: Text,
   due: Int? = none,
   changes: Int = 0,
+  earlier_lots: List<Lot> = [],  // Those that it was corrected from, in order.
 }
 
 type Model { entries: List<Entry> = [], now: Int = 0 }
@@ -133,6 +135,37 @@ fn Model.change_own(edit self, lodger: Lodger, number: Int, from: Str, to: Str) 
   @entries.get(number - 1)?.lodger == lodger and @change(number, from, to)
 }
 
+// Returns the reply.
+fn Model.correct(edit self, lodger: Lodger, number: Int, lot: Lot) -> Text {
+  @end_overdue()
+  entry = @entries.get(number - 1) else return "ERR not_found\n"
+  if entry.lodger != lodger { return "ERR not_yours\n" }
+  if not entry.is_waiting() { return "ERR closed\n" }
+  if entry.is_caveat { return "ERR not_a_dealing\n" }
+  if entry.lot == lot { return "OK\n" }
+  if @entries[number..].any(later => later.lot == lot and later.state == "registered") {
+    return "ERR overtaken\n"
+  }
+
+  @entries[number - 1] = Entry {
+    ..entry,
+    lot,
+    earlier_lots: entry.earlier_lots + [entry.lot],
+    changes: entry.changes + 1,
+  }
+
+  "OK\n"
+}
+
+// The parcel that its LODGE or SETTLE named.
+fn Entry.first_lot(self) -> Lot { @earlier_lots.first() else @lot }
+
+// The `OLD NEW` of each correction in its history.
+fn Entry.corrections(self) -> List<Text> {
+  lots = (@earlier_lots + [@lot]).map(lot => lot.name.upper_ascii())
+  List.filled_by(@earlier_lots.size, index => "{lots[index]} {lots[index + 1]}")
+}
+
 fn Model.line(self, index: Int) -> Text {
   Entry { lodger, lot, is_caveat, state, due, .. } = @entries[index]
   kind = if is_caveat { "caveat" } else { "lease" }
@@ -212,16 +245,19 @@ fn expect_same_listings(edit real: Desk, edit model: Model) {
   for index, entry in model.entries {
     number = index + 1
     line_count = entry.changes + if model.group(number).size > 1 { 3 } else { 2 }
-    expect real.send("eve", "SHOW {number}", model.now)
-      .starts_with("OK {line_count}\n{model.line(index)}")
+    shown = real.send("eve", "SHOW {number}", model.now)
+    expect shown.starts_with("OK {line_count}\n{model.line(index)}")
+    corrections = shown.lines().filter_map(line => line.cut_text(" corrected ").1)
+    expect corrections.map(lots => copy lots) == entry.corrections()
     expect real.send("eve", "AHEAD {number}", model.now) == model.ahead(number)
   }
 }
 
 // Sends the LODGE or SETTLE for one of the model's entries, which gets the model's numbers.
 fn expect_lodged(edit real: Desk, model: Model, number: Int) {
-  Entry { reference, lodger, lot, is_caveat, .. } = model.entries[number - 1]
-  dealings = model.group(number).map(dealing => "{dealing.lot.name} lease x")
+  Entry { reference, lodger, is_caveat, .. } = model.entries[number - 1]
+  lot = model.entries[number - 1].first_lot()
+  dealings = model.group(number).map(dealing => "{dealing.first_lot().name} lease x")
   if dealings.size > 1 {
     expect real.send(lodger.name, "SETTLE r{reference} {dealings.join(" | ")}", model.now)
       == "OK {reference} {reference + dealings.size - 1}\n"
@@ -251,6 +287,11 @@ fn take_step(edit real: Desk, edit model: Model, step: Step) {
       real.send(lodger.name, "FIX {number} signed", now),
       model.change_own(lodger, number, "requisitioned", "pending"),
     )
+    :correct(lodger, number, lot) => {
+      expect real.send(lodger.name, "CORRECT {number} {lot.name}", now)
+        == model.correct(lodger, number, lot)
+      return
+    }
     :withdraw(lodger, number) => (
       real.send(lodger.name, "WITHDRAW {number}", now),
       model.change_own(lodger, number, "standing", "withdrawn"),
@@ -368,6 +409,29 @@ test "the desk agrees with the model on every short history of a settlement" {
   try_every_history(opening, steps)
 }
 
+test "the desk agrees with the model on every short history of corrections" {
+  opening: List<Step> = [
+    :lodge(:ann, :lot1, false),
+    :settle(:bob, :lot2, :lot2, none),
+    :lodge(:ann, :lot1, true),
+    :lodge(:ann, :lot1, false),
+  ]
+  steps: List<Step> = [
+    :correct(:ann, 1, :lot2),
+    :correct(:ann, 1, :lot1),
+    :correct(:bob, 3, :lot1),
+    :correct(:ann, 5, :lot2),
+    :register(:eve, 1),
+    :register(:eve, 2),
+    :register(:eve, 5),
+    :requisition(:eve, 2, 1),
+    :lodge_again(3),
+    :move_clock(1),
+    :reload,
+  ]
+  try_every_history(opening, steps)
+}
+
 test "a snapshot holds the register as it was at the start, whatever happens meanwhile" (
   between_rows: [List<Step>; 3],
 ) {
@@ -393,14 +457,15 @@ test "a snapshot holds the register as it was at the start, whatever happens mea
   expect rows == at_start
 }
 
-test "a snapshot has a settlement as it was, even if it's decided on between two of its rows" {
+test "a snapshot has a settlement as it was, even if it's changed between two of its rows" {
   var real = Desk.new(), rows = List<Lodgement>()
   expect real.send("ann", "SETTLE s1 LOT1 lease x | LOT2 lease y | LOT1 lease z", 0) == "OK 1 3\n"
   at_start = copy real.register.lodgements
   real.begin_rows()
   for _ in 0..each(0..=3) { rows.push(real.next_row() else panic("a row is missing")) }
 
-  expect real.send("eve", "REGISTER {each(1..=3)}", 0) == "OK\n"
+  (user, request) = each(("eve", "REGISTER {each(1..=3)}"), ("ann", "CORRECT {each(1..=3)} LOT3"))
+  expect real.send(user, request, 0) == "OK\n"
   while real.next_row() is some(row) { rows.push(row) }
 
   expect rows == at_start
