@@ -625,12 +625,15 @@ test "an examiner's own caveat still stands, and nobody can end it" {
 // The data folder that an earlier build left at SIGTERM, after ann had lodged a transfer and then
 // registered it herself.
 fn write_an_earlier_register() {
-  hex = [
+  write_snapshot([
     "0a".repeat(46),
     "33353530303432303333202333203137300a0a31323430353133343431203020528402bdaecba4cd7ed0",
     "85503b1ba9c2aab1b896d7c0039d42613145746f204379444c4f543143616e6ea1038a3ead429bea4361",
     "6e6e1e648504bf796406c0a85cc088891e985b04bf7964060a0a323138343231333439362031200a",
-  ]
+  ])
+}
+
+fn write_snapshot(hex: [Str]) {
   snapshot = codec.from_hex(hex.join("")) else panic("it's hex")
   scenarios.write_file("data/state_machine.0", snapshot)
   scenarios.write_file("data/state_machine.1", "\n{"-".repeat(62)}\n")
@@ -1199,6 +1202,34 @@ test "a corrected dealing takes its place by number among lodgements that haven'
   })
 }
 
+// The data folder that the build before CORRECT left at SIGTERM. Ann's settlement is 1 and 2, and
+// Bob's lease on LOT2 has registered as 3.
+fn write_a_register_from_before_corrections() {
+  write_snapshot([
+    "0a".repeat(47),
+    "353538313936313038202332203238340a0a333334333939343339203020528511b802bdaecba4cd7ed0",
+    "82c090f8bb010285503b1ba9c2aab1b896d7c0039d4273314161444c4f543143616e6e60c083e61e6331",
+    "222b7b64068511b802bdaecba4cd7ed082c090f8bb010285503b1ba9c2aab1b896d7c01a0b4273314162",
+    "444c4f543943616e6e60c083e61e6331222b7b64068511b802bdaecba4cd7ed0e085503b1ba9c2aab1b8",
+    "96d7c07fa34262314178444c4f543243626f62a1038a3ead429bea436576651e7139222b7b6406c0a85c",
+    "c088891e5536222b7b64060a0a323138343231333439362031200a",
+  ])
+}
+
+test "a register from before corrections opens, and its dealings can be corrected" {
+  scenarios.run(main, autostart: false, files: [("users", users_file)], () => {
+    write_a_register_from_before_corrections()
+    start(arguments.words().map(word => word))
+    sign_everyone_in()
+    expect send("ann", "OPEN") == "OK 2\n1 LOT1 transfer ann pending\n2 LOT9 mortgage ann pending"
+    expect send("ann", "CORRECT 2 LOT2") == "ERR overtaken"
+    expect send("ann", "CORRECT 2 LOT1") == "OK"
+    restart(each(Stop.all))
+    expect listed("ann", "QUEUE LOT1") == [1, 2]
+    expect send("ann", "SETTLE s1 LOT1 transfer a | LOT9 mortgage b") == "OK 1 2"
+  })
+}
+
 // ## Listings
 
 test "an examiner is listed everything that's open, and a conveyancer just their own" {
@@ -1402,6 +1433,44 @@ test "when examiners decide on a settlement's dealings at once, nobody sees them
   })
 }
 
+test "when a correction races a later registration on its new parcel, only one is accepted" {
+  with_server(() => {
+    expect send("ann", "LODGE a1 LOT1 transfer to Cy") == "OK 1"
+    expect send("bob", "LODGE b1 LOT2 lease to Di") == "OK 2"
+    replies = simulate(only: [], () => {
+      tasks.all(() => send("ann", "CORRECT 1 LOT2"), () => send("eve", "REGISTER 2"))
+    })
+
+    restart(:shutdown)
+    expect (replies, listed("cat", "QUEUE LOT2")) is (("OK", "ERR out_of_turn"), [1, 2])
+      | (("ERR overtaken", "OK"), [])
+  })
+}
+
+test "a correction that's sent twice while its dealing is registered is made once or not at all" {
+  with_server(() => {
+    expect send("ann-2", "HELLO token-for-tests-ann") == "OK ann conveyancer"
+    expect send("ann", "LODGE a1 LOT1 transfer to Cy") == "OK 1"
+    (first, second, registration) = simulate(
+      only: [],
+      () => tasks.all(
+        () => send("ann", "CORRECT 1 LOT2"),
+        () => send("ann-2", "CORRECT 1 LOT2"),
+        () => send("eve", "REGISTER 1"),
+      ),
+    )
+
+    expect registration == "OK" and [first, second].all(reply => reply is "OK" | "ERR closed")
+    lines = show("ann", 1)
+    if first == "OK" or second == "OK" {
+      expect lines[0] == "1 LOT2 transfer ann registered"
+      expect lines[2..] == ["ann corrected LOT1 LOT2", "eve registered"]
+    } else {
+      expect lines[0] == "1 LOT1 transfer ann registered" and lines[2..] == ["eve registered"]
+    }
+  })
+}
+
 fn status_of(number: Int) -> Text {
   show("eve", number)[0].words().get(4) else panic("a summary has a status")
 }
@@ -1523,6 +1592,36 @@ test "whatever fails, a settlement's dealings have one status and one history" {
     restart(:power_cut)
     expect status_of(first) == seen and status_of(first + 1) == seen
     expect show("eve", first)[2..] == show("eve", first + 1)[2..]
+  })
+}
+
+test "whatever fails, a corrected dealing is in one queue, and sending it again settles which" {
+  with_server(() => {
+    expect send("ann", "SETTLE s1 LOT1 transfer a | LOT9 mortgage b") == "OK 1 2"
+    reply = simulate(() => send("ann", "CORRECT 2 LOT2"))
+    reconnect()
+    seen = (listed("bob", "QUEUE LOT9"), listed("bob", "QUEUE LOT2"))
+    match reply {
+      "OK" => expect seen is ([], [2])
+      "ERR try_later" => expect seen is ([2], [])
+      else => expect reply is "" | "ERR uncertain" and seen is ([], [2]) | ([2], [])
+    }
+
+    restart(:power_cut)
+    expect (listed("bob", "QUEUE LOT9"), listed("bob", "QUEUE LOT2")) == seen
+    expect send("ann", "CORRECT 2 LOT2") == "OK"
+    expect show("ann", 2)[3..] == ["ann corrected LOT9 LOT2"]
+  })
+}
+
+test "while the disk is full, a correction is refused as a fix is" {
+  with_server(() => {
+    _ = requisition_the_first_of_two()
+    before = show("ann", 1)
+    set_disk_fault(:full)
+    expect send("ann", each("FIX 1 witnessed", "CORRECT 1 LOT2")) == "ERR try_later"
+    expect show("ann", 1) == before
+    expect listed("bob", "QUEUE LOT1") == [1, 2]
   })
 }
 
