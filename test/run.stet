@@ -172,6 +172,32 @@ fn statuses_of_settlements() -> List<Text> {
   })
 }
 
+// Each dealing joins the front of a queue that grows to 100,000.
+fn check_corrections_through_a_kill() {
+  (total, parcel) = (100_000, "P".repeat(64))
+  lodgements = List.filled_by(total, i => "LODGE r{i} LOT{i} lease to Di")
+  corrections = List.filled_by(total, i => "CORRECT {total - i} {parcel}")
+  first = start_server("correct", "2G")
+  numbers = exchange("ann", lodgements)
+  check(exchange("ann", corrections) == List.filled(total, "OK"), "each dealing can be corrected")
+
+  _ = exec.stop(first, :kill, 10s)
+  second = start_server("correct", "2G")
+  check(exchange("eve", ["REGISTER {total}"]) == ["ERR out_of_turn"], "corrections survive a kill")
+  check(exchange("ann", lodgements) == numbers, "a corrected lodgement keeps its first reply")
+  check(exchange("ann", ["CORRECT 1 LOT0"]) == ["OK"], "a dealing can go back")
+  check(
+    exchange("eve", List.filled_by(total - 1, i => "REGISTER {i + 2}")).count(it => it == "OK")
+      == total - 1,
+    "the rest register in order on their new parcel",
+  )
+  stop_server(second)
+
+  third = start_server("correct", "2G")
+  check(exchange("ann", ["CORRECT 1 {parcel}"]) == ["ERR overtaken"], "it can't follow them")
+  stop_server(third)
+}
+
 // Each has ten dealings, and its line is within a few bytes of the limit.
 fn check_a_register_full_of_settlements() {
   server = start_server("full-of-settlements", "100M")
@@ -205,6 +231,7 @@ fn check_a_full_register() {
 
   // What's already lodged can still be dealt with.
   requisition_and_fix(1, rounds: 1)
+  check(exchange("ann", ["CORRECT {accepted} LOT2"]) == ["OK"], "it can correct")
   check(exchange("eve", ["REGISTER 1"]) == ["OK"], "it can register")
   pages = exchange("ann", List.filled(200, "QUEUE {parcel}"))
   check(pages.count(line => line == "OK 100") == 200, "it can list a queue")
@@ -278,6 +305,7 @@ fn main() {
   check_a_long_queue_through_a_kill()
   check_files_are_private("busy")
   check_settlements_through_a_kill()
+  check_corrections_through_a_kill()
   check_a_full_register()
   check_a_register_full_of_settlements()
   check_a_burst_for_a_long_history()
