@@ -17,7 +17,7 @@ import ./rules {
   Scope, first_number, goes_with, has_nothing_overdue, has_one_status_per_settlement, has_reference,
   has_same_reference, has_whole_settlements, is_aged, is_allowed, is_carried_out, is_kept_at,
   is_newly_lodged, is_newly_settled, is_overtaken, is_own_decision, is_page, is_reached,
-  is_reference_free, parcel_of,
+  is_reference_free, parcel_of, why_not_corrected,
 }
 import ./users { Role, User }
 
@@ -323,6 +323,39 @@ pub fn Desk.execute(edit self, command: Command) -> Answer fails Refusal {
     }
   }
 
+  // **Corrections.** Whatever the command is, a lodgement only leaves its parcel by its own
+  // lodger's correction, which goes into its history and leaves its status and deadline alone.
+  claim every index, entry in before {
+    after = @register.lodgements[index]
+    if parcel_of(after) != parcel_of(entry) {
+      command is :act(number, act)
+        and number == index + 1
+        and act.user == entry.application.lodger
+        and act.action == :correct(parcel_of(after))
+        and entry.status is :pending | :requisitioned(_)
+        and after.status == entry.status
+        and after.history == entry.history + [act]
+    }
+  }
+
+  // One that's refused gets the first reason that applies.
+  claim if command is :act(number, act) and act.action is :correct(_) {
+    if fails reason { reason == why_not_corrected(before, number, act) }
+  }
+
+  // Nothing is taken out of a history, so it has every parcel that a dealing was corrected to.
+  claim every index, entry in before {
+    entry.history.is_prefix_of(@register.lodgements[index].history)
+  }
+
+  // No dealing is left waiting on a parcel where a later one has registered, so none can register
+  // there after it.
+  claim every index, entry in @register.lodgements {
+    if entry.status is :pending | :requisitioned(_) {
+      not is_overtaken(@register.lodgements, index + 1, parcel_of(entry))
+    }
+  }
+
   // **Harm.** Whatever the command is, nothing overtakes a caveat that's within its term, or a
   // dealing that's pending or can still be fixed. A settlement's dealings register together, so
   // they don't overtake each other.
@@ -427,10 +460,10 @@ fn Desk.apply(edit self, number: Number, act: Act) {
   }
 
   claim if earlier.get(number - 1) is some(entry) and entry.status_after(act) succeeds {
-    succeeds == match act.action {
-      :register => has_turn(earlier, entry.span(number).first, entry.span(number).last)
-      :correct(parcel) => not is_overtaken(earlier, number, parcel)
-      else => true
+    match act.action {
+      :register => succeeds == has_turn(earlier, entry.span(number).first, entry.span(number).last)
+      :correct(parcel) if is_overtaken(earlier, number, parcel) => fails Refusal.overtaken
+      else => succeeds
     }
   }
 
@@ -511,10 +544,10 @@ fn apply_to_one(edit register: Register, edit open: OpenIndex, number: Number, a
 
   claim if earlier[number - 1].status_after(act) fails reason { fails reason }
   claim if earlier[number - 1].status_after(act) succeeds {
-    succeeds == match act.action {
-      :register => has_turn(earlier, number, number)
-      :correct(parcel) => not is_overtaken(earlier, number, parcel)
-      else => true
+    match act.action {
+      :register => succeeds == has_turn(earlier, number, number)
+      :correct(parcel) if is_overtaken(earlier, number, parcel) => fails Refusal.overtaken
+      else => succeeds
     }
   }
 

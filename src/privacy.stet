@@ -62,7 +62,40 @@ pub fn commands_keep_secrets(
   claim result
   claim look_alike(a.register.lodgements, b.register.lodgements, name)
 
+  // Whether a correction is overtaken depends only on summaries.
+  prove if command is :act(number, act) and act.action is :correct(parcel) {
+    is_overtaken(a.register.lodgements, number, parcel)
+      == is_overtaken(b.register.lodgements, number, parcel)
+  }
+
   (first, second) = (a.outcome_of(command), b.outcome_of(command))
+  prove if command is :expire(_) { first == second }
+  prove if command is :lodge(_, _, _) { first == second }
+  prove if command is :settle(_, _) { first == second }
+  prove if command is :act(number, act) {
+    is_allowed(old a.register.lodgements, number, act)
+      == is_allowed(old b.register.lodgements, number, act)
+  }
+
+  prove if command is :act(number, act) {
+    why_not_corrected(old a.register.lodgements, number, act)
+      == why_not_corrected(old b.register.lodgements, number, act)
+  }
+
+  prove if command is :act(_, act) and act.action is :correct(_) { first == second }
+  prove if command is :act(_, act) and act.action is not :correct(_) { first == second }
+  prove if command is not :act(_, _) {
+    look_alike(a.register.lodgements, b.register.lodgements, name)
+  }
+
+  prove if command is :act(_, act) and act.action is :correct(_) {
+    look_alike(a.register.lodgements, b.register.lodgements, name)
+  }
+
+  prove if command is :act(_, act) and act.action is not :correct(_) {
+    look_alike(a.register.lodgements, b.register.lodgements, name)
+  }
+
   proof_only(first == second)
 }
 

@@ -2,6 +2,7 @@
 // code that they judge, so a slip there can't change them too.
 import ./lodgement { Act, Application, Lodgement, Parcel, Reference, Settlement, Span }
 import ./paging { is_on_or_past, is_ordered_page }
+import ./refusal { Refusal }
 
 // The parcel that a lodgement is on, which is the one that it was lodged on until it's corrected.
 pub spec fn parcel_of(entry: Lodgement) -> Parcel {
@@ -151,6 +152,18 @@ pub spec fn is_overtaken(lodgements: [Lodgement], number: Int, parcel: Parcel) -
   }
 }
 
+// The reason that a correction is given, if it's refused.
+pub spec fn why_not_corrected(lodgements: [Lodgement], number: Int, act: Act) -> Refusal {
+  entry = lodgements.get(number - 1) else return :not_found
+  if act.user != entry.application.lodger { return :not_yours }
+  match entry.status {
+    :registered | :rejected | :withdrawn | :lapsed => :closed
+    :requisitioned(deadline) | :standing(deadline) if deadline <= act.at => :closed
+    :standing(_) => :not_a_dealing
+    :pending | :requisitioned(_) => :overtaken
+  }
+}
+
 pub spec fn is_own_decision(entry: Lodgement, act: Act) -> Bool {
   act.user == entry.application.lodger and act.action is :register | :reject(_) | :requisition(_, _)
 }
@@ -187,8 +200,8 @@ pub spec fn is_carried_out(before: Lodgement, after: Lodgement, act: Act) -> Boo
 pub spec fn is_recorded(before: Lodgement, after: Lodgement, act: Act) -> Bool {
   if act.action == :correct(parcel_of(before)) { return after == before }
   after.history == before.history + [act]
-    and parcel_of(after)
-      == (if act.action is :correct(parcel) { parcel } else { parcel_of(before) })
+    and after.corrected_parcel
+      == (if act.action is :correct(parcel) { some(parcel) } else { before.corrected_parcel })
     and after.application == before.application
     and after.lodged_at == before.lodged_at
     and after.settlement == before.settlement
