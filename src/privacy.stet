@@ -69,6 +69,8 @@ pub fn commands_keep_secrets(
   }
 
   (first, second) = (a.outcome_of(command), b.outcome_of(command))
+
+  // The search is far shorter if it takes one kind of command at a time.
   prove if command is :expire(_) { first == second }
   prove if command is :lodge(_, _, _) { first == second }
   prove if command is :settle(_, _) { first == second }
