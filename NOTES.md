@@ -3,6 +3,7 @@
 ## Open questions about the spec
 1. May a dealing be corrected onto a parcel where a later dealing has already registered? The ticket gives no refusal for that, but the two would register out of lodgement order, against rule 2. So it gets `ERR overtaken`, and has to be rejected and lodged again, with the rest of its settlement.
 2. Should a corrected dealing go ahead of later dealings and caveats that are open on its new parcel? It does, since the ticket keeps its number and the spec lets a dealing that was lodged before a caveat go ahead. But a conveyancer could lodge on any parcel just to hold an early number, and later move it in front of a caveat. Only the examiner, who sees the correction in its history, can stop that.
+3. Should there be a limit on a dealing's corrections? There's none, since the ticket gives none and has them accepted when memory is short. But unlike a fix, a correction needs no examiner, so one conveyancer can lengthen a history until the desk runs out of memory and stops. README.md has the figures.
 
 ## Rules that must always hold
 1. Lodgement numbers go up by one with no gaps, in the order that the lodgements arrive.

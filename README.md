@@ -8,7 +8,7 @@ Each line of the users file has a name, a role (1 for a conveyancer, 2 for an ex
     printf 'ann 1 %s\neve 2 %s\n' $(openssl rand -hex 16) $(openssl rand -hex 16) > users
     tmp/main --listen 127.0.0.1:7000 --data data --users users
 
-`--caveat-term 30d` sets how long new caveats stand, which is otherwise 90 days. There's no TLS, so put a tunnel in front of it on a network that you don't trust. Before you change to another build, stop the old one with SIGTERM, since a build won't replay another's log. A register from before settlements still opens, but a build from before them can't open it again afterwards. After the first start, set `DATA_THERE=1`, or a mistyped `--data` starts an empty register that numbers from 1 again.
+`--caveat-term 30d` sets how long new caveats stand, which is otherwise 90 days. There's no TLS, so put a tunnel in front of it on a network that you don't trust. Before you change to another build, stop the old one with SIGTERM, since a build won't replay another's log. A register from before settlements or corrections still opens, but a build from before them can't open it again afterwards, even if it has none. After the first start, set `DATA_THERE=1`, or a mistyped `--data` starts an empty register that numbers from 1 again.
 
 A user may have 8 connections signed in at once, and `--connections-per-user N` sets another limit. In all, the desk has room for one connection for each 4 MB of the limit in `STET_MEMORY`, or of the machine's memory: 25 with `100M`, 256 with `1G` and 1,024 with `4G`. They also have to fit in three quarters of the process's file descriptors. When it's full, a new client gets `ERR try_later`. So keep N times the number of users below that room, with some to spare for connections that are signing in or closing.
 
@@ -25,6 +25,7 @@ A request is one line of UTF-8. A reply is `OK`, `OK value` or `ERR reason`, and
 | `LODGE reference parcel kind details` | conveyancer | Replies with the lodgement number. The kind is `transfer`, `mortgage`, `discharge`, `lease`, `other` or `caveat`. |
 | `SETTLE reference dealing \| dealing ...` | conveyancer | Lodges 2 to 10 dealings as one, and replies `OK first last`. Each is `parcel kind details`, and none may be a caveat. |
 | `FIX number correction` | its lodger | Answers a requisition before its deadline. The dealing is pending again, in its old place. |
+| `CORRECT number parcel` | its lodger | Moves a pending or requisitioned dealing to another parcel. It keeps its number, status and deadline. |
 | `WITHDRAW number` | its lodger | Withdraws a caveat. |
 | `REGISTER number` | examiner | Registers the pending dealing at the front of its queue. |
 | `REQUISITION number deadline defect` | examiner | Holds a pending dealing until it's fixed, or rejects it at the deadline, which is an RFC 3339 time. |
@@ -60,26 +61,34 @@ A settlement's dealings get consecutive numbers, and stand or fall together. A R
     bob> WITHDRAW 4                                                   OK
     eve> REGISTER 5                                                   OK
 
-After `ERR uncertain`, or no reply, a request may or may not have taken effect. Send a LODGE or SETTLE again with the same reference, and you get its first reply without lodging it twice. While the disk or memory is full, that gets `ERR try_later` even if the first one was lodged, so keep the reference and try again. For any other request, check with SHOW first. Every other `ERR` means that the request did nothing, and src/refusal.stet lists the reasons.
+A corrected dealing takes its place in the new parcel's queue by its number, even ahead of later dealings and caveats there, and its history gains `corrected OLD NEW`. If a later dealing has already registered on that parcel, the CORRECT gets `ERR overtaken`, since the two would register out of order. A correction changes only the dealing that it names, even in a settlement, and a requisition still needs its FIX.
+
+    ann> LODGE job-21 LOT7/DP24 mortgage by Cy      OK 7
+    ann> CORRECT 7 LOT7/DP42                        OK
+    ann> QUEUE LOT7/DP42                            OK 1
+                                                    7 LOT7/DP42 mortgage ann pending
+
+After `ERR uncertain`, or no reply, a request may or may not have taken effect. Send a LODGE or SETTLE again as it was first written, even if it has been corrected since, and you get its first reply without lodging it twice. While the disk or memory is full, that gets `ERR try_later` even if the first one was lodged, so keep the reference and try again. A CORRECT is safe to send again too, since naming the parcel that an open dealing already has changes nothing. For any other request, check with SHOW first. Every other `ERR` means that the request did nothing, and src/refusal.stet lists the reasons.
 
 ## What's proved
 These hold for the desk in memory, for any command or query that reaches it. A command that gets `ERR try_later`, as a timely FIX does while the disk is full, counts as never sent. The claims are on `Desk`, `Desk.execute` and `Desk.look_up`, which the server runs, and src/rules.stet has most of their terms.
 - **Numbers.** A lodgement with a new reference is accepted, gets the next number and is kept as it was sent.
-- **Never twice.** Sent again, it gets its first number and changes nothing, even once it's closed. A different lodgement with that lodger's reference is refused.
-- **Settlements.** One with a new reference is accepted whole, and its dealings get the next numbers in the order written, with nothing between them. Sent again, it gets its first numbers and changes nothing. Any other SETTLE or LODGE with that lodger's reference is refused, as is a SETTLE with a LODGE's. Its dealings always have the same status, and an accepted act or an expiry goes into each one's history.
+- **Never twice.** Sent again as it was first written, it gets its first number and changes nothing, even once it's corrected or closed. A different lodgement with that lodger's reference is refused.
+- **Settlements.** One with a new reference is accepted whole, and its dealings get the next numbers in the order written, with nothing between them. Sent again, it gets its first numbers and changes nothing. Any other SETTLE or LODGE with that lodger's reference is refused, as is a SETTLE with a LODGE's. Its dealings always have the same status, and an expiry or an accepted act other than a correction goes into each one's history.
 - **Priority.** No dealing is registered while an earlier dealing on its parcel is pending or can still be fixed, or an earlier caveat stands, unless that dealing is in its own settlement and registers with it. A pending dealing or settlement with none of those ahead of it on any of its parcels can always be registered, by any examiner but its lodger.
 - **Own lodgements.** A REGISTER, REQUISITION or REJECT in the lodger's name is refused as `own_lodgement`, whatever the lodgement's kind or status. No command adds such a decision to a history.
 - **Caveats.** A new one stands for the term that it was given, unless its lodger withdraws it, which they can until then.
-- **Requisitions.** A fix is accepted exactly when it's from the lodger and before the deadline, and the dealing is then pending in its old place. Nothing else changes it before the deadline.
+- **Requisitions.** A fix is accepted exactly when it's from the lodger and before the deadline, and the dealing is then pending in its old place. Nothing else changes its status before the deadline.
+- **Corrections.** One is accepted exactly when it's from the lodger, the dealing is pending or can still be fixed, and no later dealing has registered on that parcel. A refused one gets the first reason that applies. It changes only that dealing's parcel and history, or nothing if the dealing is on that parcel already. Nothing else moves a lodgement, so the parcel that it was lodged on and each one that it was corrected to stay on record. Writing them out as `corrected OLD NEW` is only tested. No dealing is ever left waiting on a parcel where a later one has registered.
 - **Deadlines.** An act, or the expiry that's sent ahead of a query, first rejects every dealing that wasn't fixed in time and lapses every caveat whose term has ended. Neither happens early.
-- **Finality.** A lodgement is never removed, renumbered, reworded or moved into or out of a settlement, and never changes once it's registered, rejected, withdrawn or lapsed. An accepted act is added to its history.
+- **Finality.** A lodgement is never removed, renumbered, reworded apart from a correction, or moved into or out of a settlement, and never changes once it's registered, rejected, withdrawn or lapsed. An accepted act is added to its history, unless it's a correction that changes nothing.
 - **Listings.** Each page of QUEUE, OPEN and AHEAD has the right lodgements, in order, with none skipped.
 - **Privacy.** SHOW and AHEAD answer a lodgement's lodger and the examiners, and refuse anyone else. No answer or refusal that a conveyancer gets depends on the reference, details, history or settlement of someone else's, beyond what its summary says (src/privacy.stet). That says nothing of how long a reply takes.
 - **Snapshots.** The rows handed over for one are the register as it was when the snapshot began, whatever is done meanwhile.
 - **No crashes.** No command or query makes the desk panic, and no command loops for ever, as long as memory lasts. That doesn't cover the parser, the connections or the tray.
 
 These hold from a connection's sign-in until its request is left in the tray, where requests wait for the desk.
-- **Who may do what.** Only an examiner's REGISTER, REQUISITION or REJECT gets there, and only a conveyancer's LODGE, SETTLE, FIX or WITHDRAW. Nothing does before a sign-in, or in another user's name.
+- **Who may do what.** Only an examiner's REGISTER, REQUISITION or REJECT gets there, and only a conveyancer's LODGE, SETTLE, FIX, CORRECT or WITHDRAW. Nothing does before a sign-in, or in another user's name.
 - **Connections.** A connection is welcomed only once it has a place in its user's name. No user has more places than the limit, and one is refused exactly when that user's own places have reached it. A connection keeps its place until the tray is told that it has ended, and after that only while the tray still counts a request from it as waiting.
 - A command carries a time from the server's clock, and the caveat term that the server gave the connection.
 
@@ -93,9 +102,11 @@ A start stops if its snapshot has a dealing that was registered out of turn, a r
 - That what was confirmed survives kills, power cuts and disk faults, and that none of them leaves part of a settlement lodged or decided. The proofs stop at the commands and rows that are handed to the library that saves them.
 - The limits on a connection: its timeouts, the size of a line, the number of unanswered requests and the size of its unsent replies. Also that hanging up doesn't get round them, and that bursts of queries fit in memory.
 - That the tray is told of every way that a connection ends and counts its waiting requests rightly, so that each place does come back. Also that `--connections-per-user` sets the limit, and that one user's leak leaves room for others.
-- That a register still opens if an earlier build let someone decide on their own dealing.
+- That a register still opens if it's from before corrections, or if an earlier build let someone decide on their own dealing.
 - That other accounts on the machine can't read the data files, and that details stay out of the server's log.
 
 A plain model of the spec is also compared with the desk, from the request's line to the reply's.
 
-The register is kept in memory, where a million lodgements with 200 bytes of details take under 1 GB. At 70% of the limit in `STET_MEMORY`, or the machine's, LODGE and SETTLE get `ERR try_later` and the other requests go on. Raise the limit then, because decisions and fixes still add to the histories, once for each dealing of a settlement, and at about 85% the desk starts to drop connections.
+The register is kept in memory, where a million lodgements with 200 bytes of details take under 1 GB. At 70% of the limit in `STET_MEMORY`, or the machine's, LODGE and SETTLE get `ERR try_later` and the other requests go on. Raise the limit then, because decisions and fixes still add to the histories, once for each dealing of a settlement, as corrections do, and at about 85% the desk starts to drop connections.
+
+**A flood of corrections can stop the desk.** They have no limit, and a snapshot needs several times the memory of the longest history. With `100M`, about 130,000 corrections of one dealing to the longest parcel names did that in a second or so, while `4G` took 3 million without stopping. The register is kept, but the desk stops again at each snapshot until you raise `STET_MEMORY`. Take that user out of the users file too.
