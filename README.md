@@ -71,37 +71,39 @@ A corrected dealing takes its place in the new parcel's queue by its number, eve
 After `ERR uncertain`, or no reply, a request may or may not have taken effect. Send a LODGE or SETTLE again as it was first written, even if it has been corrected since, and you get its first reply without lodging it twice. While the disk or memory is full, that gets `ERR try_later` even if the first one was lodged, so keep the reference and try again. A CORRECT is safe to send again too, since naming the parcel that an open dealing already has changes nothing. For any other request, check with SHOW first. Every other `ERR` means that the request did nothing, and src/refusal.stet lists the reasons.
 
 ## What's proved
-These hold for the desk in memory, for any command or query that reaches it. A command that gets `ERR try_later`, as a timely FIX does while the disk is full, counts as never sent. The claims are on `Desk`, `Desk.execute` and `Desk.look_up`, which the server runs, and src/rules.stet has most of their terms.
+These hold for the desk in memory, for any request that reaches it. One that gets `ERR try_later`, as a timely FIX does while the disk is full, counts as never sent. An *act* is a REGISTER, REQUISITION, REJECT, FIX, CORRECT or WITHDRAW. The claims are on `Desk`, `Desk.execute` and `Desk.look_up`, which the server runs, and src/rules.stet has most of their terms.
+
+**Order and deadlines go by when the desk reads a request, and nothing proves that it reads promptly.** One conveyancer can hold it up for seconds by asking for a very long history many times. A FIX that was sent in time can then be late, and a dealing can be numbered ahead of a caveat that was sent first. REVIEWS.md has the cases.
 - **Numbers.** A lodgement with a new reference is accepted, gets the next number and is kept as it was sent.
 - **Never twice.** Sent again as it was first written, it gets its first number and changes nothing, even once it's corrected or closed. A different lodgement with that lodger's reference is refused.
 - **Settlements.** One with a new reference is accepted whole, and its dealings get the next numbers in the order written, with nothing between them. Sent again, it gets its first numbers and changes nothing. Any other SETTLE or LODGE with that lodger's reference is refused, as is a SETTLE with a LODGE's. Its dealings always have the same status, and an expiry or an accepted act other than a correction goes into each one's history.
-- **Priority.** No dealing is registered while an earlier dealing on its parcel is pending or can still be fixed, or an earlier caveat stands, unless that dealing is in its own settlement and registers with it. A pending dealing or settlement with none of those ahead of it on any of its parcels can always be registered, by any examiner but its lodger.
+- **Priority.** No dealing is registered while an earlier dealing on its parcel is pending or can still be fixed, or an earlier caveat stands, unless that dealing is in its own settlement and registers with it. A pending dealing or settlement with none of those ahead of it on any of its parcels can always be registered, by any examiner but its lodger. "Earlier" means a lower number, so a dealing that's corrected onto a parcel can register past a caveat that was there before it came.
 - **Own lodgements.** A REGISTER, REQUISITION or REJECT in the lodger's name is refused as `own_lodgement`, whatever the lodgement's kind or status. No command adds such a decision to a history.
 - **Caveats.** A new one stands for the term that it was given, unless its lodger withdraws it, which they can until then.
 - **Requisitions.** A fix is accepted exactly when it's from the lodger and before the deadline, and the dealing is then pending in its old place. Nothing else changes its status before the deadline.
-- **Corrections.** One is accepted exactly when it's from the lodger, the dealing is pending or can still be fixed, and no later dealing has registered on that parcel. A refused one gets the first reason that applies. It changes only that dealing's parcel and history, or nothing if the dealing is on that parcel already. Nothing else moves a lodgement, so the parcel that it was lodged on and each one that it was corrected to stay on record. Writing them out as `corrected OLD NEW` is only tested. No dealing is ever left waiting on a parcel where a later one has registered.
-- **Deadlines.** An act, or the expiry that's sent ahead of a query, first rejects every dealing that wasn't fixed in time and lapses every caveat whose term has ended. Neither happens early.
+- **Corrections.** One is accepted exactly when it's from the lodger, the dealing is pending or can still be fixed, and no later dealing has registered on that parcel. A refused one gets the first reason that applies. It changes only that dealing's parcel and history, or nothing if the dealing is on that parcel already. Nothing else moves a lodgement, and every parcel that it has been on stays on record. No dealing is ever left waiting on a parcel where a later one has registered. A REGISTER goes by the parcel that the dealing is on by then, which may not be the one that the examiner last saw.
+- **Deadlines.** An expiry rejects every dealing that wasn't fixed in time, and lapses every caveat whose term has ended. Neither happens early. Every act begins with an expiry. That every query does is only tested.
 - **Finality.** A lodgement is never removed, renumbered, reworded apart from a correction, or moved into or out of a settlement, and never changes once it's registered, rejected, withdrawn or lapsed. An accepted act is added to its history, unless it's a correction that changes nothing.
 - **Listings.** Each page of QUEUE, OPEN and AHEAD has the right lodgements, in order, with none skipped.
-- **Privacy.** SHOW and AHEAD answer a lodgement's lodger and the examiners, and refuse anyone else. No answer or refusal that a conveyancer gets depends on the reference, details, history or settlement of someone else's, beyond what its summary says (src/privacy.stet). That says nothing of how long a reply takes.
-- **Snapshots.** The rows handed over for one are the register as it was when the snapshot began, whatever is done meanwhile.
-- **No crashes.** No command or query makes the desk panic, and no command loops for ever, as long as memory lasts. That doesn't cover the parser, the connections or the tray.
+- **Privacy.** SHOW and AHEAD answer a lodgement's lodger and the examiners, and refuse anyone else. No answer or refusal that a conveyancer gets depends on the reference, details, history or settlement of someone else's, beyond what its summary says (src/privacy.stet). The proof doesn't hide a closed lodgement's summary, so `ERR overtaken` can tell a lodger that something has registered on a parcel. It says nothing of how long a reply takes.
+- **Snapshots.** When the whole register is saved, what's handed over for saving is the register as it was when that began, whatever is done meanwhile.
+- **No panics while memory lasts.** No command or query makes the desk panic, and no command loops for ever. But one conveyancer can use up the memory, which stops the desk (see below). The proof doesn't cover the code that serves connections, reads requests and writes replies.
 
 These hold from a connection's sign-in until its request is left in the tray, where requests wait for the desk.
 - **Who may do what.** Only an examiner's REGISTER, REQUISITION or REJECT gets there, and only a conveyancer's LODGE, SETTLE, FIX, CORRECT or WITHDRAW. Nothing does before a sign-in, or in another user's name.
-- **Connections.** A connection is welcomed only once it has a place in its user's name. No user has more places than the limit, and one is refused exactly when that user's own places have reached it. A connection keeps its place until the tray is told that it has ended, and after that only while the tray still counts a request from it as waiting.
-- A command carries a time from the server's clock, and the caveat term that the server gave the connection.
+- **Connections.** Each connection is counted against its user before it's welcomed. No user's count goes over the limit, and a connection is refused for that only when their own count has reached it. A connection is counted until the tray is told that it has ended, and after that only while the tray still lists one of its requests as waiting.
+- **Times.** A command carries a time from the server's clock, and the caveat term that the server gave the connection.
 
 ## What's checked as it runs
 A start stops if its snapshot has a dealing that was registered out of turn, a reference that was lodged twice, or a settlement whose dealings are apart or differ in status. So for what's loaded from a snapshot, those three rules are checked and not proved.
 
 ## What's only tested
-- That a token signs in the right user with the right role, that a valid line is accepted and read as it was sent, and the wording of replies, including which reason most refusals give, such as a held-up settlement's.
+- That a token signs in the right user with the right role, that a valid line is accepted and read as it was sent, and the wording of replies, including a history's `corrected OLD NEW` and which reason most refusals give, such as a held-up settlement's.
 - That requests go from the tray to the desk in their order of arrival, each query with its expiry, and that each reply goes back to the client that asked. Simulations try several clients at once, a slow disk and clients that hang up.
-- That a request's time is when it arrived, and that `--caveat-term` sets the term.
+- That a request's time is when the desk read it, and that `--caveat-term` sets the term.
 - That what was confirmed survives kills, power cuts and disk faults, and that none of them leaves part of a settlement lodged or decided. The proofs stop at the commands and rows that are handed to the library that saves them.
 - The limits on a connection: its timeouts, the size of a line, the number of unanswered requests and the size of its unsent replies. Also that hanging up doesn't get round them, and that bursts of queries fit in memory.
-- That the tray is told of every way that a connection ends and counts its waiting requests rightly, so that each place does come back. Also that `--connections-per-user` sets the limit, and that one user's leak leaves room for others.
+- That the tray is told of every way that a connection ends and counts its waiting requests rightly, so that an ended connection does stop counting. Also that `--connections-per-user` sets the limit, and that one user's leak leaves room for others.
 - That a register still opens if it's from before corrections, or if an earlier build let someone decide on their own dealing.
 - That other accounts on the machine can't read the data files, and that details stay out of the server's log.
 
