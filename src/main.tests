@@ -1202,6 +1202,37 @@ test "a corrected dealing takes its place by number among lodgements that haven'
   })
 }
 
+test "a correction can't get in front of a caveat, and one that's sent again is still accepted" {
+  with_server(() => {
+    expect send("ann", "LODGE a LOT9 transfer to Cy") == "OK 1"
+    expect send("bob", "LODGE b LOT1 caveat as purchaser") == "OK 2"
+    expect send("ann", "CORRECT 1 LOT1") == "ERR overtaken"
+    expect listed("ann", "QUEUE LOT1") == [2]
+    expect show("ann", 1) == ["1 LOT9 transfer ann pending", "ann lodged a to Cy"]
+
+    expect send("bob", "WITHDRAW 2") == "OK"
+    expect send("ann", "CORRECT 1 LOT1") == "OK"
+    expect send("bob", "LODGE c LOT1 lease to Di") == "OK 3"
+    expect send("ann", "CORRECT 1 LOT1") == "OK"
+    expect listed("ann", "QUEUE LOT1") == [1, 3]
+  })
+}
+
+test "a correction can't get in front of an open dealing, even its own lodger's" {
+  with_server(() => {
+    expect send("ann", "LODGE a1 LOT9 lease to Di") == "OK 1"
+    expect send("eve", "REQUISITION 1 {after(day * 300)} unsigned") == "OK"
+    expect send("bob", "LODGE b1 LOT2 mortgage to the bank") == "OK 2"
+    expect send("ann", "LODGE a2 LOT3 lease to Di") == "OK 3"
+    for parcel in ["LOT2", "LOT3"] { expect send("ann", "CORRECT 1 {parcel}") == "ERR overtaken" }
+
+    expect send("eve", "REGISTER 2") == "OK"
+    expect send("eve", "REJECT 3 not signed") == "OK"
+    expect send("ann", "CORRECT 1 LOT2") == "ERR overtaken"
+    expect send("ann", "CORRECT 1 LOT3") == "OK"
+  })
+}
+
 // The data folder that the build before CORRECT left at SIGTERM. Ann's settlement is 1 and 2, and
 // Bob's lease on LOT2 has registered as 3.
 fn write_a_register_from_before_corrections() {
