@@ -16,7 +16,7 @@ import ./register { Register, has_turn, is_applied }
 import ./rules {
   Scope, first_number, goes_with, has_nothing_overdue, has_one_status_per_settlement, has_reference,
   has_same_reference, has_whole_settlements, is_aged, is_allowed, is_carried_out, is_kept_at,
-  is_newly_lodged, is_newly_settled, is_overtaken, is_own_decision, is_page, is_reached,
+  is_listed, is_newly_lodged, is_newly_settled, is_overtaken, is_own_decision, is_page, is_reached,
   is_reference_free, parcel_of, why_not_corrected,
 }
 import ./users { Role, User }
@@ -370,6 +370,17 @@ pub fn Desk.execute(edit self, command: Command) -> Answer fails Refusal {
             command is :act(_, act) and deadline <= act.at
           else => true
         }
+      }
+    }
+  }
+
+  // Nor does anything get in front of a lodgement that's in a queue. Whatever is ahead of it there
+  // afterwards was on that parcel already, unless it's in the same settlement.
+  claim every later, entry in before {
+    every earlier in 0..later {
+      if is_listed(@register.lodgements, later + 1, :parcel(parcel_of(entry)))
+          and is_listed(@register.lodgements, earlier + 1, :parcel(parcel_of(entry))) {
+        parcel_of(before[earlier]) == parcel_of(entry) or goes_with(entry, later + 1, earlier + 1)
       }
     }
   }
