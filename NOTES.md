@@ -1,9 +1,7 @@
 # Notes
 
 ## Open questions about the spec
-1. May a dealing be corrected onto a parcel where a later dealing has already registered? The ticket gives no refusal for that, but the two would register out of lodgement order, against rule 2. So it gets `ERR overtaken`, and has to be rejected and lodged again, with the rest of its settlement.
-2. Should a corrected dealing go ahead of later dealings and caveats that are open on its new parcel? It does, since the ticket keeps its number and the spec lets a dealing that was lodged before a caveat go ahead. But a conveyancer could lodge on any parcel just to hold an early number, and later move it in front of a caveat. Only the examiner, who sees the correction in its history, can stop that.
-3. Should there be a limit on a dealing's corrections? There's none, since the ticket gives none and has them accepted when memory is short. But unlike a fix, a correction needs no examiner, so one conveyancer can lengthen a history until the desk runs out of memory and stops. README.md has the figures.
+1. Should there be a limit on a dealing's corrections? There's none, since the ticket gives none and has them accepted when memory is short. But unlike a fix, a correction needs no examiner, so one conveyancer can lengthen a history until the desk runs out of memory and stops. README.md has the figures.
 
 ## Rules that must always hold
 1. Lodgement numbers go up by one with no gaps, in the order that the lodgements arrive.
@@ -22,6 +20,7 @@
 14. A settlement never overtakes an earlier open dealing or caveat on any of its parcels, and no later dealing there overtakes it.
 15. A correction changes only my dealing's parcel, and never its number, reference, kind, details, status or deadline.
 16. My dealing's history shows every parcel that it has been on.
+17. Once my dealing or caveat is in a parcel's queue, nothing from outside its settlement gets in front of it.
 
 ## Other rules
 - A request arrives when the desk reads the end of its line. It reads no further on a connection while 100 requests there are unanswered, or while the client isn't taking its replies.
@@ -41,7 +40,7 @@
 - The desk trusts its clock. One that's set ahead lapses caveats and rejects requisitioned dealings for good.
 - A fix is added to the history, and doesn't replace the details that were lodged.
 - Lodgement order goes by number, even for a dealing that came to its parcel by a correction.
-- `ERR overtaken` comes after a correction's other refusals, and applies to a parcel that the dealing was on before too. Only a registration causes it, and never a later lodgement that's open, rejected, withdrawn or lapsed. It tells the lodger that something later has registered there, and not what or whose.
+- `ERR overtaken` comes after the refusals that go by a dealing's lodger, kind or status, and applies to a parcel that the dealing was on before too. It doesn't say which lodgement is in the way. If that one registers, the dealing has to be rejected and lodged again, with the rest of its settlement.
 - A correction of a caveat gets `ERR not_a_dealing` while it stands and `ERR closed` afterwards, even if it names the caveat's own parcel.
 - An expiry is recorded by the first query or act that follows it, in the history of its lodgement as `- expired`. Putting the clock back doesn't undo one that's recorded. While the disk is full, a query may still show an overdue lodgement as open.
 - The desk has no list of parcels or owners, and takes any well-formed parcel name. Judging a dealing is the examiner's job.

@@ -12,12 +12,12 @@ import ./open_index { OpenIndex }
 import ./paging { is_on_or_past, is_ordered_page }
 import ./protocol { may_send }
 import ./refusal { Refusal }
-import ./register { Register, has_turn, is_applied }
+import ./register { Register, has_turn, is_applied, jumps_queue }
 import ./rules {
   Scope, first_number, goes_with, has_nothing_overdue, has_one_status_per_settlement, has_reference,
   has_same_reference, has_whole_settlements, is_aged, is_allowed, is_carried_out, is_kept_at,
   is_listed, is_newly_lodged, is_newly_settled, is_overtaken, is_own_decision, is_page, is_reached,
-  is_reference_free, parcel_of, why_not_corrected,
+  is_reference_free, is_shut_out, parcel_of, why_not_corrected,
 }
 import ./users { Role, User }
 
@@ -473,7 +473,7 @@ fn Desk.apply(edit self, number: Number, act: Act) {
   claim if earlier.get(number - 1) is some(entry) and entry.status_after(act) succeeds {
     match act.action {
       :register => succeeds == has_turn(earlier, entry.span(number).first, entry.span(number).last)
-      :correct(parcel) if is_overtaken(earlier, number, parcel) => fails Refusal.overtaken
+      :correct(parcel) if jumps_queue(earlier, number, parcel) => fails Refusal.overtaken
       else => succeeds
     }
   }
@@ -557,7 +557,7 @@ fn apply_to_one(edit register: Register, edit open: OpenIndex, number: Number, a
   claim if earlier[number - 1].status_after(act) succeeds {
     match act.action {
       :register => succeeds == has_turn(earlier, number, number)
-      :correct(parcel) if is_overtaken(earlier, number, parcel) => fails Refusal.overtaken
+      :correct(parcel) if jumps_queue(earlier, number, parcel) => fails Refusal.overtaken
       else => succeeds
     }
   }

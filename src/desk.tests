@@ -143,7 +143,9 @@ fn Model.correct(edit self, lodger: Lodger, number: Int, lot: Lot) -> Text {
   if not entry.is_waiting() { return "ERR closed\n" }
   if entry.is_caveat { return "ERR not_a_dealing\n" }
   if entry.lot == lot { return "OK\n" }
-  if @entries[number..].any(later => later.lot == lot and later.state == "registered") {
+  rivals =
+    @entries[number..].filter(later => later.lot == lot and later.reference != entry.reference)
+  if rivals.any(rival => rival.is_waiting() or rival.state == "registered") {
     return "ERR overtaken\n"
   }
 

@@ -1181,7 +1181,7 @@ test "a dealing can't go back to its old parcel once a later dealing has registe
   })
 }
 
-test "a corrected dealing takes its place by number among lodgements that haven't registered" {
+test "a later lodgement stops a correction until it's rejected, withdrawn or lapsed" {
   with_server(() => {
     expect send("ann", "LODGE a1 LOT9 transfer to Cy") == "OK 1"
     for index, kind in ["lease", "caveat", "lease", "caveat"] {
@@ -1191,14 +1191,21 @@ test "a corrected dealing takes its place by number among lodgements that haven'
     expect send("ann", "LODGE a2 LOT9 mortgage by Cy") == "OK 6"
     expect send("eve", "REJECT 2 forged") == "OK"
     expect send("bob", "WITHDRAW 3") == "OK"
-    for number in [6, 1] { expect send("ann", "CORRECT {number} LOT1") == "OK" }
+    expect send("ann", "CORRECT 6 LOT1") == "OK"
 
     restart(each(Stop.all))
-    expect listed("bob", "QUEUE LOT1") == [1, 4, 5, 6]
-    expect send("eve", "REGISTER 4") == "ERR out_of_turn"
-    for number in [1, 4] { expect send("eve", "REGISTER {number}") == "OK" }
-
+    expect send("ann", "CORRECT 1 LOT1") == "ERR overtaken"
+    expect listed("bob", "QUEUE LOT1") == [4, 5, 6]
+    expect send("eve", "REGISTER 6") == "ERR out_of_turn"
+    expect send("eve", "REJECT 4 forged") == "OK"
     expect send("eve", "REGISTER 6") == "ERR caveated"
+    expect send("ann", "CORRECT 6 LOT9") == "OK"
+    expect send("ann", "CORRECT 1 LOT1") == "ERR overtaken"
+
+    // The correction is the first request after the caveat's term.
+    move_clock(day * 90)
+    expect send("ann", "CORRECT 1 LOT1") == "OK"
+    expect listed("bob", "QUEUE LOT1") == [1]
   })
 }
 
@@ -1464,7 +1471,7 @@ test "when examiners decide on a settlement's dealings at once, nobody sees them
   })
 }
 
-test "when a correction races a later registration on its new parcel, only one is accepted" {
+test "when a correction races a later registration on its new parcel, it's refused either way" {
   with_server(() => {
     expect send("ann", "LODGE a1 LOT1 transfer to Cy") == "OK 1"
     expect send("bob", "LODGE b1 LOT2 lease to Di") == "OK 2"
@@ -1473,8 +1480,26 @@ test "when a correction races a later registration on its new parcel, only one i
     })
 
     restart(:shutdown)
-    expect (replies, listed("cat", "QUEUE LOT2")) is (("OK", "ERR out_of_turn"), [1, 2])
-      | (("ERR overtaken", "OK"), [])
+    expect replies is ("ERR overtaken", "OK") and listed("cat", "QUEUE LOT2") == []
+  })
+}
+
+test "when a correction races a caveat, whatever its lodger sees ahead of it is all there will be" {
+  with_server(() => {
+    expect send("ann", "LODGE a1 LOT1 transfer to Cy") == "OK 1"
+    (correction, seen) = simulate(
+      only: [],
+      () => tasks.all(
+        () => send("ann", "CORRECT 1 LOT2"),
+        () => {
+          expect send("bob", "LODGE b1 LOT2 caveat as purchaser") == "OK 2"
+          listed("bob", "QUEUE LOT2")
+        },
+      ),
+    )
+
+    expect (correction, seen) is ("OK", [1, 2]) | ("ERR overtaken", [2])
+    expect listed("bob", "QUEUE LOT2") == seen
   })
 }
 

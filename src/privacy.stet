@@ -62,10 +62,12 @@ pub fn commands_keep_secrets(
   claim result
   claim look_alike(a.register.lodgements, b.register.lodgements, name)
 
-  // Whether a correction is overtaken depends only on summaries.
+  // Whether a correction is overtaken depends only on the summaries of other people's lodgements.
   prove if command is :act(number, act) and act.action is :correct(parcel) {
-    is_overtaken(a.register.lodgements, number, parcel)
-      == is_overtaken(b.register.lodgements, number, parcel)
+    if a.register.lodgements.get(number - 1)?.application.lodger == name {
+      is_shut_out(a.register.lodgements, number, parcel, act.at)
+        == is_shut_out(b.register.lodgements, number, parcel, act.at)
+    }
   }
 
   (first, second) = (a.outcome_of(command), b.outcome_of(command))

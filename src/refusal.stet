@@ -14,7 +14,7 @@ pub type Refusal =
   | closed         // It has left the queue for good.
   | out_of_turn    // An earlier dealing on the parcel is still open.
   | caveated       // An earlier caveat on the parcel still stands.
-  | overtaken      // A later dealing has registered on the parcel that a correction names.
+  | overtaken      // A later lodgement is open, or has registered, on a correction's new parcel.
   | requisitioned  // The dealing is waiting for its fix.
   | not_requisitioned
   | bad_deadline  // It isn't in the future, or is over a year away.

@@ -180,12 +180,12 @@ pub fn Register.apply(edit self, number: Number, act: Act) fails Refusal {
     }
   }
 
-  // Of the other lodgements, only a later one that has registered there can stop a correction.
+  // Of the other lodgements, only a later one on the new parcel can stop a correction.
   claim if act.action is :correct(new_parcel)
       and (old @lodgements).get(number - 1) is some(before) {
     succeeds
       == (before.status_after(act) succeeds
-        and not is_overtaken(old @lodgements, number, new_parcel))
+        and not jumps_queue(old @lodgements, number, new_parcel))
   }
 
   // An act that's accepted takes effect, and touches no other lodgement.
@@ -201,7 +201,9 @@ pub fn Register.apply(edit self, number: Number, act: Act) fails Refusal {
   parcel = copy entry.parcel()
   status = entry.status_after(act)
   if status is :registered { @check_turn(number, parcel) }
-  if act.action is :correct(new_parcel) { @check_not_overtaken(number, new_parcel) }
+  if act.action is :correct(new_parcel) and new_parcel != parcel {
+    @check_not_overtaken(number, new_parcel)
+  }
 
   @lodgements[number - 1].apply(act)
   if act.action is :correct(new_parcel) {
@@ -214,9 +216,20 @@ pub fn Register.apply(edit self, number: Number, act: Act) fails Refusal {
 }
 
 // A dealing can't move to a parcel where a later one has registered, since the two would then
-// register out of lodgement order.
+// register out of lodgement order. Nor can it get in front of anything but its own settlement.
 fn Register.check_not_overtaken(self, number: Number, parcel: Parcel) fails Refusal {
   if @last_registered.get(parcel) is some(last) and last > number { fail Refusal.overtaken }
+  own = @lodgements[number - 1].span(number)
+  if not @queue(parcel, own.last, 1).is_empty() { fail Refusal.overtaken }
+}
+
+// Whether a correction would put this dealing ahead of a later lodgement on another parcel.
+pub spec fn jumps_queue(lodgements: [Lodgement], number: Number, parcel: Parcel) -> Bool {
+  dealing = lodgements.get(number - 1) else return false
+  parcel != parcel_of(dealing)
+    and (is_overtaken(lodgements, number, parcel) or any index, entry in lodgements {
+      index + 1 > dealing.span(number).last and is_open_on(entry, parcel)
+    })
 }
 
 fn join_queue(edit queues: Queues, parcel: Parcel, number: Number) {

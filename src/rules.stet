@@ -129,7 +129,7 @@ pub spec fn is_allowed(lodgements: [Lodgement], number: Int, act: Act) -> Bool {
     (:pending, :register) => not is_by_lodger and every index, dealing in lodgements {
       if goes_with(entry, number, index + 1) {
         every earlier in 0..min(index, first_number(entry, number) - 1) {
-          not holds_up(lodgements[earlier], dealing, act.at)
+          not is_waiting_on(lodgements[earlier], parcel_of(dealing), act.at)
         }
       }
     }
@@ -137,9 +137,10 @@ pub spec fn is_allowed(lodgements: [Lodgement], number: Int, act: Act) -> Bool {
     (:pending, :requisition(deadline, _)) =>
       not is_by_lodger and act.at < deadline <= act.at + 366 * 24h
     (:requisitioned(deadline), :fix(_)) => is_by_lodger and act.at < deadline
-    (:pending, :correct(parcel)) => is_by_lodger and not is_overtaken(lodgements, number, parcel)
+    (:pending, :correct(parcel)) =>
+      is_by_lodger and not is_shut_out(lodgements, number, parcel, act.at)
     (:requisitioned(deadline), :correct(parcel)) =>
-      is_by_lodger and act.at < deadline and not is_overtaken(lodgements, number, parcel)
+      is_by_lodger and act.at < deadline and not is_shut_out(lodgements, number, parcel, act.at)
     (:standing(until), :withdraw) => is_by_lodger and act.at < until
     else => false
   }
@@ -150,6 +151,18 @@ pub spec fn is_overtaken(lodgements: [Lodgement], number: Int, parcel: Parcel) -
   any index, entry in lodgements {
     index + 1 > number and entry.status is :registered and parcel_of(entry) == parcel
   }
+}
+
+// Whether a dealing is kept from moving to a parcel by a later lodgement that has registered there,
+// or that's waiting there and isn't in its settlement.
+pub spec fn is_shut_out(lodgements: [Lodgement], number: Int, parcel: Parcel, now: Moment) -> Bool {
+  dealing = lodgements.get(number - 1) else return false
+  parcel != parcel_of(dealing)
+    and (is_overtaken(lodgements, number, parcel) or any index, entry in lodgements {
+      index + 1 > number
+        and not goes_with(dealing, number, index + 1)
+        and is_waiting_on(entry, parcel, now)
+    })
 }
 
 // The reason that a correction is given, if it's refused.
@@ -168,8 +181,8 @@ pub spec fn is_own_decision(entry: Lodgement, act: Act) -> Bool {
   act.user == entry.application.lodger and act.action is :register | :reject(_) | :requisition(_, _)
 }
 
-spec fn holds_up(earlier: Lodgement, later: Lodgement, now: Moment) -> Bool {
-  parcel_of(earlier) == parcel_of(later) and match earlier.status {
+spec fn is_waiting_on(entry: Lodgement, parcel: Parcel, now: Moment) -> Bool {
+  parcel_of(entry) == parcel and match entry.status {
     :pending => true
     :requisitioned(deadline) | :standing(deadline) => now < deadline
     :registered | :rejected | :withdrawn | :lapsed => false

@@ -172,11 +172,11 @@ fn statuses_of_settlements() -> List<Text> {
   })
 }
 
-// Each dealing joins the front of a queue that grows to 100,000.
+// Each dealing joins the back of a queue that grows to 100,000.
 fn check_corrections_through_a_kill() {
   (total, parcel) = (100_000, "P".repeat(64))
   lodgements = List.filled_by(total, i => "LODGE r{i} LOT{i} lease to Di")
-  corrections = List.filled_by(total, i => "CORRECT {total - i} {parcel}")
+  corrections = List.filled_by(total, i => "CORRECT {i + 1} {parcel}")
   first = start_server("correct", "2G")
   numbers = exchange("ann", lodgements)
   check(exchange("ann", corrections) == List.filled(total, "OK"), "each dealing can be corrected")
@@ -186,6 +186,7 @@ fn check_corrections_through_a_kill() {
   check(exchange("eve", ["REGISTER {total}"]) == ["ERR out_of_turn"], "corrections survive a kill")
   check(exchange("ann", lodgements) == numbers, "a corrected lodgement keeps its first reply")
   check(exchange("ann", ["CORRECT 1 LOT0"]) == ["OK"], "a dealing can go back")
+  check(exchange("ann", ["CORRECT 1 {parcel}"]) == ["ERR overtaken"], "it has lost its place")
   check(
     exchange("eve", List.filled_by(total - 1, i => "REGISTER {i + 2}")).count(it => it == "OK")
       == total - 1,
