@@ -1268,6 +1268,52 @@ test "a register from before corrections opens, and its dealings can be correcte
   })
 }
 
+// ## Naming what was examined
+
+test "a corrected dealing registers only on the parcel that its examiner names" {
+  with_server(() => {
+    expect send("ann", "LODGE a1 LOT1 transfer to Cy") == "OK 1"
+    expect show("eve", 1)[0] == "1 LOT1 transfer ann pending"
+    expect send("ann", "CORRECT 1 LOT2") == "OK"
+    for request in ["REGISTER 1", "REGISTER 1 LOT1"] {
+      expect send("eve", request) == "ERR wrong_parcel"
+    }
+
+    expect send("eve", "REGISTER 1 LOT*2") == "ERR bad_arguments"
+    expect send("eve", "REGISTER 1 lot2") == "OK"
+    restart(each(Stop.all))
+    expect show("ann", 1)[2..] == ["ann corrected LOT1 LOT2", "eve registered"]
+    expect send("eve", "REGISTER 1 LOT1") == "ERR closed"
+
+    // A dealing that was never corrected needs no parcel, but one that's named has to be right.
+    for n in 2..=3 {
+      expect send("ann", "LODGE a{n} LOT3 lease to Di") == "OK {n}"
+    }
+
+    expect send("eve", "REGISTER 3 LOT4") == "ERR out_of_turn"
+    expect send("eve", "REGISTER 2 LOT4") == "ERR wrong_parcel"
+    for request in ["REGISTER 2", "REGISTER 3 LOT3"] { expect send("eve", request) == "OK" }
+  })
+}
+
+test "once any of a settlement's dealings is corrected, its examiner names all of their parcels" {
+  with_server(() => {
+    sale = "LOT9 discharge of M1 | LOT8 transfer to Cy | LOT1 mortgage by Cy"
+    expect send("ann", "SETTLE s {sale}") == "OK 1 3"
+    expect send("ann", "CORRECT 1 LOT1") == "OK"
+    expect send("bob", "LODGE b LOT1 caveat as creditor") == "OK 4"
+    expect send("ann", "CORRECT 2 LOT1") == "ERR overtaken"
+    for parcels in ["", " LOT1", " LOT1 LOT1 LOT8", " LOT1 LOT8 LOT1 LOT1"] {
+      expect send("eve", "REGISTER 3{parcels}") == "ERR wrong_parcel"
+    }
+
+    for number in 1..=3 { expect status_of(number) == "pending" }
+
+    expect send("eve", "REGISTER 3 LOT1 LOT8 LOT1") == "OK"
+    for number in 1..=3 { expect status_of(number) == "registered" }
+  })
+}
+
 // ## Listings
 
 test "an examiner is listed everything that's open, and a conveyancer just their own" {
