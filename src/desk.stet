@@ -30,13 +30,30 @@ pub type Command =
   | settle(Settlement, at: Moment)
   | act(Number, Act)
   | expire(now: Moment)  // It goes before each query, since a query can't change the state.
+  | register(Number, Registration, examined: List<Parcel>)  // The parcels stay out of the history.
+
+pub type Registration = Act where it.action is :register
 
 pub Command is Bytes
+
+// The number that a command acts on, and the act.
+spec fn act_of(command: Command) -> (Number, Act)? {
+  match command {
+    :act(number, act) => (number, act)
+    :register(number, act, _) => (number, act)
+    :lodge(_, _, _) | :settle(_, _) | :expire(_) => none
+  }
+}
+
+spec fn examined_in(command: Command) -> [Parcel] {
+  if command is :register(_, _, examined) { examined } else { [] }
+}
 
 // The role that may give a command, or none if only the desk may.
 pub fn Command.role(self) -> Role? {
   match self {
     :lodge(_, _, _) | :settle(_, _) => :conveyancer
+    :register(_, _, _) => :examiner
     :act(_, act) => match act.action {
       :register | :reject(_) | :requisition(_, _) => :examiner
       :fix(_) | :correct(_) | :withdraw => :conveyancer
@@ -299,8 +316,8 @@ pub fn Desk.execute(edit self, command: Command) -> Answer fails Refusal {
   // **Acts.** One is accepted exactly when the rules allow it, and is then carried out on that
   // lodgement, or on every dealing of its settlement unless it's a correction. Either way, all that
   // happens to any other lodgement is that it's closed if it's overdue.
-  claim if command is :act(number, act) { succeeds == is_allowed(before, number, act) }
-  claim if command is :act(number, act) {
+  claim if act_of(command) is some((number, act)) { succeeds == is_allowed(before, number, act) }
+  claim if act_of(command) is some((number, act)) {
     @register.lodgements.size == before.size and every index, entry in before {
       if succeeds and is_reached(entry, index + 1, number, act) {
         is_carried_out(entry, @register.lodgements[index], act)
@@ -311,7 +328,7 @@ pub fn Desk.execute(edit self, command: Command) -> Answer fails Refusal {
   }
 
   // **Own lodgements.** A lodger's decision on one is refused for that reason, before any other.
-  claim if command is :act(number, act) and before.get(number - 1) is some(entry) {
+  claim if act_of(command) is some((number, act)) and before.get(number - 1) is some(entry) {
     if is_own_decision(entry, act) { fails :own_lodgement }
   }
 
@@ -367,7 +384,7 @@ pub fn Desk.execute(edit self, command: Command) -> Answer fails Refusal {
         match before[earlier].status {
           :pending => false
           :requisitioned(deadline) | :standing(deadline) =>
-            command is :act(_, act) and deadline <= act.at
+            act_of(command) is some((_, act)) and deadline <= act.at
           else => true
         }
       }
@@ -385,12 +402,26 @@ pub fn Desk.execute(edit self, command: Command) -> Answer fails Refusal {
     }
   }
 
+  // A dealing that has ever been corrected registers only on the parcel that its examiner named for
+  // it. So does any other, if she named one.
+  claim every index, entry in before {
+    after = @register.lodgements[index]
+    if entry.status is not :registered and after.status is :registered {
+      (entry.corrected_parcel is none and examined_in(command).is_empty())
+        or examined_in(command).get(index + 1 - first_number(entry, index + 1)) == parcel_of(after)
+    }
+  }
+
   match command {
     :lodge(application, at, caveat_term) => {
       return :lodged(@lodge(Lodgement(application, at, caveat_term)))
     }
     :settle(settlement, at) => return :settled(@settle(settlement, at))
     :act(number, act) => {
+      @expire(act.at)
+      @apply(number, act)
+    }
+    :register(number, act, _) => {
       @expire(act.at)
       @apply(number, act)
     }

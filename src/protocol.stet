@@ -41,7 +41,7 @@ pub fn parse(line: [u8], user: User, now: Moment, caveat_term: Duration) -> Requ
     "FIX" => words.act(user, now, (edit tail) => :fix(try tail.remarks()))
     "CORRECT" => words.act(user, now, (edit tail) => :correct(try tail.parcel()))
     "WITHDRAW" => words.act(user, now, _ => :withdraw)
-    "REGISTER" => words.act(user, now, _ => :register)
+    "REGISTER" => words.registration(user, now)
     "REQUISITION" => words.act(user, now, (edit tail) => tail.requisition())
     "REJECT" => words.act(user, now, (edit tail) => :reject(try tail.remarks()))
     else => fail Refusal.unknown_command
@@ -61,6 +61,7 @@ pub spec fn may_send(user: User, request: Request) -> Bool {
     :execute(:lodge(application, _, _)) =>
       user.role is :conveyancer and application.lodger == user.name
     :execute(:settle(settlement, _)) => user.role is :conveyancer and settlement.lodger == user.name
+    :execute(:register(_, act, _)) => user.role is :examiner and act.user == user.name
     :execute(:act(_, act)) => act.user == user.name and match act.action {
       :register | :reject(_) | :requisition(_, _) => user.role is :examiner
       :fix(_) | :correct(_) | :withdraw => user.role is :conveyancer
@@ -77,6 +78,7 @@ pub spec fn is_stamped(request: Request, now: Moment, caveat_term: Duration) -> 
   match request {
     :execute(:lodge(_, at, term)) => at == now and term == caveat_term
     :execute(:act(_, act)) => act.at == now
+    :execute(:register(_, act, _)) => act.at == now
     :execute(:settle(_, at) | :expire(at)) => at == now
     :look_up(_) => true
   }
@@ -132,6 +134,15 @@ fn Words.dealing(edit self) -> Dealing? {
 fn Words.requisition(edit self) -> Action? {
   deadline = try time.parse(@next())
   :requisition(deadline, try @remarks())
+}
+
+// Takes the rest of the line.
+fn Words.registration(edit self, examiner: User, now: Moment) -> Request? {
+  number = try @number()
+  var examined = List<Parcel>()
+  while not @rest.is_blank() { examined.push(try @parcel()) }
+
+  :execute(:register(number, Act { at: now, user: examiner.name, action: :register }, examined))
 }
 
 fn Words.queue_query(edit self) -> Query? {

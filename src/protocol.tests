@@ -39,6 +39,11 @@ test "a request with a missing, extra or invalid part is refused" {
     "CORRECT 1 LÖT",
     "CORRECT 1 {"P".repeat(65)}",
     "WITHDRAW 1 now",
+    "REGISTER",
+    "REGISTER LOT1",
+    "REGISTER 1 LOT1 LÖT",
+    "REGISTER 1 LOT1 | LOT2",
+    "REGISTER 1 {"P".repeat(65)}",
   )
   expect parse_as_ann(line) fails Refusal.bad_arguments
 }
@@ -56,6 +61,7 @@ test "each request is accepted from its own role, and refused from the other" {
     ("CORRECT 1 LOT1", role is :conveyancer),
     ("WITHDRAW 1", role is :conveyancer),
     ("REGISTER 1", role is :examiner),
+    ("REGISTER 1 LOT1 LOT2", role is :examiner),
     ("REJECT 1 x", role is :examiner),
     ("REQUISITION 1 1970-01-02T00:00:00Z x", role is :examiner),
     ("QUEUE LOT1", true),
@@ -120,12 +126,20 @@ test "an act is read as it was sent, with up to 1,000 bytes of text" {
     == :execute(:act(12, Act { at: Moment.epoch(), user: "di", action }))
 }
 
+test "a registration's parcels are read in order, whatever their case and spacing" {
+  eve = User { name: "eve", role: :examiner }
+  act = Act { at: Moment.epoch(), user: "eve", action: :register }
+  expect parse("REGISTER 12 ", eve, Moment.epoch(), 1h) == :execute(:register(12, act, []))
+  expect parse("REGISTER 12 lot2  Lot1 LOT2 ", eve, Moment.epoch(), 1h)
+    == :execute(:register(12, act, ["LOT2", "LOT1", "LOT2"]))
+}
+
 test "no line makes the parser panic" (tail: List<u8>) {
   for verb in ["", "LODGE ", "LODGE r P lease ", "QUEUE ", "OPEN ", "FIX 1 ", "REQUISITION 1 "] {
     _ = parse_as_ann(concat([verb, tail])) catch _ { continue }
   }
 
-  for verb in ["SETTLE ", "SETTLE s P lease x|", "AHEAD 1 ", "CORRECT 1 "] {
+  for verb in ["SETTLE ", "SETTLE s P lease x|", "AHEAD 1 ", "CORRECT 1 ", "REGISTER 1 "] {
     _ = parse_as_ann(concat([verb, tail])) catch _ { continue }
   }
 }
