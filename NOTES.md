@@ -21,6 +21,7 @@
 15. A correction changes only my dealing's parcel, and never its number, reference, kind, details, status or deadline.
 16. My dealing's history shows every parcel that it has been on.
 17. Once my dealing or caveat is in a parcel's queue, nothing from outside its settlement gets in front of it.
+18. A corrected dealing registers only on the parcel that its examiner named.
 
 ## Other rules
 - A request arrives when the desk reads the end of its line. It reads no further on a connection while 100 requests there are unanswered, or while the client isn't taking its replies.
@@ -41,6 +42,7 @@
 - A fix is added to the history, and doesn't replace the details that were lodged.
 - Lodgement order goes by number, even for a dealing that came to its parcel by a correction.
 - `ERR overtaken` comes after the refusals that go by a dealing's lodger, kind or status, and applies to a parcel that the dealing was on before too. It doesn't say which lodgement is in the way. If that one registers, the dealing has to be rejected and lodged again, with the rest of its settlement.
+- A dealing that's corrected back to its first parcel has still been corrected, so its REGISTER has to name that. One whose only CORRECT named the parcel that it already had hasn't been.
 - A correction of a caveat gets `ERR not_a_dealing` while it stands and `ERR closed` afterwards, even if it names the caveat's own parcel.
 - An expiry is recorded by the first query or act that follows it, in the history of its lodgement as `- expired`. Putting the clock back doesn't undo one that's recorded. While the disk is full, a query may still show an overdue lodgement as open.
 - The desk has no list of parcels or owners, and takes any well-formed parcel name. Judging a dealing is the examiner's job.

@@ -27,7 +27,7 @@ A request is one line of UTF-8. A reply is `OK`, `OK value` or `ERR reason`, and
 | `FIX number correction` | its lodger | Answers a requisition before its deadline. The dealing is pending again, in its old place. |
 | `CORRECT number parcel` | its lodger | Moves a pending or requisitioned dealing to another parcel. It keeps its number, status and deadline. |
 | `WITHDRAW number` | its lodger | Withdraws a caveat. |
-| `REGISTER number` | examiner | Registers the pending dealing at the front of its queue. |
+| `REGISTER number [parcel ...]` | examiner | Registers the pending dealing at the front of its queue, if it's on the parcel that was examined. |
 | `REQUISITION number deadline defect` | examiner | Holds a pending dealing until it's fixed, or rejects it at the deadline, which is an RFC 3339 time. |
 | `REJECT number reason` | examiner | Rejects a pending dealing. |
 | `QUEUE parcel [after]` | either | Lists the parcel's open dealings and caveats, in order. |
@@ -67,6 +67,10 @@ A corrected dealing keeps its number, and its history gains `corrected OLD NEW`.
     ann> CORRECT 7 LOT7/DP42                        OK
     ann> QUEUE LOT7/DP42                            OK 1
                                                     7 LOT7/DP42 mortgage ann pending
+    eve> REGISTER 7                                 ERR wrong_parcel
+    eve> REGISTER 7 LOT7/DP42                       OK
+
+A REGISTER may name the parcel that was examined, or for a settlement one for each dealing, in number order. It has to if that dealing, or any in its settlement, has ever been corrected. If they're needed and missing, or aren't exactly the present parcels, it gets `ERR wrong_parcel`, after all of its other refusals.
 
 After `ERR uncertain`, or no reply, a request may or may not have taken effect. Send a LODGE or SETTLE again as it was first written, even if it has been corrected since, and you get its first reply without lodging it twice. While the disk or memory is full, that gets `ERR try_later` even if the first one was lodged, so keep the reference and try again. A CORRECT is safe to send again too, since naming the parcel that an open dealing already has changes nothing. For any other request, check with SHOW first. Every other `ERR` means that the request did nothing, and src/refusal.stet lists the reasons.
 

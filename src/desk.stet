@@ -16,8 +16,8 @@ import ./register { Register, has_turn, is_applied, jumps_queue }
 import ./rules {
   Scope, first_number, goes_with, has_nothing_overdue, has_one_status_per_settlement, has_reference,
   has_same_reference, has_whole_settlements, is_aged, is_allowed, is_carried_out, is_kept_at,
-  is_listed, is_newly_lodged, is_newly_settled, is_overtaken, is_own_decision, is_page, is_reached,
-  is_reference_free, is_shut_out, parcel_of, why_not_corrected,
+  is_listed, is_misnamed, is_newly_lodged, is_newly_settled, is_overtaken, is_own_decision, is_page,
+  is_reached, is_reference_free, is_shut_out, parcel_of, why_not_corrected,
 }
 import ./users { Role, User }
 
@@ -316,7 +316,12 @@ pub fn Desk.execute(edit self, command: Command) -> Answer fails Refusal {
   // **Acts.** One is accepted exactly when the rules allow it, and is then carried out on that
   // lodgement, or on every dealing of its settlement unless it's a correction. Either way, all that
   // happens to any other lodgement is that it's closed if it's overdue.
-  claim if act_of(command) is some((number, act)) { succeeds == is_allowed(before, number, act) }
+  claim if act_of(command) is some((number, act)) {
+    succeeds
+      == (is_allowed(before, number, act)
+        and not is_misnamed(before, number, act, examined_in(command)))
+  }
+
   claim if act_of(command) is some((number, act)) {
     @register.lodgements.size == before.size and every index, entry in before {
       if succeeds and is_reached(entry, index + 1, number, act) {
@@ -325,6 +330,11 @@ pub fn Desk.execute(edit self, command: Command) -> Answer fails Refusal {
         is_aged(entry, @register.lodgements[index], act.at)
       }
     }
+  }
+
+  // A registration is refused for the parcels that it names only if nothing else stops it.
+  claim if act_of(command) is some((number, act)) and act.action is :register and fails reason {
+    (reason is :wrong_parcel) == is_allowed(before, number, act)
   }
 
   // **Own lodgements.** A lodger's decision on one is refused for that reason, before any other.
@@ -421,9 +431,9 @@ pub fn Desk.execute(edit self, command: Command) -> Answer fails Refusal {
       @expire(act.at)
       @apply(number, act)
     }
-    :register(number, act, _) => {
+    :register(number, act, examined) => {
       @expire(act.at)
-      @apply(number, act)
+      @apply(number, act, examined)
     }
     :expire(now) => @expire(now)
   }
@@ -493,7 +503,7 @@ inline fn Desk.add(edit self, take entries: List<Lodgement>) -> Number {
 // Carries out an act on a single lodgement, or on all of a settlement's dealings. Those have one
 // lodger and status, so once their turns have been checked, only the first can refuse it. A
 // correction is for just the dealing that it names.
-fn Desk.apply(edit self, number: Number, act: Act) {
+fn Desk.apply(edit self, number: Number, act: Act, examined: [Parcel] = []) {
   spec earlier = old @register.lodgements
   claim @register.lodgements.size == earlier.size
   claim if number > earlier.size { fails Refusal.not_found }
@@ -503,7 +513,9 @@ fn Desk.apply(edit self, number: Number, act: Act) {
 
   claim if earlier.get(number - 1) is some(entry) and entry.status_after(act) succeeds {
     match act.action {
-      :register => succeeds == has_turn(earlier, entry.span(number).first, entry.span(number).last)
+      :register if not has_turn(earlier, entry.span(number).first, entry.span(number).last) =>
+        fails reason and reason is :caveated | :out_of_turn
+      :register if is_misnamed(earlier, number, act, examined) => fails Refusal.wrong_parcel
       :correct(parcel) if jumps_queue(earlier, number, parcel) => fails Refusal.overtaken
       else => succeeds
     }
@@ -524,8 +536,9 @@ fn Desk.apply(edit self, number: Number, act: Act) {
   claim never panics except [sorted.SortedMap.count_one_more]
 
   entry = @register.get(number) else fail Refusal.not_found
-  if entry.settlement is some(settlement) and entry.status_after(act) is :registered {
-    @register.check_turns(settlement)
+  if entry.status_after(act) is :registered {
+    @register.check_turns(entry.span(number))
+    if not @was_examined(entry.span(number), examined) { fail Refusal.wrong_parcel }
   }
 
   span = if act.action is :correct(_) {
@@ -564,6 +577,18 @@ fn Desk.apply(edit self, number: Number, act: Act) {
 
     apply_to_one(edit @register, edit @open, member, act)
   }
+}
+
+// Whether these dealings are on the parcels that their examiner named. She needn't name any if none
+// has been corrected, since they can't have moved after she looked.
+fn Desk.was_examined(self, span: Span, examined: [Parcel]) -> Bool {
+  dealings = @register.lodgements[span.first - 1..span.last]
+  if examined.is_empty() {
+    return dealings.all(dealing => dealing.corrected_parcel is none)
+  }
+
+  examined.size == dealings.size
+    and every index, dealing in dealings { dealing.parcel() == examined[index] }
 }
 
 // It doesn't take the desk, whose claims don't hold partway through a settlement.

@@ -15,11 +15,14 @@ type Lot = lot1 | lot2
 type Pick = Int where 1 <= it <= 6
 type Seconds = Int where -1 <= it <= 2
 
+// The parcels that a REGISTER names.
+type Naming = nothing | present | as_lodged | one(Lot) | two(Lot, Lot)
+
 type Step =
   | lodge(Lodger, Lot, is_caveat: Bool)
   | settle(Lodger, Lot, Lot, third: Lot?)
   | lodge_again(Pick)
-  | register(Examiner, Pick)
+  | register(Examiner, Pick, Naming)
   | reject(Examiner, Pick)
   | requisition(Examiner, Pick, Seconds)
   | fix(Lodger, Pick)
@@ -81,7 +84,7 @@ fn Model.settle(edit self, lodger: Lodger, lots: [Lot]) -> Int {
 
 // The lodgement with this number, or all of its settlement's dealings.
 fn Model.group(self, number: Int) -> List<Entry> {
-  @entries.filter(entry => entry.reference == @entries[number - 1].reference)
+  @entries.filter(entry => entry.reference == @entries.get(number - 1)?.reference)
 }
 
 // Moves a lodgement or its settlement from one state to another if it can, and returns whether it
@@ -103,8 +106,18 @@ fn Model.is_own(self, examiner: Examiner, number: Int) -> Bool {
   @entries.get(number - 1) is some(entry) and entry.lodger.name == examiner.name
 }
 
+fn Model.named(self, number: Int, naming: Naming) -> List<Lot> {
+  match naming {
+    :nothing => []
+    :present => @group(number).map(dealing => dealing.lot)
+    :as_lodged => @group(number).map(dealing => dealing.first_lot())
+    :one(lot) => [lot]
+    :two(first, second) => [first, second]
+  }
+}
+
 // Returns the reply.
-fn Model.register(edit self, number: Int) -> Text {
+fn Model.register(edit self, number: Int, named: [Lot]) -> Text {
   @end_overdue()
   match @entries.get(number - 1)?.state else "" {
     "" => return "ERR not_found\n"
@@ -119,6 +132,11 @@ fn Model.register(edit self, number: Int) -> Text {
         and front.reference != dealing.reference {
       return if front.is_caveat { "ERR caveated\n" } else { "ERR out_of_turn\n" }
     }
+  }
+
+  is_needed = @group(number).any(dealing => not dealing.earlier_lots.is_empty())
+  if (is_needed or not named.is_empty()) and named != @named(number, :present) {
+    return "ERR wrong_parcel\n"
   }
 
   _ = @change(number, "pending", "registered")
@@ -211,9 +229,13 @@ fn Desk.send(edit self, name: Str, line: Str, second: Int, is_examiner: Bool = f
   protocol.reply(outcome)
 }
 
-fn Desk.decide(edit self, step: Step, now: Int) -> Text {
+fn Desk.decide(edit self, step: Step, model: Model) -> Text {
+  now = model.now
   (examiner, line) = match step {
-    :register(examiner, number) => (examiner, "REGISTER {number}")
+    :register(examiner, number, naming) => {
+      parcels = model.named(number, naming).map(lot => " {lot.name}")
+      (examiner, "REGISTER {number}{parcels.join("")}")
+    }
     :reject(examiner, number) => (examiner, "REJECT {number} forged")
     :requisition(examiner, number, seconds) =>
       (examiner, "REQUISITION {number} {time.format(moment(now + seconds))} unsigned")
@@ -273,18 +295,20 @@ fn expect_lodged(edit real: Desk, model: Model, number: Int) {
 fn take_step(edit real: Desk, edit model: Model, step: Step) {
   now = model.now
   (reply, is_allowed) = match step {
-    :register(examiner, number) | :reject(examiner, number) | :requisition(examiner, number, _)
+    :register(examiner, number, _) | :reject(examiner, number) | :requisition(examiner, number, _)
         if model.is_own(examiner, number) => {
       model.end_overdue()
-      expect real.decide(step, now) == "ERR own_lodgement\n"
+      expect real.decide(step, model) == "ERR own_lodgement\n"
       return
     }
-    :register(_, number) => {
-      expect real.decide(step, now) == model.register(number)
+    :register(_, number, naming) => {
+      named = model.named(number, naming)
+      expect real.decide(step, model) == model.register(number, named)
       return
     }
-    :reject(_, number) => (real.decide(step, now), model.change(number, "pending", "rejected"))
-    :requisition(_, number, seconds) => (real.decide(step, now), model.requisition(number, seconds))
+    :reject(_, number) => (real.decide(step, model), model.change(number, "pending", "rejected"))
+    :requisition(_, number, seconds) =>
+      (real.decide(step, model), model.requisition(number, seconds))
     :fix(lodger, number) => (
       real.send(lodger.name, "FIX {number} signed", now),
       model.change_own(lodger, number, "requisitioned", "pending"),
@@ -372,9 +396,9 @@ test "the desk agrees with the model on every short history of one parcel" {
     :lodge(:bob, :lot1, false),
   ]
   steps: List<Step> = [
-    :register(:eve, 1),
-    :register(:ann, 1),
-    :register(:eve, 3),
+    :register(:eve, 1, :nothing),
+    :register(:ann, 1, :nothing),
+    :register(:eve, 3, :nothing),
     :reject(:eve, 1),
     :requisition(:eve, 1, 1),
     :requisition(:eve, 3, 2),
@@ -398,9 +422,9 @@ test "the desk agrees with the model on every short history of a settlement" {
   ]
   steps: List<Step> = [
     :withdraw(:bob, 1),
-    :register(:eve, 2),
-    :register(:eve, 4),
-    :register(:eve, 6),
+    :register(:eve, 2, :nothing),
+    :register(:eve, 4, :nothing),
+    :register(:eve, 6, :nothing),
     :reject(:eve, 5),
     :requisition(:eve, 4, 1),
     :fix(:ann, 3),
@@ -423,9 +447,11 @@ test "the desk agrees with the model on every short history of corrections" {
     :correct(:ann, 1, :lot1),
     :correct(:bob, 3, :lot1),
     :correct(:ann, 5, :lot2),
-    :register(:eve, 1),
-    :register(:eve, 2),
-    :register(:eve, 5),
+    :register(:eve, 1, :present),
+    :register(:eve, 2, :present),
+    :register(:eve, 2, :nothing),
+    :register(:eve, 5, :as_lodged),
+    :register(:eve, 5, :present),
     :requisition(:eve, 2, 1),
     :lodge_again(3),
     :move_clock(1),

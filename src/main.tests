@@ -1038,7 +1038,7 @@ test "a corrected dealing registers on its new parcel, and its history has the c
     expect send("ann", "QUEUE LOT7/DP24") == "OK 0"
     expect send("ann", "QUEUE LOT7/DP42") == "OK 1\n1 LOT7/DP42 mortgage ann pending"
     expect send("ann", "CORRECT 1 LOT7/DP42") == "OK"
-    expect send("eve", "REGISTER 1") == "OK"
+    expect send("eve", "REGISTER 1 LOT7/DP42") == "OK"
     expect show("ann", 1) == [
       "1 LOT7/DP42 mortgage ann registered",
       "ann lodged a1 by Cy",
@@ -1058,7 +1058,7 @@ test "a corrected dealing waits in its new parcel's queue, and holds nothing up 
     expect listed("ann", "AHEAD 2") == [1]
     expect send("bob", "AHEAD 3") == "OK 0"
     expect send("eve", "REGISTER 2") == "ERR out_of_turn"
-    for number in [3, 1, 2] { expect send("eve", "REGISTER {number}") == "OK" }
+    for dealing in ["3", "1", "2 LOT2"] { expect send("eve", "REGISTER {dealing}") == "OK" }
   })
 }
 
@@ -1074,7 +1074,7 @@ test "a correction changes just one of a settlement's dealings, and isn't a fix"
     expect send("ann", "QUEUE LOT1") == "OK 3\n{queue.join("\n")}"
     expect send("eve", "REGISTER 1") == "ERR requisitioned"
     expect send("ann", "FIX 3 parcel corrected") == "OK"
-    expect send("eve", "REGISTER 1") == "OK"
+    expect send("eve", "REGISTER 1 LOT1 LOT1 LOT1") == "OK"
     for index, dealing in dealings {
       lines = show("ann", index + 1)
       expect lines[0] == "{dealing} registered"
@@ -1174,7 +1174,7 @@ test "a dealing can't go back to its old parcel once a later dealing has registe
     expect send("bob", "LODGE b1 LOT3 mortgage to the bank") == "OK 2"
     expect send("ann", "CORRECT 1 LOT2") == "OK"
     expect send("bob", "CORRECT 2 LOT1") == "OK"
-    expect send("eve", "REGISTER 2") == "OK"
+    expect send("eve", "REGISTER 2 LOT1") == "OK"
     restart(each(Stop.all))
     expect send("ann", "CORRECT 1 LOT1") == "ERR overtaken"
     expect send("ann", "CORRECT 1 LOT3") == "OK"  // Bob's was only lodged there.
@@ -1549,26 +1549,27 @@ test "when a correction races a caveat, whatever its lodger sees ahead of it is 
   })
 }
 
-test "a correction that's sent twice while its dealing is registered is made once or not at all" {
+test "when a correction that's sent twice races a registration, only one of them takes effect" {
   with_server(() => {
     expect send("ann-2", "HELLO token-for-tests-ann") == "OK ann conveyancer"
     expect send("ann", "LODGE a1 LOT1 transfer to Cy") == "OK 1"
-    (first, second, registration) = simulate(
+    request = each("REGISTER 1", "REGISTER 1 LOT1")
+    replies = simulate(
       only: [],
       () => tasks.all(
         () => send("ann", "CORRECT 1 LOT2"),
         () => send("ann-2", "CORRECT 1 LOT2"),
-        () => send("eve", "REGISTER 1"),
+        () => send("eve", request),
       ),
     )
 
-    expect registration == "OK" and [first, second].all(reply => reply is "OK" | "ERR closed")
     lines = show("ann", 1)
-    if first == "OK" or second == "OK" {
-      expect lines[0] == "1 LOT2 transfer ann registered"
-      expect lines[2..] == ["ann corrected LOT1 LOT2", "eve registered"]
-    } else {
+    if replies.2 == "OK" {
+      expect replies is ("ERR closed", "ERR closed", _)
       expect lines[0] == "1 LOT1 transfer ann registered" and lines[2..] == ["eve registered"]
+    } else {
+      expect replies is ("OK", "OK", "ERR wrong_parcel")
+      expect lines[0] == "1 LOT2 transfer ann pending" and lines[2..] == ["ann corrected LOT1 LOT2"]
     }
   })
 }

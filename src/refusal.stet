@@ -15,6 +15,7 @@ pub type Refusal =
   | out_of_turn    // An earlier dealing on the parcel is still open.
   | caveated       // An earlier caveat on the parcel still stands.
   | overtaken      // A later lodgement is open, or has registered, on a correction's new parcel.
+  | wrong_parcel   // A REGISTER doesn't name the parcels that it has to, or names others.
   | requisitioned  // The dealing is waiting for its fix.
   | not_requisitioned
   | bad_deadline  // It isn't in the future, or is over a year away.

@@ -248,21 +248,20 @@ pub spec fn is_applied(before: Lodgement, after: Lodgement, act: Act) -> Bool {
     and is_recorded(before, after, act)
 }
 
-// An open settlement may register once none of its dealings is held up. The first one that is gives
-// the reason.
-pub fn Register.check_turns(self, settlement: Span) fails Refusal {
-  proved require settlement.last <= @lodgements.size
-  proved require every index in settlement.first - 1..settlement.last {
-    @lodgements[index].status.is_open()
-  }
+// An open dealing or settlement may register once none of its dealings is held up. The first one
+// that is gives the reason.
+pub fn Register.check_turns(self, span: Span) fails Refusal {
+  proved require span.last <= @lodgements.size
+  proved require every index in span.first - 1..span.last { @lodgements[index].status.is_open() }
 
-  claim succeeds == has_turn(@lodgements, settlement.first, settlement.last)
+  claim succeeds == has_turn(@lodgements, span.first, span.last)
+  claim if fails reason { reason is :caveated | :out_of_turn }
   claim never panics
 
-  for index in settlement.first - 1..settlement.last {
-    invariant has_turn(@lodgements, settlement.first, index)
+  for index in span.first - 1..span.last {
+    invariant has_turn(@lodgements, span.first, index)
 
-    @check_turn(settlement.first, @lodgements[index].parcel())
+    @check_turn(span.first, @lodgements[index].parcel())
   }
 }
 

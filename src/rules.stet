@@ -120,8 +120,8 @@ pub spec fn has_nothing_overdue(lodgements: [Lodgement], now: Moment) -> Bool {
 
 // ## Acts
 
-// Whether an act on this number is to be accepted. It goes by the act's time, so it makes no
-// difference whether the desk has noticed a deadline yet.
+// Whether an act on this number is to be accepted, unless it's misnamed. It goes by the act's time,
+// so it makes no difference whether the desk has noticed a deadline yet.
 pub spec fn is_allowed(lodgements: [Lodgement], number: Int, act: Act) -> Bool {
   entry = lodgements.get(number - 1) else return false
   is_by_lodger = act.user == entry.application.lodger
@@ -144,6 +144,24 @@ pub spec fn is_allowed(lodgements: [Lodgement], number: Int, act: Act) -> Bool {
     (:standing(until), :withdraw) => is_by_lodger and act.at < until
     else => false
   }
+}
+
+// Whether it's a registration that names no parcels though one of its dealings has been corrected,
+// or names any but the ones that they're on, in number order.
+pub spec fn is_misnamed(lodgements: [Lodgement], number: Int, act: Act, named: [Parcel]) -> Bool {
+  entry = lodgements.get(number - 1) else return false
+  first = first_number(entry, number)
+  last = if entry.settlement is some(span) { span.last } else { number }
+  act.action is :register
+    and ((not named.is_empty() and named.size != last - first + 1)
+      or any index, dealing in lodgements {
+        goes_with(entry, number, index + 1)
+          and if named.is_empty() {
+            dealing.corrected_parcel is not none
+          } else {
+            named.get(index + 1 - first) != parcel_of(dealing)
+          }
+      })
 }
 
 // Whether a dealing with a higher number than this has registered on the parcel.

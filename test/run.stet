@@ -188,7 +188,8 @@ fn check_corrections_through_a_kill() {
   check(exchange("ann", ["CORRECT 1 LOT0"]) == ["OK"], "a dealing can go back")
   check(exchange("ann", ["CORRECT 1 {parcel}"]) == ["ERR overtaken"], "it has lost its place")
   check(
-    exchange("eve", List.filled_by(total - 1, i => "REGISTER {i + 2}")).count(it => it == "OK")
+    exchange("eve", List.filled_by(total - 1, i => "REGISTER {i + 2} {parcel}"))
+        .count(it => it == "OK")
       == total - 1,
     "the rest register in order on their new parcel",
   )
