@@ -1268,6 +1268,82 @@ test "a register from before corrections opens, and its dealings can be correcte
   })
 }
 
+// ## The limit on corrections
+
+fn expect_no_more_corrections() {
+  expect send("ann", "CORRECT 1 LOT6") == "ERR too_many_corrections"
+  expect send("ann", "CORRECT 1 LOT7") == "ERR overtaken"
+  expect send("ann", "CORRECT 1 LOT0") == "OK"
+  expect send("ann", "SHOW 1").starts_with("OK 7\n")
+}
+
+test "a dealing can be corrected five times, and naming the parcel that it has doesn't count" {
+  with_server(() => {
+    expect send("ann", "LODGE a LOT0 lease to Di") == "OK 1"
+    for n in [1, 1, 2, 3, 4, 0] { expect send("ann", "CORRECT 1 LOT{n}") == "OK" }
+
+    expect send("bob", "LODGE b LOT7 lease to Di") == "OK 2"
+    expect_no_more_corrections()
+    for stop in Stop.all {
+      restart(stop)
+      expect_no_more_corrections()
+    }
+
+    expect send("eve", "REGISTER 1") == "ERR wrong_parcel"
+    expect send("eve", "REGISTER 1 LOT0") == "OK"
+    expect send("ann", "CORRECT 1 LOT6") == "ERR closed"
+  })
+}
+
+test "each of a settlement's dealings has its own five corrections, and a fix gives none back" {
+  with_server(() => {
+    expect send("ann", "SETTLE s LOT0 transfer a | LOT0 mortgage b") == "OK 1 2"
+    for number in [1, 2] {
+      for n in 1..=5 {
+        expect send("eve", "REQUISITION 1 {after(day)} wrong parcel") == "OK"
+        expect send("ann", "CORRECT {number} LOT{n}") == "OK"
+        expect send("ann", "FIX 1 corrected") == "OK"
+      }
+
+      expect send("ann", "CORRECT {number} LOT6") == "ERR too_many_corrections"
+    }
+  })
+}
+
+// The data folder that the build before these limits left at SIGTERM. Ann's transfer is 1, and has
+// been corrected seven times, ending in front of Bob's caveat on LOT1, which stands for a century.
+fn write_a_register_with_seven_corrections() {
+  write_snapshot([
+    "0a".repeat(46),
+    "32313835363631393434202332203337360a0a3733393130383838362030205286af5311b802bdaecba4",
+    "cd7ed0444c4f5431e085503b1ba9c2aab1b896d7c0039d416145746f204379444c4f543943616e6ea703",
+    "8a3ead429bea43616e6e1e2391f1e87c6406c1128f444c4f543243616e6e1e3091f1e87c6406c1128f44",
+    "4c4f543343616e6e1e5591f1e87c6406c1128f444c4f543443616e6e1e5f91f1e87c6406c1128f444c4f",
+    "543543616e6e1e6191f1e87c6406c1128f444c4f543643616e6e1e6291f1e87c6406c1128f444c4f5437",
+    "43616e6e1e6591f1e87c6406c1128f444c4f5431c083e61e1a89f1e87c640686af5311b802bdaecba4cd",
+    "7ed0e0e085503b1ba9c2aab1b896d7c0c7d341624c617320707572636861736572444c4f543143626f62",
+    "60c14f351e370eb5a0ab98111e378ef1e87c64060a0a323138343231333439362031200a",
+  ])
+}
+
+test "a register opens with corrections that would now be refused, and they stay as they are" {
+  scenarios.run(main, autostart: false, files: [("users", users_file)], () => {
+    write_a_register_with_seven_corrections()
+    start(arguments.words().map(word => word))
+    sign_everyone_in()
+    for stop in Stop.all {
+      expect listed("bob", "QUEUE LOT1") == [1, 2]
+      expect send("ann", "SHOW 1").starts_with("OK 9\n")
+      expect send("ann", "CORRECT 1 LOT8") == "ERR too_many_corrections"
+      expect send("ann", "CORRECT 1 LOT1") == "OK"
+      restart(stop)
+    }
+
+    expect send("eve", "REGISTER 1") == "ERR wrong_parcel"
+    expect send("eve", "REGISTER 1 LOT1") == "OK"
+  })
+}
+
 // ## Naming what was examined
 
 test "a corrected dealing registers only on the parcel that its examiner names" {

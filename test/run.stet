@@ -200,6 +200,49 @@ fn check_corrections_through_a_kill() {
   stop_server(third)
 }
 
+// The two longest parcel names, by turns.
+fn long_parcel(turn: Int) -> Text {
+  (if turn % 2 == 0 { "P" } else { "Q" }).repeat(64)
+}
+
+// Lodges a dealing for Bob, which has to be fixed by the deadline that this returns.
+fn requisition_bobs(number: Int, time_to_fix: Duration) -> Moment {
+  check(exchange("bob", ["LODGE b LOT2 lease to Di"]) == ["OK {number}"], "a rival can lodge")
+  deadline = Clock.now() + time_to_fix
+  requisition = "REQUISITION {number} {time.format(deadline)} unsigned"
+  check(exchange("eve", [requisition]) == ["OK"], "it can requisition")
+  deadline
+}
+
+fn check_a_flood_of_corrections_to_one_dealing(memory: Setting) {
+  server = start_server("one-dealing-{memory}", memory)
+  check(exchange("ann", ["LODGE a LOT1 lease to Di"]) == ["OK 1"], "it can lodge")
+  replies = exchange("ann", List.filled_by(300_000, i => "CORRECT 1 {long_parcel(i)}"))
+
+  // Ann asks for its history and reads nothing, and Bob's fix is a second early.
+  deadline = requisition_bobs(2, time_to_fix: 3s)
+  _ = tasks.sleep(deadline - 2s - Clock.now())
+  var unread = List<net.Conn>()
+  for _ in 0..8 {
+    socket = net.connect("127.0.0.1", port())
+    socket.add("HELLO token-for-tests-ann\n{"SHOW 1\n".repeat(99)}".bytes)
+    unread.push(socket)
+  }
+
+  _ = tasks.sleep(deadline - 1s - Clock.now())
+  check(exchange("bob", ["FIX 2 signed"]) == ["OK"], "a rival's timely fix is taken")
+  unread.clear()
+
+  // After the fifth, every other one names the parcel that it's on.
+  check(
+    replies == List<Text>.filled_by(300_000, i => {
+      if i < 5 or i % 2 == 0 { "OK" } else { "ERR too_many_corrections" }
+    }),
+    "only five corrections are made",
+  )
+  stop_server(server)
+}
+
 // Each has ten dealings, and its line is within a few bytes of the limit.
 fn check_a_register_full_of_settlements() {
   server = start_server("full-of-settlements", "100M")
@@ -308,6 +351,8 @@ fn main() {
   check_files_are_private("busy")
   check_settlements_through_a_kill()
   check_corrections_through_a_kill()
+  check_a_flood_of_corrections_to_one_dealing("4G")
+  check_a_flood_of_corrections_to_one_dealing("100M")
   check_a_full_register()
   check_a_register_full_of_settlements()
   check_a_burst_for_a_long_history()
