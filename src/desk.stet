@@ -14,10 +14,11 @@ import ./protocol { may_send }
 import ./refusal { Refusal }
 import ./register { Register, has_turn, is_applied, jumps_queue }
 import ./rules {
-  Scope, first_number, goes_with, has_nothing_overdue, has_one_status_per_settlement, has_reference,
-  has_same_reference, has_whole_settlements, is_aged, is_allowed, is_carried_out, is_kept_at,
-  is_listed, is_misnamed, is_newly_lodged, is_newly_settled, is_overtaken, is_own_decision, is_page,
-  is_reached, is_reference_free, is_shut_out, parcel_of, why_not_corrected,
+  Scope, allowance_of, first_number, goes_with, has_nothing_overdue, has_one_status_per_settlement,
+  has_reference, has_same_reference, has_whole_settlements, is_aged, is_allowed, is_carried_out,
+  is_kept_at, is_listed, is_misnamed, is_newly_lodged, is_newly_settled, is_overtaken,
+  is_own_decision, is_page, is_reached, is_reference_free, is_shut_out, parcel_of,
+  why_not_corrected,
 }
 import ./users { Role, User }
 
@@ -43,6 +44,10 @@ spec fn act_of(command: Command) -> (Number, Act)? {
     :register(number, act, _) => (number, act)
     :lodge(_, _, _) | :settle(_, _) | :expire(_) => none
   }
+}
+
+spec fn is_decision(command: Command) -> Bool {
+  act_of(command) is some((_, act)) and act.action is :register | :reject(_) | :requisition(_, _)
 }
 
 spec fn examined_in(command: Command) -> [Parcel] {
@@ -419,6 +424,15 @@ pub fn Desk.execute(edit self, command: Command) -> Answer fails Refusal {
     if entry.status is not :registered and after.status is :registered {
       (entry.corrected_parcel is none and examined_in(command).is_empty())
         or examined_in(command).get(index + 1 - first_number(entry, index + 1)) == parcel_of(after)
+    }
+  }
+
+  // No conveyancer can make a history long enough to hold up the desk. Whatever is added to one,
+  // other than by an examiner's decision, comes out of an allowance of at most six entries.
+  claim if not is_decision(command) {
+    every index, entry in before {
+      after = @register.lodgements[index]
+      after.history.size + allowance_of(after) <= entry.history.size + allowance_of(entry)
     }
   }
 

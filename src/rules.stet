@@ -238,6 +238,19 @@ pub spec fn is_recorded(before: Lodgement, after: Lodgement, act: Act) -> Bool {
     and after.settlement == before.settlement
 }
 
+// ## The length of a history
+
+pub spec fn corrections_of(entry: Lodgement) -> Int {
+  entry.history.count(act => act.action is :correct(_))
+}
+
+// How many more entries a history can gain without an examiner: what's left of five corrections,
+// and the fix, withdrawal or expiry that ends a requisition or a caveat.
+pub spec fn allowance_of(entry: Lodgement) -> Int {
+  max(5 - corrections_of(entry), 0)
+    + if entry.status is :requisitioned(_) | :standing(_) { 1 } else { 0 }
+}
+
 // ## Listings
 
 pub type Scope =
