@@ -1,7 +1,7 @@
 # Notes
 
 ## Open questions about the spec
-1. Should there be a limit on a dealing's corrections? There's none, since the ticket gives none and has them accepted when memory is short. But unlike a fix, a correction needs no examiner, so one conveyancer can lengthen a history until the desk runs out of memory and stops. README.md has the figures.
+None.
 
 ## Rules that must always hold
 1. Lodgement numbers go up by one with no gaps, in the order that the lodgements arrive.
@@ -41,6 +41,7 @@
 - The desk trusts its clock. One that's set ahead lapses caveats and rejects requisitioned dealings for good.
 - A fix is added to the history, and doesn't replace the details that were lodged.
 - Lodgement order goes by number, even for a dealing that came to its parcel by a correction.
+- Each of a settlement's dealings has its own five corrections. Those that an earlier build accepted count, and a requisition or a fix gives none back.
 - `ERR overtaken` comes after the refusals that go by a dealing's lodger, kind or status, and applies to a parcel that the dealing was on before too. It doesn't say which lodgement is in the way. If that one registers, the dealing has to be rejected and lodged again, with the rest of its settlement.
 - A dealing that's corrected back to its first parcel has still been corrected, so its REGISTER has to name that. One whose only CORRECT named the parcel that it already had hasn't been.
 - A correction of a caveat gets `ERR not_a_dealing` while it stands and `ERR closed` afterwards, even if it names the caveat's own parcel.
@@ -51,7 +52,7 @@
 - A settlement that's held up on one parcel keeps its place on all of them. So a caveat on one can delay later dealings on the others.
 - A held-up settlement's REGISTER gets `ERR caveated` or `ERR out_of_turn` by what's at the front of the queue of its lowest-numbered dealing that's held up, whichever number was sent. Its own dealings never hold each other up.
 - AHEAD lists only what's on the parcels of that dealing or settlement, and not what those lodgements are waiting for in turn. A dealing under requisition is listed what's ahead of it too.
-- There's no quota on lodgements or histories. One conveyancer can fill the register, and SHOW sends a history whole.
+- There's no quota on lodgements, or on the requisitions and fixes in a history. One conveyancer can fill the register, and SHOW sends a history whole.
 - Nobody has both roles. The users file is read at each start.
 - A REGISTER, REQUISITION or REJECT from an examiner with the lodger's name gets `ERR own_lodgement`, before any reason that depends on the lodgement's kind, status or place, and before `bad_deadline`. The dealing keeps its place for any other examiner, and its lodger still sees it as an examiner does.
 - Such a decision that an earlier build accepted stays final, and a register that has one still opens.

@@ -61,7 +61,7 @@ A settlement's dealings get consecutive numbers, and stand or fall together. A R
     bob> WITHDRAW 4                                                   OK
     eve> REGISTER 5                                                   OK
 
-A corrected dealing keeps its number, and its history gains `corrected OLD NEW`. It never gets in front of anything but its own settlement's dealings. So the CORRECT gets `ERR overtaken` if any other lodgement with a later number is open on the new parcel, even the lodger's own, or has registered there. A correction changes only the dealing that it names, even in a settlement, and a requisition still needs its FIX.
+A corrected dealing keeps its number, and its history gains `corrected OLD NEW`. It never gets in front of anything but its own settlement's dealings. So the CORRECT gets `ERR overtaken` if any other lodgement with a later number is open on the new parcel, even the lodger's own, or has registered there. A correction changes only the dealing that it names, even in a settlement, and a requisition still needs its FIX. Each dealing may be corrected five times, and a sixth gets `ERR too_many_corrections`, after all of CORRECT's other refusals. Naming the parcel that an open dealing already has doesn't count, and gets neither refusal.
 
     ann> LODGE job-21 LOT7/DP24 mortgage by Cy      OK 7
     ann> CORRECT 7 LOT7/DP42                        OK

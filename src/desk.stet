@@ -16,8 +16,8 @@ import ./register { Register, has_turn, is_applied, jumps_queue }
 import ./rules {
   Scope, allowance_of, first_number, goes_with, has_nothing_overdue, has_one_status_per_settlement,
   has_reference, has_same_reference, has_whole_settlements, is_aged, is_allowed, is_carried_out,
-  is_kept_at, is_listed, is_misnamed, is_newly_lodged, is_newly_settled, is_overtaken,
-  is_own_decision, is_page, is_reached, is_reference_free, is_shut_out, parcel_of,
+  is_kept_at, is_listed, is_misnamed, is_newly_lodged, is_newly_settled, is_one_too_many,
+  is_overtaken, is_own_decision, is_page, is_reached, is_reference_free, is_shut_out, parcel_of,
   why_not_corrected,
 }
 import ./users { Role, User }
@@ -531,6 +531,8 @@ fn Desk.apply(edit self, number: Number, act: Act, examined: [Parcel] = []) {
         fails reason and reason is :caveated | :out_of_turn
       :register if is_misnamed(earlier, number, act, examined) => fails Refusal.wrong_parcel
       :correct(parcel) if jumps_queue(earlier, number, parcel) => fails Refusal.overtaken
+      :correct(parcel) if is_one_too_many(earlier[number - 1], parcel) =>
+        fails Refusal.too_many_corrections
       else => succeeds
     }
   }
@@ -628,6 +630,8 @@ fn apply_to_one(edit register: Register, edit open: OpenIndex, number: Number, a
     match act.action {
       :register => succeeds == has_turn(earlier, number, number)
       :correct(parcel) if jumps_queue(earlier, number, parcel) => fails Refusal.overtaken
+      :correct(parcel) if is_one_too_many(earlier[number - 1], parcel) =>
+        fails Refusal.too_many_corrections
       else => succeeds
     }
   }

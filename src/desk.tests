@@ -167,6 +167,8 @@ fn Model.correct(edit self, lodger: Lodger, number: Int, lot: Lot) -> Text {
     return "ERR overtaken\n"
   }
 
+  if entry.earlier_lots.size >= 5 { return "ERR too_many_corrections\n" }
+
   @entries[number - 1] = Entry {
     ..entry,
     lot,
@@ -455,6 +457,28 @@ test "the desk agrees with the model on every short history of corrections" {
     :requisition(:eve, 2, 1),
     :lodge_again(3),
     :move_clock(1),
+    :reload,
+  ]
+  try_every_history(opening, steps)
+}
+
+test "the desk agrees with the model on every short history of a dealing's last corrections" {
+  opening: List<Step> = [
+    :lodge(:ann, :lot1, false),
+    :correct(:ann, 1, :lot2),
+    :correct(:ann, 1, :lot1),
+    :correct(:ann, 1, :lot2),
+    :correct(:ann, 1, :lot1),
+  ]
+  steps: List<Step> = [
+    :correct(:ann, 1, :lot2),
+    :correct(:ann, 1, :lot1),
+    :lodge(:bob, :lot1, true),
+    :register(:eve, 1, :nothing),
+    :register(:eve, 1, :as_lodged),
+    :requisition(:eve, 1, 1),
+    :fix(:ann, 1),
+    :move_clock(2),
     :reload,
   ]
   try_every_history(opening, steps)

@@ -2,12 +2,16 @@
 // other lodgements.
 import bytes { Bytes }
 import ./refusal { Refusal }
+import ./rules { corrections_of }
 
 pub const max_word_size = 64
 pub const max_remarks_size = 1_000
 
 // A requisition holds up its parcel and can't be taken back, so a mistyped year has to be refused.
 const max_time_to_fix = 366 * 24h
+
+// A correction needs no examiner, so without a limit one conveyancer could grow a history at will.
+const max_corrections = 5
 
 // The first lodgement is number 1.
 pub type Number = Int where it >= 1
@@ -139,6 +143,21 @@ pub fn Settlement.lodgements(self, span: Span, lodged_at: Moment) -> List<Lodgem
 
 // The parcel that it's on now.
 pub fn Lodgement.parcel(self) -> read Parcel { @corrected_parcel else @application.parcel }
+
+// It stops at the limit, since a history that an earlier build saved may have millions.
+pub fn Lodgement.has_corrections_left(self) -> Bool {
+  claim result == (corrections_of(self) < 5)
+
+  var count = 0
+  for index, act in @history {
+    invariant count == @history[..index].count(done => done.action is :correct(_))
+
+    if act.action is :correct(_) { count += 1 }
+    if count == max_corrections { return false }
+  }
+
+  true
+}
 
 // The numbers that stand or fall with this lodgement, if it has this number.
 pub fn Lodgement.span(self, number: Number) -> Span {

@@ -18,7 +18,8 @@ pub type Refusal =
   | wrong_parcel   // A REGISTER doesn't name the parcels that it has to, or names others.
   | requisitioned  // The dealing is waiting for its fix.
   | not_requisitioned
-  | bad_deadline  // It isn't in the future, or is over a year away.
+  | too_many_corrections  // The dealing has been corrected five times.
+  | bad_deadline          // It isn't in the future, or is over a year away.
   | not_a_dealing
   | not_a_caveat
   | not_due  // No deadline has come. Only the desk's own commands get this.

@@ -5,7 +5,7 @@ import sorted { SortedMap }
 import ./lodgement { Act, Lodgement, Number, Parcel, Span }
 import ./paging { is_ordered_page, page_after }
 import ./refusal { Refusal }
-import ./rules { is_listed, is_overtaken, is_page, is_recorded, parcel_of }
+import ./rules { is_listed, is_one_too_many, is_overtaken, is_page, is_recorded, parcel_of }
 
 type Queues = Map<Parcel, SortedMap<Int, ()>>
 
@@ -185,7 +185,8 @@ pub fn Register.apply(edit self, number: Number, act: Act) fails Refusal {
       and (old @lodgements).get(number - 1) is some(before) {
     succeeds
       == (before.status_after(act) succeeds
-        and not jumps_queue(old @lodgements, number, new_parcel))
+        and not jumps_queue(old @lodgements, number, new_parcel)
+        and not is_one_too_many(before, new_parcel))
   }
 
   // An act that's accepted takes effect, and touches no other lodgement.
@@ -203,6 +204,7 @@ pub fn Register.apply(edit self, number: Number, act: Act) fails Refusal {
   if status is :registered { @check_turn(number, parcel) }
   if act.action is :correct(new_parcel) and new_parcel != parcel {
     @check_not_overtaken(number, new_parcel)
+    if not entry.has_corrections_left() { fail Refusal.too_many_corrections }
   }
 
   @lodgements[number - 1].apply(act)

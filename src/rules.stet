@@ -137,10 +137,9 @@ pub spec fn is_allowed(lodgements: [Lodgement], number: Int, act: Act) -> Bool {
     (:pending, :requisition(deadline, _)) =>
       not is_by_lodger and act.at < deadline <= act.at + 366 * 24h
     (:requisitioned(deadline), :fix(_)) => is_by_lodger and act.at < deadline
-    (:pending, :correct(parcel)) =>
-      is_by_lodger and not is_shut_out(lodgements, number, parcel, act.at)
+    (:pending, :correct(parcel)) => is_by_lodger and may_move(lodgements, number, parcel, act.at)
     (:requisitioned(deadline), :correct(parcel)) =>
-      is_by_lodger and act.at < deadline and not is_shut_out(lodgements, number, parcel, act.at)
+      is_by_lodger and act.at < deadline and may_move(lodgements, number, parcel, act.at)
     (:standing(until), :withdraw) => is_by_lodger and act.at < until
     else => false
   }
@@ -162,6 +161,17 @@ pub spec fn is_misnamed(lodgements: [Lodgement], number: Int, act: Act, named: [
             named.get(index + 1 - first) != parcel_of(dealing)
           }
       })
+}
+
+spec fn may_move(lodgements: [Lodgement], number: Int, parcel: Parcel, now: Moment) -> Bool {
+  lodgements.get(number - 1) is some(dealing)
+    and not is_shut_out(lodgements, number, parcel, now)
+    and not is_one_too_many(dealing, parcel)
+}
+
+// Whether a correction to this parcel would be the dealing's sixth or later.
+pub spec fn is_one_too_many(dealing: Lodgement, parcel: Parcel) -> Bool {
+  parcel != parcel_of(dealing) and corrections_of(dealing) >= 5
 }
 
 // Whether a dealing with a higher number than this has registered on the parcel.
@@ -191,7 +201,10 @@ pub spec fn why_not_corrected(lodgements: [Lodgement], number: Int, act: Act) ->
     :registered | :rejected | :withdrawn | :lapsed => :closed
     :requisitioned(deadline) | :standing(deadline) if deadline <= act.at => :closed
     :standing(_) => :not_a_dealing
-    :pending | :requisitioned(_) => :overtaken
+    :pending | :requisitioned(_) => {
+      is_behind = act.action is :correct(parcel) and is_shut_out(lodgements, number, parcel, act.at)
+      if is_behind { :overtaken } else { :too_many_corrections }
+    }
   }
 }
 
