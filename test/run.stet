@@ -87,16 +87,19 @@ fn check_a_long_queue_through_a_kill() {
   stop_server(second)
 }
 
-// Sends all the requests without waiting, and returns the whole replies that came before the server
-// died. `on_progress` is told how many have come so far.
-fn exchange_until_killed(
+// Like `exchange`, but returns the whole replies that came before the server died or cut the client
+// off, if it did. `on_progress` is told how many have come so far.
+fn exchange_until_cut_off(
   user: Str,
   requests: [Text],
   on_progress: concurrent fn(Int),
 ) -> List<Text> {
   socket = net.connect("127.0.0.1", port())
   (_, received) = tasks.all(
-    () => socket.add("HELLO token-for-tests-{user}\n{requests.join("\n")}\n".bytes) catch _ {},
+    () => {
+      socket.add("HELLO token-for-tests-{user}\n{requests.join("\n")}\n".bytes) catch _ { return }
+      Net.shutdown(socket)
+    },
     () => {
       var bytes = List<u8>()
       while (socket.next() catch _ { none }) is some(more) {
@@ -122,11 +125,11 @@ fn check_settlements_through_a_kill() {
   first = start_server("settle", "2G")
   registrations = List.filled_by(2_000, i => "REGISTER {3 * i + 1 + i % 3}")
   (anns, bobs, eves) = tasks.all(
-    () => exchange_until_killed("ann", settlements_of("ann"), count => {
+    () => exchange_until_cut_off("ann", settlements_of("ann"), count => {
       if count >= 300 { _ = exec.stop(first, :kill, 10s) }
     }),
-    () => exchange_until_killed("bob", settlements_of("bob"), _ => {}),
-    () => exchange_until_killed("eve", registrations, _ => {}),
+    () => exchange_until_cut_off("bob", settlements_of("bob"), _ => {}),
+    () => exchange_until_cut_off("eve", registrations, _ => {}),
   )
 
   second = start_server("settle", "2G")
@@ -243,6 +246,38 @@ fn check_a_flood_of_corrections_to_one_dealing(memory: Setting) {
   stop_server(server)
 }
 
+// Ann goes round her dealings until each has had its five corrections and `flood_time` is up, and
+// signs in again whenever she's cut off.
+pub fn check_corrections_spread_over_many_dealings(flood_time: Duration) {
+  server = start_server("many-dealings", "100M")
+  _ = requisition_bobs(1, time_to_fix: 1h)
+  leases = exchange("ann", List.filled_by(50_000, i => "LODGE r{i} LOT1 lease to Di"))
+  check(leases.last() == "OK 50001", "it can lodge them all")
+
+  end = Clock.now() + flood_time
+  var round = 0
+  while round < 6 or Clock.now() < end {
+    for batch in 0..10 {
+      requests = List.filled_by(5_000, i => "CORRECT {batch * 5_000 + i + 2} {long_parcel(round)}")
+      _ = exchange_until_cut_off("ann", requests, _ => {})
+    }
+
+    round += 1
+  }
+
+  before = exchange_until_cut_off("ann", ["SHOW 50001"], _ => {})
+  replies = exchange_until_cut_off("ann", ["LODGE a LOT1 lease x", "CORRECT 50001 LOT3"], _ => {})
+  _ = tasks.sleep(5s)
+  check(
+    exchange_until_cut_off("bob", ["FIX 1 signed"], _ => {}) == ["OK"],
+    "a rival's fix is taken",
+  )
+  check(replies == ["ERR try_later", "ERR try_later"], "a correction is refused as a lodgement is")
+  check(exchange("ann", ["SHOW 50001"]) == before, "a correction that's refused changes nothing")
+  check(exchange("eve", ["REGISTER 1"]) == ["OK"], "an examiner can still decide")
+  stop_server(server)
+}
+
 // Each has ten dealings, and its line is within a few bytes of the limit.
 fn check_a_register_full_of_settlements() {
   server = start_server("full-of-settlements", "100M")
@@ -342,17 +377,22 @@ fn check_files_are_private(folder: Path) {
   }
 }
 
-fn main() {
+pub fn save_users() {
   io.save(
     "users",
     "ann 1 token-for-tests-ann\nbob 1 token-for-tests-bob\neve 2 token-for-tests-eve\n",
   )
+}
+
+fn main() {
+  save_users()
   check_a_long_queue_through_a_kill()
   check_files_are_private("busy")
   check_settlements_through_a_kill()
   check_corrections_through_a_kill()
   check_a_flood_of_corrections_to_one_dealing("4G")
   check_a_flood_of_corrections_to_one_dealing("100M")
+  check_corrections_spread_over_many_dealings(flood_time: 0s)
   check_a_full_register()
   check_a_register_full_of_settlements()
   check_a_burst_for_a_long_history()
