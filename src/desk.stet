@@ -68,8 +68,14 @@ pub fn Command.role(self) -> Role? {
   }
 }
 
-// Only new lodgements are refused when memory is short, so that nobody misses a deadline for that.
-pub fn Command.may_grow(self) -> Bool { self is :lodge(_, _, _) | :settle(_, _) }
+// Whether a command is refused when memory is short.
+pub fn Command.may_grow(self) -> Bool {
+  // Nobody misses a deadline for that, and what's lodged can still be dealt with.
+  claim if self is :expire(_) or is_decision(self) { not result }
+  claim if self is :act(_, act) and act.action is :fix(_) | :withdraw { not result }
+
+  self is :lodge(_, _, _) | :settle(_, _)
+}
 
 pub type Answer = lodged(Number) | settled(Span) | done
 
@@ -433,6 +439,15 @@ pub fn Desk.execute(edit self, command: Command) -> Answer fails Refusal {
     every index, entry in before {
       after = @register.lodgements[index]
       after.history.size + allowance_of(after) <= entry.history.size + allowance_of(entry)
+    }
+  }
+
+  // Nor can they go on filling memory once it's short. Apart from an examiner's decision, a command
+  // that's still run then changes a lodgement only to end its requisition or its caveat.
+  claim if not command.may_grow() and not is_decision(command) {
+    @register.lodgements.size == before.size and every index, entry in before {
+      after = @register.lodgements[index]
+      after == entry or (entry.status.deadline() is not none and after.status.deadline() is none)
     }
   }
 
