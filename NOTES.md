@@ -22,6 +22,7 @@ None.
 16. My dealing's history shows every parcel that it has been on.
 17. Once my dealing or caveat is in a parcel's queue, nothing from outside its settlement gets in front of it.
 18. A corrected dealing registers only on the parcel that its examiner named.
+19. Whatever corrections a conveyancer sends, the desk stays up and takes my timely fix.
 
 ## Other rules
 - A request arrives when the desk reads the end of its line. It reads no further on a connection while 100 requests there are unanswered, or while the client isn't taking its replies.
@@ -42,6 +43,7 @@ None.
 - A fix is added to the history, and doesn't replace the details that were lodged.
 - Lodgement order goes by number, even for a dealing that came to its parcel by a correction.
 - Each of a settlement's dealings has its own five corrections. Those that an earlier build accepted count, and a requisition or a fix gives none back.
+- When memory is short, a well-formed CORRECT gets `ERR try_later` before any refusal that depends on the dealing, and even if it names the parcel that the dealing already has.
 - `ERR overtaken` comes after the refusals that go by a dealing's lodger, kind or status, and applies to a parcel that the dealing was on before too. It doesn't say which lodgement is in the way. If that one registers, the dealing has to be rejected and lodged again, with the rest of its settlement.
 - A dealing that's corrected back to its first parcel has still been corrected, so its REGISTER has to name that. One whose only CORRECT named the parcel that it already had hasn't been.
 - A correction of a caveat gets `ERR not_a_dealing` while it stands and `ERR closed` afterwards, even if it names the caveat's own parcel.

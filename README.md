@@ -113,6 +113,4 @@ A start stops if its snapshot has a dealing that was registered out of turn, a r
 
 A plain model of the spec is also compared with the desk, from the request's line to the reply's.
 
-The register is kept in memory, where a million lodgements with 200 bytes of details take under 1 GB. At 70% of the limit in `STET_MEMORY`, or the machine's, LODGE and SETTLE get `ERR try_later` and the other requests go on. Raise the limit then, because decisions and fixes still add to the histories, once for each dealing of a settlement, as corrections do, and at about 85% the desk starts to drop connections.
-
-**A flood of corrections can stop the desk.** They have no limit, and a snapshot needs several times the memory of the longest history. With `100M`, about 130,000 corrections of one dealing to the longest parcel names did that in a second or so, while `4G` took 3 million without stopping. The register is kept, but the desk stops again at each snapshot until you raise `STET_MEMORY`. Take that user out of the users file too.
+The register is kept in memory, where a million lodgements with 200 bytes of details take under 1 GB. At 70% of the limit in `STET_MEMORY`, or the machine's, LODGE, SETTLE and CORRECT get `ERR try_later` and the other requests go on. Raise the limit then, because decisions, fixes and withdrawals still add to the histories, once for each dealing of a settlement, and at about 85% the desk starts to drop connections.

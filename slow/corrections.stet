@@ -5,5 +5,5 @@ import /test/run
 
 fn main() {
   run.save_users()
-  run.check_corrections_spread_over_many_dealings(flood_time: 150s)
+  run.check_corrections_to_many_dealings(shares_parcels: true, flood_time: 150s, pause: 5s)
 }

@@ -74,7 +74,11 @@ pub fn Command.may_grow(self) -> Bool {
   claim if self is :expire(_) or is_decision(self) { not result }
   claim if self is :act(_, act) and act.action is :fix(_) | :withdraw { not result }
 
-  self is :lodge(_, _, _) | :settle(_, _)
+  match self {
+    :lodge(_, _, _) | :settle(_, _) => true
+    :act(_, act) => act.action is :correct(_)
+    :register(_, _, _) | :expire(_) => false
+  }
 }
 
 pub type Answer = lodged(Number) | settled(Span) | done

@@ -246,36 +246,62 @@ fn check_a_flood_of_corrections_to_one_dealing(memory: Setting) {
   stop_server(server)
 }
 
-// Ann goes round her dealings until each has had its five corrections and `flood_time` is up, and
-// signs in again whenever she's cut off.
-pub fn check_corrections_spread_over_many_dealings(flood_time: Duration) {
-  server = start_server("many-dealings", "100M")
+// Ann goes round her dealings six times, or more until `flood_time` is up, and signs in again
+// whenever she's cut off. If they share their parcels, most are overtaken, and otherwise they fill
+// memory.
+pub fn check_corrections_to_many_dealings(
+  shares_parcels: Bool,
+  flood_time: Duration = 0s,
+  pause: Duration = 0s,
+) {
+  server = start_server(if shares_parcels { "shared-parcels" } else { "own-parcels" }, "100M")
   _ = requisition_bobs(1, time_to_fix: 1h)
   leases = exchange("ann", List.filled_by(50_000, i => "LODGE r{i} LOT1 lease to Di"))
   check(leases.last() == "OK 50001", "it can lodge them all")
 
   end = Clock.now() + flood_time
-  var round = 0
+  var round = 0, refused = 0
   while round < 6 or Clock.now() < end {
-    for batch in 0..10 {
-      requests = List.filled_by(5_000, i => "CORRECT {batch * 5_000 + i + 2} {long_parcel(round)}")
-      _ = exchange_until_cut_off("ann", requests, _ => {})
+    for first in 2..50_002 by 5_000 {
+      requests = List.filled_by(5_000, i => {
+        suffix = if shares_parcels { "" } else { "{first + i}" }
+        "CORRECT {first + i} {(long_parcel(round) + suffix).last_bytes(64)}"
+      })
+
+      refused += exchange_until_cut_off("ann", requests, _ => {}).count(it => it == "ERR try_later")
     }
 
     round += 1
   }
 
-  before = exchange_until_cut_off("ann", ["SHOW 50001"], _ => {})
-  replies = exchange_until_cut_off("ann", ["LODGE a LOT1 lease x", "CORRECT 50001 LOT3"], _ => {})
-  _ = tasks.sleep(5s)
+  if pause > 0s { _ = tasks.sleep(pause) }
   check(
     exchange_until_cut_off("bob", ["FIX 1 signed"], _ => {}) == ["OK"],
     "a rival's fix is taken",
   )
-  check(replies == ["ERR try_later", "ERR try_later"], "a correction is refused as a lodgement is")
-  check(exchange("ann", ["SHOW 50001"]) == before, "a correction that's refused changes nothing")
+  if not shares_parcels {
+    check(refused > 0, "memory runs short")
+    check_a_correction_is_refused_for_memory(first: 2)
+  }
+
   check(exchange("eve", ["REGISTER 1"]) == ["OK"], "an examiner can still decide")
   stop_server(server)
+}
+
+// The end of a flood frees a little memory, so this lodges until it's short again. It then expects
+// the correction between two refused lodgements to be refused. Ann's dealings start at `first`.
+fn check_a_correction_is_refused_for_memory(first: Int) {
+  for number in first..first + 30_000 {
+    lodgement = "LODGE spare{number} LOT1 lease {"d".repeat(1_000)}"
+    replies = exchange("ann", [lodgement, "CORRECT {number} SPARE{number}", lodgement])
+    if replies is ["ERR try_later", reply, "ERR try_later"] {
+      check(reply == "ERR try_later", "a correction is refused as a lodgement is")
+      check(exchange("ann", ["QUEUE SPARE{number}"]) == ["OK 0"], "that changes nothing")
+      return
+    }
+  }
+
+  panic("memory didn't run short")
 }
 
 // Each has ten dealings, and its line is within a few bytes of the limit.
@@ -309,9 +335,11 @@ fn check_a_full_register() {
   refused = replies.count(reply => reply == "ERR try_later")
   check(accepted > 0 and refused > 0 and accepted + refused == 100_000, "memory runs short")
 
+  check_a_correction_is_refused_for_memory(first: 3)
+
   // What's already lodged can still be dealt with.
   requisition_and_fix(1, rounds: 1)
-  check(exchange("ann", ["CORRECT {accepted} LOT2"]) == ["OK"], "it can correct")
+  check(exchange("ann", ["WITHDRAW 1"]) == ["ERR not_a_caveat"], "a withdrawal is still looked at")
   check(exchange("eve", ["REGISTER 1"]) == ["OK"], "it can register")
   pages = exchange("ann", List.filled(200, "QUEUE {parcel}"))
   check(pages.count(line => line == "OK 100") == 200, "it can list a queue")
@@ -392,7 +420,8 @@ fn main() {
   check_corrections_through_a_kill()
   check_a_flood_of_corrections_to_one_dealing("4G")
   check_a_flood_of_corrections_to_one_dealing("100M")
-  check_corrections_spread_over_many_dealings(flood_time: 0s)
+  check_corrections_to_many_dealings(shares_parcels: true)
+  check_corrections_to_many_dealings(shares_parcels: false)
   check_a_full_register()
   check_a_register_full_of_settlements()
   check_a_burst_for_a_long_history()
