@@ -90,6 +90,25 @@ test "the desk won't start unless each user has exactly one role" {
   })
 }
 
+const two_users = "ann 1 token-for-tests-ann\neve 2 token-for-tests-eve\n"
+
+test "the desk won't start if a user's second token has no role" {
+  (name, role) = each(("eve", 0), ("eve", 3), ("ann", 0))
+  users_with_old_token = "{two_users}{name} {role} old-token-for-tests\n"
+  scenarios.run(main, autostart: false, files: [("users", users_with_old_token)], () => {
+    ended = run_command(arguments)
+    expect ended.exit_code == 2
+    expect ended.stderr.contains("the user {name} needs role 1 (conveyancer) or 2 (examiner)")
+  })
+}
+
+test "a user may have several tokens with the same role" {
+  files: List<(Str, [u8])> = [("users", two_users + "eve 2 token-for-tests-eve-spare\n")]
+  scenarios.run(main, settings: arguments.words().list(), files: files, () => {
+    for owner in ["eve", "eve-spare"] { expect hello(owner, owner) == "OK eve examiner" }
+  })
+}
+
 test "a restart takes up the users file's new tokens and roles" {
   with_server(() => {
     expect send("ann", "LODGE r1 LOT1 transfer to Cy") == "OK 1"
