@@ -109,6 +109,55 @@ test "a user may have several tokens with the same role" {
   })
 }
 
+// Any role that the users file can have.
+type RoleCode = Int where 0 <= it <= 1 << 30
+
+type Layout = plain | padded | crlf | comment
+
+// It has its caller's usual role, unless it has a `code`.
+data UsersLine { caller: Caller, code: RoleCode?, layout: Layout }
+
+fn UsersLine.role(self) -> Int {
+  @code else if @caller is :ann { 1 } else { 2 }
+}
+
+fn UsersLine.written(self, token: Str) -> Text {
+  match @layout {
+    :plain => "{@caller.name} {@role()} {token}\n"
+    :padded => " \t{@caller.name}\t 0{@role()}\t{token} \n\n"
+    :crlf => "{@caller.name} {@role()} {token}\r\n"
+    :comment => "# {@role()} {token}\n"
+  }
+}
+
+test "whatever the users file has, each token gets its own line's role, or the desk won't start" (
+  lines: [UsersLine; 3],
+  has_byte_order_mark: Bool,
+) {
+  var file: Text = if has_byte_order_mark { "\u{feff}" } else { "" }
+  for index, line in lines { file.add(line.written("token-for-tests-{index}")) }
+
+  live = lines.filter(line => line.layout is not :comment)
+  is_valid = live.all(line => {
+    line.role() is 1 | 2
+      and live.all(other => other.caller != line.caller or other.role() == line.role())
+  })
+
+  scenarios.run(main, autostart: false, files: [("users", file)], () => {
+    if not is_valid {
+      expect run_command(arguments).exit_code == 2
+      return
+    }
+
+    start(arguments.words().map(word => word))
+    for index, line in lines {
+      role = if line.role() == 1 { "conveyancer" } else { "examiner" }
+      expect hello("{index}", "{index}")
+        == if line.layout is :comment { "ERR bad_token" } else { "OK {line.caller.name} {role}" }
+    }
+  })
+}
+
 test "a restart takes up the users file's new tokens and roles" {
   with_server(() => {
     expect send("ann", "LODGE r1 LOT1 transfer to Cy") == "OK 1"
