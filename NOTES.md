@@ -1,7 +1,7 @@
 # Notes
 
 ## Open questions about the spec
-None.
+1. Does anyone give `--users` a pipe? The desk now refuses one at the start. To check every line's role it has to read the file twice, since the library that reads tokens doesn't list their roles.
 
 ## Rules that must always hold
 1. Lodgement numbers go up by one with no gaps, in the order that the lodgements arrive.
@@ -23,6 +23,7 @@ None.
 17. Once my dealing or caveat is in a parcel's queue, nothing from outside its settlement gets in front of it.
 18. A corrected dealing registers only on the parcel that its examiner named.
 19. Whatever corrections a conveyancer sends, the desk stays up and takes my timely fix.
+20. A token signs in only with the role on its own line.
 
 ## Other rules
 - A request arrives when the desk reads the end of its line. It reads no further on a connection while 100 requests there are unanswered, or while the client isn't taking its replies.

@@ -2,7 +2,7 @@
 A TCP server that registers dealings on parcels of land in strict lodgement order. Conveyancers lodge dealings and caveats, and examiners register, requisition or reject the dealings. A request is confirmed only once it's on disk.
 
 ## Running it
-Each line of the users file has a name, a role (1 for a conveyancer, 2 for an examiner) and a token.
+Each line of the users file has a name, a role (1 for a conveyancer, 2 for an examiner) and a token. A user may have several lines with the same role. The desk won't start if any line has another number, so to revoke a token, remove its line.
 
     stet build
     printf 'ann 1 %s\neve 2 %s\n' $(openssl rand -hex 16) $(openssl rand -hex 16) > users

@@ -1,4 +1,5 @@
 // Who may connect, and in which role.
+import io
 import net
 import server/auth_throttle
 import server/config
@@ -14,12 +15,15 @@ pub data User { name: Text, role: Role }
 
 pub type Users { tokens: config.Tokens, roles: Map<Text, Role> }
 
-// Each name needs exactly one role, so that nobody can lodge and examine at the same time.
+// A token signs in with its name's role, so every line needs a role, and the same one as that
+// name's other lines. Nobody can then lodge and examine at the same time.
 pub fn load(file: Path) -> Users {
   tokens = config.tokens_from_file(file)
   var roles = Map<Text, Role>()
-  for role in Role.all {
-    for name in tokens.names_with(role.code) {
+  for code in numbers_in(file) {
+    for name in tokens.names_with(code) {
+      role = Role.all.first_where(known => known.code == code)
+        else fail config.exit_error(2, "the user {name} needs role 1 (conveyancer) or 2 (examiner)")
       if roles.get(name) is some(other) and other != role {
         fail config.exit_error(2, "the user {name} has both roles")
       }
@@ -28,11 +32,17 @@ pub fn load(file: Path) -> Users {
     }
   }
 
-  if tokens.names().first_where(name => not roles.has(name)) is some(name) {
-    fail config.exit_error(2, "the user {name} needs role 1 (conveyancer) or 2 (examiner)")
+  Users { tokens, roles }
+}
+
+// `config.Tokens` can say who has a role, but not which roles it has. So this reads the file again
+// for every number in it, which has to include them however the lines are laid out.
+fn numbers_in(file: Path) -> Set<Int> {
+  if io.stat(file)?.kind is not some(:file) {
+    fail config.exit_error(2, "the users file has to be an ordinary file, since it's read twice")
   }
 
-  Users { tokens, roles }
+  Set.of(io.read_text(file).words().filter_map(word => word.parse_digits(10)))
 }
 
 pub fn Users.sign_in(self, socket: net.Conn, token: Str) -> User fails Refusal {
