@@ -12,12 +12,12 @@ import ./open_index { OpenIndex }
 import ./paging { is_on_or_past, is_ordered_page }
 import ./protocol { may_send }
 import ./refusal { Refusal }
-import ./register { Register, has_turn, is_applied, jumps_queue }
+import ./register { Register, has_turn, is_applied, why_not_moved }
 import ./rules {
   Scope, allowance_of, first_number, goes_with, has_nothing_overdue, has_one_status_per_settlement,
   has_reference, has_same_reference, has_whole_settlements, is_aged, is_allowed, is_carried_out,
-  is_kept_at, is_listed, is_misnamed, is_newly_lodged, is_newly_settled, is_one_too_many,
-  is_overtaken, is_own_decision, is_page, is_reached, is_reference_free, is_shut_out, parcel_of,
+  is_kept_at, is_listed, is_misnamed, is_newly_lodged, is_newly_settled, is_overtaken,
+  is_own_decision, is_page, is_reached, is_reference_free, is_shut_out, parcel_of,
   why_not_corrected,
 }
 import ./users { Role, User }
@@ -334,7 +334,7 @@ pub fn Desk.execute(edit self, command: Command) -> Answer fails Refusal {
   claim if act_of(command) is some((number, act)) {
     succeeds
       == (is_allowed(before, number, act)
-        and not is_misnamed(before, number, act, examined_in(command)))
+        and not (act.action is :register and is_misnamed(before, number, examined_in(command))))
   }
 
   claim if act_of(command) is some((number, act)) {
@@ -546,13 +546,17 @@ fn Desk.apply(edit self, number: Number, act: Act, examined: [Parcel] = []) {
 
   claim if earlier.get(number - 1) is some(entry) and entry.status_after(act) succeeds {
     match act.action {
-      :register if not has_turn(earlier, entry.span(number).first, entry.span(number).last) =>
-        fails reason and reason is :caveated | :out_of_turn
-      :register if is_misnamed(earlier, number, act, examined) => fails Refusal.wrong_parcel
-      :correct(parcel) if jumps_queue(earlier, number, parcel) => fails Refusal.overtaken
-      :correct(parcel) if is_one_too_many(earlier[number - 1], parcel) =>
-        fails Refusal.too_many_corrections
+      :register => true
+      :correct(parcel) if why_not_moved(earlier, number, parcel) is some(reason) => fails reason
       else => succeeds
+    }
+  }
+
+  claim if earlier.get(number - 1) is some(entry) and entry.status_after(act) returns :registered {
+    if has_turn(earlier, entry.span(number).first, entry.span(number).last) {
+      if is_misnamed(earlier, number, examined) { fails Refusal.wrong_parcel } else { succeeds }
+    } else {
+      fails reason and reason is :caveated | :out_of_turn
     }
   }
 
@@ -573,7 +577,7 @@ fn Desk.apply(edit self, number: Number, act: Act, examined: [Parcel] = []) {
   entry = @register.get(number) else fail Refusal.not_found
   if entry.status_after(act) is :registered {
     @register.check_turns(entry.span(number))
-    if not @was_examined(entry.span(number), examined) { fail Refusal.wrong_parcel }
+    @check_examined(number, examined)
   }
 
   span = if act.action is :correct(_) {
@@ -597,6 +601,11 @@ fn Desk.apply(edit self, number: Number, act: Act, examined: [Parcel] = []) {
       has_turn(earlier, span.first, span.last)
     }
 
+    invariant member > span.first or @register.lodgements == earlier
+    invariant if member > span.first and act.action is :correct(parcel) {
+      why_not_moved(earlier, number, parcel) is none
+    }
+
     invariant @open.has_deadlines_of(@register.lodgements)
     invariant @open.has_numbers_of(@register.lodgements)
     invariant if act.action is :expire {
@@ -614,16 +623,26 @@ fn Desk.apply(edit self, number: Number, act: Act, examined: [Parcel] = []) {
   }
 }
 
-// Whether these dealings are on the parcels that their examiner named. She needn't name any if none
-// has been corrected, since they can't have moved after she looked.
-fn Desk.was_examined(self, span: Span, examined: [Parcel]) -> Bool {
-  dealings = @register.lodgements[span.first - 1..span.last]
-  if examined.is_empty() {
-    return dealings.all(dealing => dealing.corrected_parcel is none)
+// A dealing or a settlement has to be on the parcels that its examiner named. She needn't name any
+// if it has never been corrected, since it can't have moved after she looked.
+fn Desk.check_examined(self, number: Number, examined: [Parcel]) fails Refusal {
+  proved require number <= @register.lodgements.size
+  claim if is_misnamed(@register.lodgements, number, examined) {
+    fails Refusal.wrong_parcel
+  } else {
+    succeeds
   }
 
-  examined.size == dealings.size
-    and every index, dealing in dealings { dealing.parcel() == examined[index] }
+  span = @entry(number).span(number)
+  is_right = if examined.is_empty() {
+    every member in span.first..span.last + 1 { @entry(member).corrected_parcel is none }
+  } else {
+    examined.size == span.size() and every member in span.first..span.last + 1 {
+      @entry(member).parcel() == examined[member - span.first]
+    }
+  }
+
+  if not is_right { fail Refusal.wrong_parcel }
 }
 
 // It doesn't take the desk, whose claims don't hold partway through a settlement.
@@ -648,9 +667,7 @@ fn apply_to_one(edit register: Register, edit open: OpenIndex, number: Number, a
   claim if earlier[number - 1].status_after(act) succeeds {
     match act.action {
       :register => succeeds == has_turn(earlier, number, number)
-      :correct(parcel) if jumps_queue(earlier, number, parcel) => fails Refusal.overtaken
-      :correct(parcel) if is_one_too_many(earlier[number - 1], parcel) =>
-        fails Refusal.too_many_corrections
+      :correct(parcel) if why_not_moved(earlier, number, parcel) is some(reason) => fails reason
       else => succeeds
     }
   }

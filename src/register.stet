@@ -5,7 +5,7 @@ import sorted { SortedMap }
 import ./lodgement { Act, Lodgement, Number, Parcel, Span }
 import ./paging { is_ordered_page, page_after }
 import ./refusal { Refusal }
-import ./rules { is_listed, is_one_too_many, is_overtaken, is_page, is_recorded, parcel_of }
+import ./rules { corrections_of, is_listed, is_overtaken, is_page, is_recorded, parcel_of }
 
 type Queues = Map<Parcel, SortedMap<Int, ()>>
 
@@ -180,13 +180,20 @@ pub fn Register.apply(edit self, number: Number, act: Act) fails Refusal {
     }
   }
 
-  // Of the other lodgements, only a later one on the new parcel can stop a correction.
+  // A correction is otherwise stopped only by a later lodgement on the new parcel, or by the limit.
   claim if act.action is :correct(new_parcel)
-      and (old @lodgements).get(number - 1) is some(before) {
-    succeeds
-      == (before.status_after(act) succeeds
-        and not jumps_queue(old @lodgements, number, new_parcel)
-        and not is_one_too_many(before, new_parcel))
+      and (old @lodgements).get(number - 1) is some(before)
+      and before.status_after(act) succeeds {
+    if why_not_moved(old @lodgements, number, new_parcel) is some(reason) {
+      fails reason
+    } else {
+      succeeds
+    }
+  }
+
+  claim if (old @lodgements).get(number - 1) is some(before)
+      and before.status_after(act) fails reason {
+    fails reason
   }
 
   // An act that's accepted takes effect, and touches no other lodgement.
@@ -202,10 +209,7 @@ pub fn Register.apply(edit self, number: Number, act: Act) fails Refusal {
   parcel = copy entry.parcel()
   status = entry.status_after(act)
   if status is :registered { @check_turn(number, parcel) }
-  if act.action is :correct(new_parcel) and new_parcel != parcel {
-    @check_not_overtaken(number, new_parcel)
-    if not entry.has_corrections_left() { fail Refusal.too_many_corrections }
-  }
+  if act.action is :correct(new_parcel) { @check_move(number, new_parcel) }
 
   @lodgements[number - 1].apply(act)
   if act.action is :correct(new_parcel) {
@@ -219,19 +223,31 @@ pub fn Register.apply(edit self, number: Number, act: Act) fails Refusal {
 
 // A dealing can't move to a parcel where a later one has registered, since the two would then
 // register out of lodgement order. Nor can it get in front of anything but its own settlement.
-fn Register.check_not_overtaken(self, number: Number, parcel: Parcel) fails Refusal {
+fn Register.check_move(self, number: Number, parcel: Parcel) fails Refusal {
+  proved require number <= @lodgements.size
+  claim if why_not_moved(@lodgements, number, parcel) is some(reason) {
+    fails reason
+  } else {
+    succeeds
+  }
+
+  dealing = @lodgements[number - 1]
+  if parcel == dealing.parcel() { return }
   if @last_registered.get(parcel) is some(last) and last > number { fail Refusal.overtaken }
-  own = @lodgements[number - 1].span(number)
-  if not @queue(parcel, own.last, 1).is_empty() { fail Refusal.overtaken }
+  if not @queue(parcel, dealing.span(number).last, 1).is_empty() { fail Refusal.overtaken }
+  if not dealing.has_corrections_left() { fail Refusal.too_many_corrections }
 }
 
-// Whether a correction would put this dealing ahead of a later lodgement on another parcel.
-pub spec fn jumps_queue(lodgements: [Lodgement], number: Number, parcel: Parcel) -> Bool {
-  dealing = lodgements.get(number - 1) else return false
-  parcel != parcel_of(dealing)
-    and (is_overtaken(lodgements, number, parcel) or any index, entry in lodgements {
-      index + 1 > dealing.span(number).last and is_open_on(entry, parcel)
-    })
+// What stops an open dealing from being corrected to this parcel, if anything does.
+pub spec fn why_not_moved(lodgements: [Lodgement], number: Number, parcel: Parcel) -> Refusal? {
+  dealing = try lodgements.get(number - 1)
+  is_ahead = any index, entry in lodgements {
+    index + 1 > dealing.span(number).last and is_open_on(entry, parcel)
+  }
+
+  if parcel == parcel_of(dealing) { return none }
+  if is_ahead or is_overtaken(lodgements, number, parcel) { return Refusal.overtaken }
+  if corrections_of(dealing) >= 5 { Refusal.too_many_corrections } else { none }
 }
 
 fn join_queue(edit queues: Queues, parcel: Parcel, number: Number) {

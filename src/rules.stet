@@ -120,8 +120,8 @@ pub spec fn has_nothing_overdue(lodgements: [Lodgement], now: Moment) -> Bool {
 
 // ## Acts
 
-// Whether an act on this number is to be accepted, unless it's misnamed. It goes by the act's time,
-// so it makes no difference whether the desk has noticed a deadline yet.
+// Whether an act on this number is to be accepted, if a registration's parcels are right. It goes
+// by the act's time, so it makes no difference whether the desk has noticed a deadline yet.
 pub spec fn is_allowed(lodgements: [Lodgement], number: Int, act: Act) -> Bool {
   entry = lodgements.get(number - 1) else return false
   is_by_lodger = act.user == entry.application.lodger
@@ -145,33 +145,28 @@ pub spec fn is_allowed(lodgements: [Lodgement], number: Int, act: Act) -> Bool {
   }
 }
 
-// Whether it's a registration that names no parcels though one of its dealings has been corrected,
-// or names any but the ones that they're on, in number order.
-pub spec fn is_misnamed(lodgements: [Lodgement], number: Int, act: Act, named: [Parcel]) -> Bool {
+// Whether a registration names no parcels though one of its dealings has been corrected, or names
+// any but the ones that they're on, in number order.
+pub spec fn is_misnamed(lodgements: [Lodgement], number: Int, named: [Parcel]) -> Bool {
   entry = lodgements.get(number - 1) else return false
   first = first_number(entry, number)
   last = if entry.settlement is some(span) { span.last } else { number }
-  act.action is :register
-    and ((not named.is_empty() and named.size != last - first + 1)
-      or any index, dealing in lodgements {
-        goes_with(entry, number, index + 1)
-          and if named.is_empty() {
-            dealing.corrected_parcel is not none
-          } else {
-            named.get(index + 1 - first) != parcel_of(dealing)
-          }
-      })
+  if not named.is_empty() and named.size != last - first + 1 { return true }
+  any index, dealing in lodgements {
+    first <= index + 1 <= last
+      and if named.is_empty() {
+        dealing.corrected_parcel is not none
+      } else {
+        named.get(index + 1 - first) != parcel_of(dealing)
+      }
+  }
 }
 
+// A dealing may always be corrected to the parcel that it's on, and five times to another.
 spec fn may_move(lodgements: [Lodgement], number: Int, parcel: Parcel, now: Moment) -> Bool {
   lodgements.get(number - 1) is some(dealing)
     and not is_shut_out(lodgements, number, parcel, now)
-    and not is_one_too_many(dealing, parcel)
-}
-
-// Whether a correction to this parcel would be the dealing's sixth or later.
-pub spec fn is_one_too_many(dealing: Lodgement, parcel: Parcel) -> Bool {
-  parcel != parcel_of(dealing) and corrections_of(dealing) >= 5
+    and (parcel == parcel_of(dealing) or corrections_of(dealing) < 5)
 }
 
 // Whether a dealing with a higher number than this has registered on the parcel.
