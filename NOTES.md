@@ -1,7 +1,8 @@
 # Notes
 
 ## Open questions about the spec
-1. Does anyone give `--users` a pipe? The desk now refuses one at the start. To check every line's role it has to read the file twice, since the library that reads tokens doesn't list their roles.
+1. What should be done about a very long history that's in the register from before the limit on corrections? It's kept as it is and SHOW sends it whole, so its lodger can still hold up the desk by asking for it many times, and its snapshots still need a lot of memory. Paging SHOW would stop the first, but would change the protocol.
+2. Does anyone give `--users` a pipe? The desk now refuses one at the start. To check every line's role it has to read the file twice, since the library that reads tokens doesn't list their roles.
 
 ## Rules that must always hold
 1. Lodgement numbers go up by one with no gaps, in the order that the lodgements arrive.
@@ -45,7 +46,8 @@
 - Lodgement order goes by number, even for a dealing that came to its parcel by a correction.
 - Each of a settlement's dealings has its own five corrections. Those that an earlier build accepted count, and a requisition or a fix gives none back.
 - When memory is short, a well-formed CORRECT gets `ERR try_later` before any refusal that depends on the dealing, and even if it names the parcel that the dealing already has.
-- `ERR overtaken` comes after the refusals that go by a dealing's lodger, kind or status, and applies to a parcel that the dealing was on before too. It doesn't say which lodgement is in the way. If that one registers, the dealing has to be rejected and lodged again, with the rest of its settlement.
+- `ERR overtaken` comes after the refusals that go by a dealing's lodger, kind or status, and applies to a parcel that the dealing was on before too. It doesn't say which lodgement is in the way. If that one registers, the only way onto that parcel is to lodge again.
+- A correction that an earlier build accepted stays, even in front of a caveat, and that dealing can register once its examiner names the parcel.
 - A dealing that's corrected back to its first parcel has still been corrected, so its REGISTER has to name that. One whose only CORRECT named the parcel that it already had hasn't been.
 - A correction of a caveat gets `ERR not_a_dealing` while it stands and `ERR closed` afterwards, even if it names the caveat's own parcel.
 - An expiry is recorded by the first query or act that follows it, in the history of its lodgement as `- expired`. Putting the clock back doesn't undo one that's recorded. While the disk is full, a query may still show an overdue lodgement as open.

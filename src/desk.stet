@@ -437,8 +437,8 @@ pub fn Desk.execute(edit self, command: Command) -> Answer fails Refusal {
     }
   }
 
-  // No conveyancer can make a history long enough to hold up the desk. Whatever is added to one,
-  // other than by an examiner's decision, comes out of an allowance of at most six entries.
+  // No conveyancer can make a long history alone. Whatever is added to one, other than by an
+  // examiner's decision, comes out of an allowance of at most six entries.
   claim if not is_decision(command) {
     every index, entry in before {
       after = @register.lodgements[index]

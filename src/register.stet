@@ -223,6 +223,7 @@ pub fn Register.apply(edit self, number: Number, act: Act) fails Refusal {
 
 // A dealing can't move to a parcel where a later one has registered, since the two would then
 // register out of lodgement order. Nor can it get in front of anything but its own settlement.
+// Staying where it is does neither, and isn't counted, so a correction is safe to send again.
 fn Register.check_move(self, number: Number, parcel: Parcel) fails Refusal {
   proved require number <= @lodgements.size
   claim if why_not_moved(@lodgements, number, parcel) is some(reason) {
