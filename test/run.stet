@@ -11,10 +11,10 @@ import time
 const client_count = 50
 const lodgements_each = 2_000
 
-fn port() -> net.Port { settings.port("PORT") else panic("PORT isn't set") }
+pub fn port() -> net.Port { settings.port("PORT") else panic("PORT isn't set") }
 
 // The checks under load send all of their clients' requests as one user.
-fn start_server(folder: Str, memory: Setting, per_user: Int = client_count) -> exec.Child {
+pub fn start_server(folder: Str, memory: Setting, per_user: Int = client_count) -> exec.Child {
   program = Env.get("PROGRAM") else panic("PROGRAM isn't set")
   arguments =
     "--listen 127.0.0.1:{port()} --users users --data {folder} --connections-per-user {per_user}"
@@ -32,13 +32,13 @@ fn start_server(folder: Str, memory: Setting, per_user: Int = client_count) -> e
   server
 }
 
-fn stop_server(server: exec.Child) {
+pub fn stop_server(server: exec.Child) {
   check(exec.stop(server, :term, 30s) is :exited(0), "a shutdown is clean")
 }
 
 // Sends all the requests without waiting and closes its sending side. Returns the replies' lines,
 // which it starts to read after `pause`.
-fn exchange(user: Str, requests: [Text], pause: Duration = 0s) -> List<Text> {
+pub fn exchange(user: Str, requests: [Text], pause: Duration = 0s) -> List<Text> {
   socket = net.connect("127.0.0.1", port())
   (_, received) = tasks.all(
     () => {
@@ -56,7 +56,7 @@ fn exchange(user: Str, requests: [Text], pause: Duration = 0s) -> List<Text> {
   received.lines()[1..].map(line => line)
 }
 
-fn check(holds: Bool, rule: Str) {
+pub fn check(holds: Bool, rule: Str) {
   if not holds { panic("this didn't hold: {rule}") }
 }
 
@@ -89,7 +89,7 @@ fn check_a_long_queue_through_a_kill() {
 
 // Like `exchange`, but returns the whole replies that came before the server died or cut the client
 // off, if it did. `on_progress` is told how many have come so far.
-fn exchange_until_cut_off(
+pub fn exchange_until_cut_off(
   user: Str,
   requests: [Text],
   on_progress: concurrent fn(Int),
@@ -203,94 +203,9 @@ fn check_corrections_through_a_kill() {
   stop_server(third)
 }
 
-// The two longest parcel names, by turns.
-fn long_parcel(turn: Int) -> Text {
-  (if turn % 2 == 0 { "P" } else { "Q" }).repeat(64)
-}
-
-// Lodges a dealing for Bob, which has to be fixed by the deadline that this returns.
-fn requisition_bobs(number: Int, time_to_fix: Duration) -> Moment {
-  check(exchange("bob", ["LODGE b LOT2 lease to Di"]) == ["OK {number}"], "a rival can lodge")
-  deadline = Clock.now() + time_to_fix
-  requisition = "REQUISITION {number} {time.format(deadline)} unsigned"
-  check(exchange("eve", [requisition]) == ["OK"], "it can requisition")
-  deadline
-}
-
-fn check_a_flood_of_corrections_to_one_dealing(memory: Setting) {
-  server = start_server("one-dealing-{memory}", memory)
-  check(exchange("ann", ["LODGE a LOT1 lease to Di"]) == ["OK 1"], "it can lodge")
-  replies = exchange("ann", List.filled_by(300_000, i => "CORRECT 1 {long_parcel(i)}"))
-
-  // Ann asks for its history and reads nothing, and Bob's fix is a second early.
-  deadline = requisition_bobs(2, time_to_fix: 3s)
-  _ = tasks.sleep(deadline - 2s - Clock.now())
-  var unread = List<net.Conn>()
-  for _ in 0..8 {
-    socket = net.connect("127.0.0.1", port())
-    socket.add("HELLO token-for-tests-ann\n{"SHOW 1\n".repeat(99)}".bytes)
-    unread.push(socket)
-  }
-
-  _ = tasks.sleep(deadline - 1s - Clock.now())
-  check(exchange("bob", ["FIX 2 signed"]) == ["OK"], "a rival's timely fix is taken")
-  unread.clear()
-
-  // After the fifth, every other one names the parcel that it's on.
-  check(
-    replies == List<Text>.filled_by(300_000, i => {
-      if i < 5 or i % 2 == 0 { "OK" } else { "ERR too_many_corrections" }
-    }),
-    "only five corrections are made",
-  )
-  stop_server(server)
-}
-
-// Ann goes round her dealings six times, or more until `flood_time` is up, and signs in again
-// whenever she's cut off. If they share their parcels, most are overtaken, and otherwise they fill
-// memory.
-pub fn check_corrections_to_many_dealings(
-  shares_parcels: Bool,
-  flood_time: Duration = 0s,
-  pause: Duration = 0s,
-) {
-  server = start_server(if shares_parcels { "shared-parcels" } else { "own-parcels" }, "100M")
-  _ = requisition_bobs(1, time_to_fix: 1h)
-  leases = exchange("ann", List.filled_by(50_000, i => "LODGE r{i} LOT1 lease to Di"))
-  check(leases.last() == "OK 50001", "it can lodge them all")
-
-  end = Clock.now() + flood_time
-  var round = 0, refused = 0
-  while round < 6 or Clock.now() < end {
-    for first in 2..50_002 by 5_000 {
-      requests = List.filled_by(5_000, i => {
-        suffix = if shares_parcels { "" } else { "{first + i}" }
-        "CORRECT {first + i} {(long_parcel(round) + suffix).last_bytes(64)}"
-      })
-
-      refused += exchange_until_cut_off("ann", requests, _ => {}).count(it => it == "ERR try_later")
-    }
-
-    round += 1
-  }
-
-  if pause > 0s { _ = tasks.sleep(pause) }
-  check(
-    exchange_until_cut_off("bob", ["FIX 1 signed"], _ => {}) == ["OK"],
-    "a rival's fix is taken",
-  )
-  if not shares_parcels {
-    check(refused > 0, "memory runs short")
-    check_a_correction_is_refused_for_memory(first: 2)
-  }
-
-  check(exchange("eve", ["REGISTER 1"]) == ["OK"], "an examiner can still decide")
-  stop_server(server)
-}
-
 // The end of a flood frees a little memory, so this lodges until it's short again. It then expects
 // the correction between two refused lodgements to be refused. Ann's dealings start at `first`.
-fn check_a_correction_is_refused_for_memory(first: Int) {
+pub fn check_a_correction_is_refused_for_memory(first: Int) {
   for number in first..first + 30_000 {
     lodgement = "LODGE spare{number} LOT1 lease {"d".repeat(1_000)}"
     replies = exchange("ann", [lodgement, "CORRECT {number} SPARE{number}", lodgement])
@@ -418,10 +333,6 @@ fn main() {
   check_files_are_private("busy")
   check_settlements_through_a_kill()
   check_corrections_through_a_kill()
-  check_a_flood_of_corrections_to_one_dealing("4G")
-  check_a_flood_of_corrections_to_one_dealing("100M")
-  check_corrections_to_many_dealings(shares_parcels: true)
-  check_corrections_to_many_dealings(shares_parcels: false)
   check_a_full_register()
   check_a_register_full_of_settlements()
   check_a_burst_for_a_long_history()
