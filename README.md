@@ -2,7 +2,7 @@
 A TCP server that registers dealings on parcels of land in strict lodgement order. Conveyancers lodge dealings and caveats, and examiners register, requisition or reject the dealings. A request is confirmed only once it's on disk.
 
 ## Running it
-Each line of the users file has a name, a role (1 for a conveyancer, 2 for an examiner) and a token. A user may have several lines with the same role. The desk won't start if any line has another number, so to revoke a token, remove its line.
+Each line of the users file has a name, a role (1 for a conveyancer, 2 for an examiner) and a token. A user may have several lines with the same role, and nobody has both. The desk won't start if any line has another number, so to revoke a token, remove its line. The users file has to be an ordinary file, and not a pipe.
 
     stet build
     printf 'ann 1 %s\neve 2 %s\n' $(openssl rand -hex 16) $(openssl rand -hex 16) > users
@@ -77,7 +77,7 @@ After `ERR uncertain`, or no reply, a request may or may not have taken effect. 
 ## What's proved
 These hold for the desk in memory, for any request that reaches it. One that gets `ERR try_later`, as a timely FIX does while the disk is full, counts as never sent. An *act* is a REGISTER, REQUISITION, REJECT, FIX, CORRECT or WITHDRAW. The claims are on `Desk`, `Desk.execute` and `Desk.look_up`, which the server runs, and src/rules.stet has most of their terms.
 
-**Order and deadlines go by when the desk reads a request, and nothing proves that it reads promptly.** No conveyancer can make a very long history alone, but a register from before the limit on corrections may have one. Its lodger can hold the desk up for seconds by asking for it many times. A FIX that was sent in time can then be late, and a dealing can be numbered ahead of a caveat that was sent first. REVIEWS.md has the cases.
+**Order and deadlines go by when the desk reads a request, and nothing proves that it reads promptly.** No conveyancer can make a very long history alone, but a register from before the limit on corrections may have one. Its lodger can hold the desk up for seconds by asking for it many times. A FIX that was sent in time can then be late, and a dealing can be numbered ahead of a caveat that was sent first.
 - **Numbers.** A lodgement with a new reference is accepted, gets the next number and is kept as it was sent.
 - **Never twice.** Sent again as it was first written, it gets its first number and changes nothing, even once it's corrected or closed. A different lodgement with that lodger's reference is refused.
 - **Settlements.** One with a new reference is accepted whole, and its dealings get the next numbers in the order written, with nothing between them. Sent again, it gets its first numbers and changes nothing. Any other SETTLE or LODGE with that lodger's reference is refused, as is a SETTLE with a LODGE's. Its dealings always have the same status, and an expiry or an accepted act other than a correction goes into each one's history.
@@ -116,4 +116,4 @@ A start stops if its snapshot has a dealing that was registered out of turn, a r
 
 A plain model of the spec is also compared with the desk, from the request's line to the reply's.
 
-The register is kept in memory, where a million lodgements with 200 bytes of details take under 1 GB. At 70% of the limit in `STET_MEMORY`, or the machine's, LODGE, SETTLE and CORRECT get `ERR try_later` and the other requests go on. Raise the limit then, because decisions, fixes and withdrawals still add to the histories, once for each dealing of a settlement, and at about 85% the desk starts to drop connections.
+There's no quota on lodgements, or on the requisitions and fixes in a history, and SHOW sends a history whole. The register is kept in memory, where a million lodgements with 200 bytes of details take under 1 GB. At 70% of the limit in `STET_MEMORY`, or the machine's, LODGE, SETTLE and CORRECT get `ERR try_later` and the other requests go on. Raise the limit then, because decisions, fixes and withdrawals still add to the histories, once for each dealing of a settlement, and at about 85% the desk starts to drop connections.
