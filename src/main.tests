@@ -83,6 +83,24 @@ test "nothing is run for a client that hasn't signed in" {
   })
 }
 
+test "lines may end with CR LF, and a lower-case verb or a second HELLO is just refused" {
+  with_server(() => {
+    for (request, reply) in [
+      ("HELLO token-for-tests-ann", "OK ann conveyancer\n"),
+      ("LODGE a LOT1 lease to Di", "OK 1\n"),
+      ("queue LOT1", "ERR unknown_command\n"),
+      ("HELLO token-for-tests-ann", "ERR unknown_command\n"),
+      ("QUEUE LOT1", "OK 1\n1 LOT1 lease ann pending\n"),
+    ] {
+      expect write_bytes("ann-2", "{request}\r\n", 1s).bytes() == reply
+    }
+
+    shown = write_bytes("ann-2", "SHOW 1\r\n", 1s).bytes().utf8_lossy()
+    expect shown.starts_with("OK 2\n") and shown.ends_with(" ann lodged a to Di\n")
+    expect not shown.contains("\r")
+  })
+}
+
 test "the desk won't start unless each user has exactly one role" {
   extra = each("ann 2 another-token-for-ann\n", "dan 3 token-for-tests-dan\n")
   scenarios.run(main, autostart: false, files: [("users", users_file + extra)], () => {
@@ -778,8 +796,8 @@ test "a new term applies only to new caveats" {
   })
 }
 
-test "a caveat's term can be from a second to a century" {
-  (flag, term) = each(("1s", 1s), ("36500d", day * 36_500))
+test "a caveat's term can be from a second to a century, and 3m is three minutes" {
+  (flag, term) = each(("1s", 1s), ("3m", 3m), ("36500d", day * 36_500))
   with_server(() => {
     start("{arguments} --caveat-term {flag}".words().map(word => word))
     reconnect()
@@ -966,6 +984,15 @@ test "a settlement has 2 to 10 well-formed dealings, and a refused one uses noth
     expect send("eve", "SETTLE s1 LOT1 lease x | LOT2 lease y") == "ERR not_allowed"
     expect send("ann", "SETTLE s1 {leases(10)}") == "OK 1 10"
     expect send("ann", "SETTLE s1 {leases(9)}") == "ERR reference_used"
+  })
+}
+
+test "every bar in a SETTLE begins a dealing, and a reference's case counts" {
+  with_server(() => {
+    sale = "LOT1 transfer to Smith | Jones mortgage fund | LOT1 mortgage by Smith"
+    expect send("ann", "SETTLE g {sale}") == "OK 1 3"
+    expect send("ann", "QUEUE JONES") == "OK 1\n2 JONES mortgage ann pending"
+    expect send("ann", "LODGE G LOT5 lease x") == "OK 4"
   })
 }
 
@@ -1458,6 +1485,26 @@ test "once any of a settlement's dealings is corrected, its examiner names all o
   })
 }
 
+test "a dealing whose only CORRECT named the parcel that it had registers without one" {
+  with_server(() => {
+    expect send("ann", "LODGE a LOT1 transfer to Cy") == "OK 1"
+    expect send("ann", "CORRECT 1 lot1") == "OK"
+    expect send("eve", "REGISTER 1") == "OK"
+    expect show("ann", 1)[1..] == ["ann lodged a to Cy", "eve registered"]
+  })
+}
+
+test "any parcels that are named for an uncorrected settlement have to be all of them, in order" {
+  with_server(() => {
+    expect send("ann", "SETTLE s LOT1 transfer a | LOT2 mortgage b") == "OK 1 2"
+    for request in ["REGISTER 2 LOT2", "REGISTER 2 LOT2 LOT1"] {
+      expect send("eve", request) == "ERR wrong_parcel"
+    }
+
+    expect send("eve", "REGISTER 2 lot1 lot2") == "OK"
+  })
+}
+
 // ## Listings
 
 test "an examiner is listed everything that's open, and a conveyancer just their own" {
@@ -1499,6 +1546,16 @@ test "what's ahead of a settlement comes in pages of 100, until it's closed" {
     expect send("ann", "REJECT 122 no") == "ERR own_lodgement"
     expect send("eve", "REJECT 122 no") == "OK"
     expect send("ann", "AHEAD 121") == "OK 0"
+  })
+}
+
+test "a requisitioned dealing is listed what's ahead of it, but not what that is waiting for" {
+  with_server(() => {
+    expect send("bob", "LODGE b LOT2 caveat as creditor") == "OK 1"
+    expect send("ann", "SETTLE s LOT1 transfer a | LOT2 mortgage b") == "OK 2 3"
+    expect send("cat", "LODGE c LOT1 lease to Di") == "OK 4"
+    expect send("eve", "REQUISITION 4 {after(day)} unsigned") == "OK"
+    expect send("cat", "AHEAD 4") == "OK 1\n2 LOT1 transfer ann pending"
   })
 }
 
