@@ -1,26 +1,11 @@
-// Checks that no flood of corrections stops the built server or costs a rival their fix. It runs as
-// run.stet does.
+// Checks that no flood of corrections stops the built server or costs a rival their fix.
 import net
 import tasks
-import time
-import ./run {
-  check, check_a_correction_is_refused_for_memory, exchange, exchange_until_cut_off, port,
-  save_users, start_server, stop_server,
+import ./support/flooding {
+  check_a_correction_is_refused_for_memory, check_bob_can_fix, check_eve_can_register,
+  correct_every_lease, lodge_many_leases, long_parcel, requisition_bobs,
 }
-
-// The two longest parcel names, by turns.
-fn long_parcel(turn: Int) -> Text {
-  (if turn % 2 == 0 { "P" } else { "Q" }).repeat(64)
-}
-
-// Lodges a dealing for Bob, which has to be fixed by the deadline that this returns.
-fn requisition_bobs(number: Int, time_to_fix: Duration) -> Moment {
-  check(exchange("bob", ["LODGE b LOT2 lease to Di"]) == ["OK {number}"], "a rival can lodge")
-  deadline = Clock.now() + time_to_fix
-  requisition = "REQUISITION {number} {time.format(deadline)} unsigned"
-  check(exchange("eve", [requisition]) == ["OK"], "it can requisition")
-  deadline
-}
+import ./support/harness { check, connect, exchange, save_users, start_server, stop_server }
 
 fn check_a_flood_of_corrections_to_one_dealing(memory: Setting) {
   server = start_server("one-dealing-{memory}", memory)
@@ -32,7 +17,7 @@ fn check_a_flood_of_corrections_to_one_dealing(memory: Setting) {
   _ = tasks.sleep(deadline - 2s - Clock.now())
   var unread = List<net.Conn>()
   for _ in 0..8 {
-    socket = net.connect("127.0.0.1", port())
+    socket = connect()
     socket.add("HELLO token-for-tests-ann\n{"SHOW 1\n".repeat(99)}".bytes)
     unread.push(socket)
   }
@@ -51,45 +36,30 @@ fn check_a_flood_of_corrections_to_one_dealing(memory: Setting) {
   stop_server(server)
 }
 
-// Ann goes round her dealings six times, or more until `flood_time` is up, and signs in again
-// whenever she's cut off. If they share their parcels, most are overtaken, and otherwise they fill
-// memory.
-pub fn check_corrections_to_many_dealings(
-  shares_parcels: Bool,
-  flood_time: Duration = 0s,
-  pause: Duration = 0s,
-) {
-  server = start_server(if shares_parcels { "shared-parcels" } else { "own-parcels" }, "100M")
-  _ = requisition_bobs(1, time_to_fix: 1h)
-  leases = exchange("ann", List.filled_by(50_000, i => "LODGE r{i} LOT1 lease to Di"))
-  check(leases.last() == "OK 50001", "it can lodge them all")
+// Most of these corrections are overtaken.
+fn check_a_flood_of_corrections_to_shared_parcels() {
+  server = start_server("shared-parcels", "100M")
+  lodge_many_leases()
+  for round in 0..6 { _ = correct_every_lease(_ => long_parcel(round)) }
 
-  end = Clock.now() + flood_time
-  var round = 0, refused = 0
-  while round < 6 or Clock.now() < end {
-    for first in 2..50_002 by 5_000 {
-      requests = List.filled_by(5_000, i => {
-        suffix = if shares_parcels { "" } else { "{first + i}" }
-        "CORRECT {first + i} {(long_parcel(round) + suffix).last_bytes(64)}"
-      })
+  check_bob_can_fix()
+  check_eve_can_register()
+  stop_server(server)
+}
 
-      refused += exchange_until_cut_off("ann", requests, _ => {}).count(it => it == "ERR try_later")
-    }
-
-    round += 1
+// Each lease has parcels of its own, so these corrections are accepted until memory is short.
+fn check_a_flood_of_corrections_that_fills_memory() {
+  server = start_server("own-parcels", "100M")
+  lodge_many_leases()
+  var refused = 0
+  for round in 0..6 {
+    refused += correct_every_lease(number => "{long_parcel(round)}{number}".last_bytes(64))
   }
 
-  if pause > 0s { _ = tasks.sleep(pause) }
-  check(
-    exchange_until_cut_off("bob", ["FIX 1 signed"], _ => {}) == ["OK"],
-    "a rival's fix is taken",
-  )
-  if not shares_parcels {
-    check(refused > 0, "memory runs short")
-    check_a_correction_is_refused_for_memory(first: 2)
-  }
-
-  check(exchange("eve", ["REGISTER 1"]) == ["OK"], "an examiner can still decide")
+  check_bob_can_fix()
+  check(refused > 0, "memory runs short")
+  check_a_correction_is_refused_for_memory(first: 2)
+  check_eve_can_register()
   stop_server(server)
 }
 
@@ -97,6 +67,6 @@ fn main() {
   save_users()
   check_a_flood_of_corrections_to_one_dealing("4G")
   check_a_flood_of_corrections_to_one_dealing("100M")
-  check_corrections_to_many_dealings(shares_parcels: true)
-  check_corrections_to_many_dealings(shares_parcels: false)
+  check_a_flood_of_corrections_to_shared_parcels()
+  check_a_flood_of_corrections_that_fills_memory()
 }

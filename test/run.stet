@@ -1,64 +1,17 @@
 // Checks the built server for what a simulation can't show: real sockets, a real kill, large
-// numbers and a memory limit. It runs in an empty folder, with PROGRAM and PORT set.
+// numbers and a memory limit.
 import exec
 import file_details
 import io
 import net
-import settings
 import tasks
 import time
+import ./support/flooding { check_a_correction_is_refused_for_memory }
+import ./support/harness {
+  check, client_count, connect, exchange, save_users, start_server, stop_server, try_exchange,
+}
 
-const client_count = 50
 const lodgements_each = 2_000
-
-pub fn port() -> net.Port { settings.port("PORT") else panic("PORT isn't set") }
-
-// The checks under load send all of their clients' requests as one user.
-pub fn start_server(folder: Str, memory: Setting, per_user: Int = client_count) -> exec.Child {
-  program = Env.get("PROGRAM") else panic("PROGRAM isn't set")
-  arguments =
-    "--listen 127.0.0.1:{port()} --users users --data {folder} --connections-per-user {per_user}"
-  start = exec.Start {
-    output: :pipe,
-    error: :inherit,
-    settings: [exec.EnvVar { name: "STET_MEMORY", value: memory }],
-  }
-
-  :started(server) = exec.start(
-    exec.any_program(program, arguments.words().map(word => word)),
-    start,
-  ) else panic("the server didn't start")
-  if Exec.stream(server, :output)?.next() is none { panic("the server didn't listen") }
-  server
-}
-
-pub fn stop_server(server: exec.Child) {
-  check(exec.stop(server, :term, 30s) is :exited(0), "a shutdown is clean")
-}
-
-// Sends all the requests without waiting and closes its sending side. Returns the replies' lines,
-// which it starts to read after `pause`.
-pub fn exchange(user: Str, requests: [Text], pause: Duration = 0s) -> List<Text> {
-  socket = net.connect("127.0.0.1", port())
-  (_, received) = tasks.all(
-    () => {
-      socket.add("HELLO token-for-tests-{user}\n{requests.join("\n")}\n".bytes)
-      Net.shutdown(socket)
-    },
-    () => {
-      if pause > 0s { _ = tasks.sleep(pause) }
-      var bytes = List<u8>()
-      while socket.next() is some(more) { bytes.extend(more) }
-
-      bytes.utf8_lossy()
-    },
-  )
-  received.lines()[1..].map(line => line)
-}
-
-pub fn check(holds: Bool, rule: Str) {
-  if not holds { panic("this didn't hold: {rule}") }
-}
 
 fn check_a_long_queue_through_a_kill() {
   total = client_count * lodgements_each
@@ -87,33 +40,6 @@ fn check_a_long_queue_through_a_kill() {
   stop_server(second)
 }
 
-// Like `exchange`, but returns the whole replies that came before the server died or cut the client
-// off, if it did. `on_progress` is told how many have come so far.
-pub fn exchange_until_cut_off(
-  user: Str,
-  requests: [Text],
-  on_progress: concurrent fn(Int),
-) -> List<Text> {
-  socket = net.connect("127.0.0.1", port())
-  (_, received) = tasks.all(
-    () => {
-      socket.add("HELLO token-for-tests-{user}\n{requests.join("\n")}\n".bytes) catch _ { return }
-      Net.shutdown(socket)
-    },
-    () => {
-      var bytes = List<u8>()
-      while (socket.next() catch _ { none }) is some(more) {
-        bytes.extend(more)
-        on_progress(bytes.count(byte => byte == '\n') - 1)
-      }
-
-      bytes.utf8_lossy()
-    },
-  )
-  lines = received.cut_last('\n').0.lines()
-  lines.last_items(max(lines.size - 1, 0)).map(line => line)
-}
-
 // A thousand settlements, each on three parcels of its own.
 fn settlements_of(lodger: Str) -> List<Text> {
   List.filled_by(1_000, i => {
@@ -125,11 +51,11 @@ fn check_settlements_through_a_kill() {
   first = start_server("settle", "2G")
   registrations = List.filled_by(2_000, i => "REGISTER {3 * i + 1 + i % 3}")
   (anns, bobs, eves) = tasks.all(
-    () => exchange_until_cut_off("ann", settlements_of("ann"), count => {
+    () => try_exchange("ann", settlements_of("ann"), on_progress: count => {
       if count >= 300 { _ = exec.stop(first, :kill, 10s) }
-    }),
-    () => exchange_until_cut_off("bob", settlements_of("bob"), _ => {}),
-    () => exchange_until_cut_off("eve", registrations, _ => {}),
+    }).replies,
+    () => try_exchange("bob", settlements_of("bob")).replies,
+    () => try_exchange("eve", registrations).replies,
   )
 
   second = start_server("settle", "2G")
@@ -201,22 +127,6 @@ fn check_corrections_through_a_kill() {
   third = start_server("correct", "2G")
   check(exchange("ann", ["CORRECT 1 {parcel}"]) == ["ERR overtaken"], "it can't follow them")
   stop_server(third)
-}
-
-// The end of a flood frees a little memory, so this lodges until it's short again. It then expects
-// the correction between two refused lodgements to be refused. Ann's dealings start at `first`.
-pub fn check_a_correction_is_refused_for_memory(first: Int) {
-  for number in first..first + 30_000 {
-    lodgement = "LODGE spare{number} LOT1 lease {"d".repeat(1_000)}"
-    replies = exchange("ann", [lodgement, "CORRECT {number} SPARE{number}", lodgement])
-    if replies is ["ERR try_later", reply, "ERR try_later"] {
-      check(reply == "ERR try_later", "a correction is refused as a lodgement is")
-      check(exchange("ann", ["QUEUE SPARE{number}"]) == ["OK 0"], "that changes nothing")
-      return
-    }
-  }
-
-  panic("memory didn't run short")
 }
 
 // Each has ten dealings, and its line is within a few bytes of the limit.
@@ -300,7 +210,7 @@ fn check_a_user_who_leaks_connections() {
   server = start_server("leak", "100M", per_user: 8)
   var leaked = List<net.Conn>()
   for count in 1..=256 {
-    socket = net.connect("127.0.0.1", port())
+    socket = connect()
     socket.add("HELLO token-for-tests-ann\n".bytes)
     expected = if count <= 8 { "OK ann conveyancer\n" } else { "ERR too_many_connections\n" }
     check(socket.next()?.utf8_lossy() == expected, "a user gets 8 connections")
@@ -318,13 +228,6 @@ fn check_files_are_private(folder: Path) {
     details = file_details.metadata("{folder}/{name}", follow: true) else panic("{name} has gone")
     check((details.mode & 0o077) == 0, "no other account can read or write {name}")
   }
-}
-
-pub fn save_users() {
-  io.save(
-    "users",
-    "ann 1 token-for-tests-ann\nbob 1 token-for-tests-bob\neve 2 token-for-tests-eve\n",
-  )
 }
 
 fn main() {
