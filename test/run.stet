@@ -221,6 +221,24 @@ fn check_a_user_who_leaks_connections() {
   stop_server(server)
 }
 
+fn check_a_desk_with_no_room_for_a_connection() {
+  server = start_server("crowded", "100M", per_user: 50)
+  var kept = List<net.Conn>()
+  for _ in 0..25 {
+    socket = connect()
+    socket.add("HELLO token-for-tests-ann\n".bytes)
+    check(socket.next()?.utf8_lossy() == "OK ann conveyancer\n", "there's room for 25")
+    kept.push(socket)
+  }
+
+  extra = connect()
+  check(extra.next()?.utf8_lossy() == "ERR try_later\n", "a 26th client is refused")
+  check(extra.next() is none, "its connection is closed")
+  kept[0].add("OPEN\n".bytes)
+  check(kept[0].next()?.utf8_lossy() == "OK 0\n", "the others carry on")
+  stop_server(server)
+}
+
 fn check_files_are_private(folder: Path) {
   names = io.list_names(folder)
   check(not names.is_empty(), "the register is in its folder")
@@ -240,4 +258,5 @@ fn main() {
   check_a_register_full_of_settlements()
   check_a_burst_for_a_long_history()
   check_a_user_who_leaks_connections()
+  check_a_desk_with_no_room_for_a_connection()
 }

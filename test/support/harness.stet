@@ -21,23 +21,23 @@ pub fn save_users() {
   )
 }
 
+pub fn desk_command(flags: Str) -> exec.Command {
+  program = Env.get("PROGRAM") else panic("PROGRAM isn't set")
+  exec.any_program(program, "--listen 127.0.0.1:{port()} {flags}".words().map(word => word))
+}
+
 // The checks under load have up to this many clients, which all sign in as one user.
 pub const client_count = 50
 
 pub fn start_server(folder: Str, memory: Setting, per_user: Int = client_count) -> exec.Child {
-  program = Env.get("PROGRAM") else panic("PROGRAM isn't set")
-  arguments =
-    "--listen 127.0.0.1:{port()} --users users --data {folder} --connections-per-user {per_user}"
+  command = desk_command("--users users --data {folder} --connections-per-user {per_user}")
   start = exec.Start {
     output: :pipe,
     error: :inherit,
     settings: [exec.EnvVar { name: "STET_MEMORY", value: memory }],
   }
 
-  :started(server) = exec.start(
-    exec.any_program(program, arguments.words().map(word => word)),
-    start,
-  ) else panic("the server didn't start")
+  :started(server) = exec.start(command, start) else panic("the server didn't start")
   if Exec.stream(server, :output)?.next() is none { panic("the server didn't listen") }
   server
 }
