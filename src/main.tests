@@ -4,69 +4,29 @@ import concurrency_check { Timing }
 import tasks
 import time
 import server/scenarios {
-  checkpoint, close, day, move_clock, power_loss, run_command, send_sigterm, set_disk_fault, start,
-  wait, write_bytes,
+  checkpoint, close, day, move_clock, power_loss, send_sigterm, set_disk_fault, start, wait,
+  write_bytes,
+}
+import ./scenes/helpers {
+  Caller, Stop, after, hello, hello_line, listed, receive, reconnect, requisition_a_settlement,
+  requisition_the_first_of_two, restart, restart_with_ann_as_an_examiner, send, server_time, show,
+  sign_everyone_in, start_server, status_of, try_to_start, users_file, with_nobody_signed_in,
+  with_server,
 }
 
 with scenarios
 
-const users_file = """
-  ann 1 token-for-tests-ann
-  bob 1 token-for-tests-bob
-  cat 1 token-for-tests-cat
-  eve 2 token-for-tests-eve
-
-  """
-
-const everyone: List<Text> = ["ann", "bob", "cat", "eve"]
-const arguments = "--listen 127.0.0.1:8090 --data data --users users"
-
-// Starts the server, with a connection for each user. Eve is the examiner.
-fn with_server(scenario: fn()) {
-  scenarios.run(main, settings: arguments.words().list(), files: [("users", users_file)], () => {
-    sign_everyone_in()
-    scenario()
-  })
-}
-
-fn sign_everyone_in() {
-  for name in everyone {
-    role = if name == "eve" { "examiner" } else { "conveyancer" }
-    expect send(name, "HELLO token-for-tests-{name}") == "OK {name} {role}"
-  }
-}
-
-type Stop = power_cut | shutdown
-
-// After a power cut the server runs its log again, and after a shutdown it loads a snapshot.
-fn restart(stop: Stop) {
-  match stop {
-    :power_cut => power_loss()
-    :shutdown => {
-      since = checkpoint()
-      send_sigterm()
-      expect since.exit_codes() == [0]
-    }
-  }
-
-  start([])
-  reconnect()
-}
-
-fn reconnect() {
-  for name in everyone { close(name) }
-
-  sign_everyone_in()
-}
-
-// Sends a request on the named connection, which stays open. Returns the reply, which is empty if
-// there wasn't one.
-fn send(connection: Str, request: Str) -> Text {
-  write_bytes(connection, "{request}\n", 10s).bytes().utf8_lossy().trim_end()
-}
-
-fn receive(connection: Str) -> Text {
-  write_bytes(connection, "", 10s).bytes().utf8_lossy().trim_end()
+// Runs a scene on a machine that has the desk and this users file. The desk is started with
+// `arguments`, if there are any. A scene that calls `simulate` needs that, since `simulate` only
+// waits for a restart to finish if the server was started this way.
+pub fn with_machine(users: Str, arguments: Str = "", scene: fn()) {
+  scenarios.run(
+    main,
+    autostart: not arguments.is_empty(),
+    settings: arguments.words().list(),
+    files: [("users", users)],
+    scene,
+  )
 }
 
 // ## Signing in
@@ -86,10 +46,10 @@ test "nothing is run for a client that hasn't signed in" {
 test "lines may end with CR LF, and a lower-case verb or a second HELLO is just refused" {
   with_server(() => {
     for (request, reply) in [
-      ("HELLO token-for-tests-ann", "OK ann conveyancer\n"),
+      (hello_line("ann"), "OK ann conveyancer\n"),
       ("LODGE a LOT1 lease to Di", "OK 1\n"),
       ("queue LOT1", "ERR unknown_command\n"),
-      ("HELLO token-for-tests-ann", "ERR unknown_command\n"),
+      (hello_line("ann"), "ERR unknown_command\n"),
       ("QUEUE LOT1", "OK 1\n1 LOT1 lease ann pending\n"),
     ] {
       expect write_bytes("ann-2", "{request}\r\n", 1s).bytes() == reply
@@ -103,9 +63,7 @@ test "lines may end with CR LF, and a lower-case verb or a second HELLO is just 
 
 test "the desk won't start unless each user has exactly one role" {
   extra = each("ann 2 another-token-for-ann\n", "dan 3 token-for-tests-dan\n")
-  scenarios.run(main, autostart: false, files: [("users", users_file + extra)], () => {
-    expect run_command(arguments).exit_code == 2
-  })
+  with_machine(users_file + extra, () => { expect try_to_start().exit_code == 2 })
 }
 
 const two_users = "ann 1 token-for-tests-ann\neve 2 token-for-tests-eve\n"
@@ -113,16 +71,15 @@ const two_users = "ann 1 token-for-tests-ann\neve 2 token-for-tests-eve\n"
 test "the desk won't start if a user's second token has no role" {
   (name, role) = each(("eve", 0), ("eve", 3), ("ann", 0))
   users_with_old_token = "{two_users}{name} {role} old-token-for-tests\n"
-  scenarios.run(main, autostart: false, files: [("users", users_with_old_token)], () => {
-    ended = run_command(arguments)
+  with_machine(users_with_old_token, () => {
+    ended = try_to_start()
     expect ended.exit_code == 2
     expect ended.stderr.contains("the user {name} needs role 1 (conveyancer) or 2 (examiner)")
   })
 }
 
 test "a user may have several tokens with the same role" {
-  files: List<(Str, [u8])> = [("users", two_users + "eve 2 token-for-tests-eve-spare\n")]
-  scenarios.run(main, settings: arguments.words().list(), files: files, () => {
+  with_nobody_signed_in(two_users + "eve 2 token-for-tests-eve-spare\n", () => {
     for owner in ["eve", "eve-spare"] { expect hello(owner, owner) == "OK eve examiner" }
   })
 }
@@ -161,13 +118,13 @@ test "whatever the users file has, each token gets its own line's role, or the d
       and live.all(other => other.caller != line.caller or other.role() == line.role())
   })
 
-  scenarios.run(main, autostart: false, files: [("users", file)], () => {
+  with_machine(file, () => {
     if not is_valid {
-      expect run_command(arguments).exit_code == 2
+      expect try_to_start().exit_code == 2
       return
     }
 
-    start(arguments.words().map(word => word))
+    start_server()
     for index, line in lines {
       role = if line.role() == 1 { "conveyancer" } else { "examiner" }
       expect hello("{index}", "{index}")
@@ -182,26 +139,24 @@ test "a restart takes up the users file's new tokens and roles" {
     send_sigterm()
     scenarios.write_file("users", "eve 1 token-for-tests-eve\n")
     start([])
-    expect send("ann-2", "HELLO token-for-tests-ann") == "ERR bad_token"
-    expect send("eve-2", "HELLO token-for-tests-eve") == "OK eve conveyancer"
+    expect hello("ann-2", "ann") == "ERR bad_token"
+    expect hello("eve-2", "eve") == "OK eve conveyancer"
     expect send("eve-2", "REGISTER 1") == "ERR not_allowed"
   })
 }
 
 // ## Connections for each user
 
-fn hello(connection: Str, name: Str) -> Text { send(connection, "HELLO token-for-tests-{name}") }
-
 // Sends a HELLO with a lodgement behind it, and expects only the refusal.
 fn expect_one_too_many(token_owner: Str) {
-  requests = "HELLO token-for-tests-{token_owner}\nLODGE a1 LOT1 lease x\n"
+  requests = "{hello_line(token_owner)}\nLODGE a1 LOT1 lease x\n"
   reply = write_bytes("extra", requests, 1s)
   expect reply.bytes() == "ERR too_many_connections\n" and reply.is_closed()
   close("extra")
 }
 
 test "a user's ninth connection is refused, and everyone's others carry on" {
-  scenarios.run(main, settings: arguments.words().list(), files: [("users", users_file)], () => {
+  with_nobody_signed_in(() => {
     for n in 1..=8 { expect hello("ann-{n}", "ann") == "OK ann conveyancer" }
 
     expect_one_too_many("ann")
@@ -213,10 +168,9 @@ test "a user's ninth connection is refused, and everyone's others carry on" {
 }
 
 // Starts the server with room for one connection for each user, and none signed in.
-fn with_one_each(scenario: fn()) {
-  settings = "{arguments} --connections-per-user 1"
-  files: List<(Str, [u8])> = [("users", users_file + "fay 2 token-for-tests-fay\n")]
-  scenarios.run(main, settings: settings.words().list(), files: files, scenario)
+fn with_one_each(scene: fn()) {
+  users = users_file + "fay 2 token-for-tests-fay\n"
+  with_nobody_signed_in(users, "--connections-per-user 1", scene)
 }
 
 test "a HELLO over the limit does nothing, however often it's sent" {
@@ -247,7 +201,7 @@ test "a reset, a long line and 30 minutes of silence each give a connection's pl
 test "a client that never reads its welcome or its replies gives its place back" {
   with_one_each(() => {
     (requests, hangs_up) = each(("", true), ("DANCE\n".repeat(10_000), false))
-    _ = write_bytes("first", "HELLO token-for-tests-ann\n{requests}", 0s)
+    _ = write_bytes("first", "{hello_line("ann")}\n{requests}", 0s)
     if hangs_up { close("first") }
     wait(3m)
     expect hello("second", "ann") == "OK ann conveyancer"
@@ -267,16 +221,14 @@ test "when users sign in at the same time, each gets just their own limit" {
 }
 
 test "the desk won't start with a limit of under one connection, and says why" {
-  scenarios.run(main, autostart: false, files: [("users", users_file)], () => {
-    ended = run_command("{arguments} --connections-per-user {each(0, -1)}")
+  with_machine(users_file, () => {
+    ended = try_to_start("--connections-per-user {each(0, -1)}")
     expect ended.exit_code == 2
     expect ended.stderr.contains("--connections-per-user") and ended.stderr.contains("at least 1")
   })
 }
 
-// A user of each role, each with a second token.
-type Caller = ann | eve
-
+// Each caller has a second token.
 const spare_tokens = "ann 1 token-for-tests-ann-spare\neve 2 token-for-tests-eve-spare\n"
 
 type Ending = hang_up | reset | long_line | unfinished_line
@@ -343,8 +295,7 @@ fn end_connection(connection: Str, ending: Ending) {
 }
 
 test "however users come and go, each has room for 8 connections and no more" (visits: [Visit; 6]) {
-  files: List<(Str, [u8])> = [("users", users_file + spare_tokens)]
-  scenarios.run(main, settings: arguments.words().list(), files: files, () => {
+  with_nobody_signed_in(users_file + spare_tokens, () => {
     var callers = Callers {}
     for caller in Caller.all {
       for _ in 0..7 { callers.sign_in(caller) }
@@ -385,7 +336,7 @@ test "a HELLO that's sent a byte at a time gets 30 seconds in all" {
 
 test "a connection is closed after 30 minutes of silence once it has signed in" {
   with_server(() => {
-    expect send("ann-2", "HELLO token-for-tests-ann") == "OK ann conveyancer"
+    expect hello("ann-2", "ann") == "OK ann conveyancer"
     expect_closed_after("ann-2", 30m)
   })
 }
@@ -402,7 +353,7 @@ test "a line of 2,048 bytes is read, and a longer one closes the connection" {
   with_server(() => {
     for (connection, request, reply) in [
       ("ann", "QUEUE LOT1", "OK 0"),
-      ("ann-2", "HELLO token-for-tests-ann", "OK ann conveyancer"),
+      ("ann-2", hello_line("ann"), "OK ann conveyancer"),
     ] {
       expect send(connection, request.pad_end(2_048)) == reply
     }
@@ -565,21 +516,6 @@ test "a conveyancer can't decide on a dealing" {
   })
 }
 
-// Returns a lodgement's summary and history, without the time that each entry begins with.
-fn show(user: Str, number: Int) -> List<Text> {
-  reply = send(user, "SHOW {number}")
-  received = reply.lines()
-  expect received[0] == "OK {received.size - 1}"
-  var lines: List<Text> = [received[1]]
-  for line in received[2..] {
-    (at, rest) = line.cut(' ')
-    expect time.parse(at) is not none
-    lines.push(rest else "")
-  }
-
-  lines
-}
-
 test "only its lodger and the examiners see a lodgement's details and history" {
   with_server(() => {
     expect send("ann", "LODGE r1 LOT1 transfer to Zoë") == "OK 1"
@@ -649,7 +585,7 @@ test "clients that ask at the same time are each sent only their own replies" {
 
 test "a reply that's owed to a client who has gone isn't sent to the next one" {
   with_server(() => {
-    expect send("ann-2", "HELLO token-for-tests-ann") == "OK ann conveyancer"
+    expect hello("ann-2", "ann") == "OK ann conveyancer"
     set_disk_fault(:slow(5s))
     for requests in ["LODGE r1 LOT1 lease to Di\n", "LODGE r2 LOT1 lease to Cy\nSHOW 1\n"] {
       _ = write_bytes("ann-2", requests, 50ms)
@@ -659,23 +595,13 @@ test "a reply that's owed to a client who has gone isn't sent to the next one" {
     wait(each(1s, 6s))
     close("ann-2")
     wait(100ms)
-    expect send("bob-2", "HELLO token-for-tests-bob") == "OK bob conveyancer"
+    expect hello("bob-2", "bob") == "OK bob conveyancer"
     wait(30s)
     expect send("bob-2", "SHOW 1") == "ERR not_yours"
   })
 }
 
 // ## An examiner's own lodgements
-
-fn restart_with_ann_as_an_examiner() {
-  send_sigterm()
-  scenarios.write_file("users", users_file.replace("ann 1", "ann 2"))
-  start([])
-  for name in everyone {
-    close(name)
-    expect hello(name, name).starts_with("OK {name} ")
-  }
-}
 
 test "an examiner can't decide on their own dealing, which keeps its place for another" {
   with_server(() => {
@@ -726,9 +652,9 @@ fn write_snapshot(hex: [Str]) {
 }
 
 test "a register opens with a decision that its own lodger made earlier, which stays final" {
-  scenarios.run(main, autostart: false, files: [("users", users_file)], () => {
+  with_machine(users_file, () => {
     write_an_earlier_register()
-    start(arguments.words().map(word => word))
+    start_server()
     sign_everyone_in()
     expect show("eve", 1)
       == ["1 LOT1 transfer ann registered", "ann lodged a1 to Cy", "ann registered"]
@@ -787,7 +713,7 @@ test "a new term applies only to new caveats" {
   with_server(() => {
     expect send("bob", "LODGE r1 LOT1 caveat as purchaser") == "OK 1"
     power_loss()
-    start("{arguments} --caveat-term 1h".words().map(word => word))
+    start_server("--caveat-term 1h")
     reconnect()
     expect send("bob", "LODGE r2 LOT1 caveat as lender") == "OK 2"
     move_clock(1h)
@@ -799,7 +725,7 @@ test "a new term applies only to new caveats" {
 test "a caveat's term can be from a second to a century, and 3m is three minutes" {
   (flag, term) = each(("1s", 1s), ("3m", 3m), ("36500d", day * 36_500))
   with_server(() => {
-    start("{arguments} --caveat-term {flag}".words().map(word => word))
+    start_server("--caveat-term {flag}")
     reconnect()
     expect send("bob", "LODGE r1 LOT1 caveat as purchaser") == "OK 1"
     reply = send("bob", "SHOW 1")
@@ -810,27 +736,12 @@ test "a caveat's term can be from a second to a century, and 3m is three minutes
 }
 
 test "the desk won't start with a term that's outside those limits" {
-  scenarios.run(main, autostart: false, files: [("users", users_file)], () => {
-    expect run_command("{arguments} --caveat-term {each("0s", "999ms", "36501d")}").exit_code == 2
+  with_machine(users_file, () => {
+    expect try_to_start("--caveat-term {each("0s", "999ms", "36501d")}").exit_code == 2
   })
 }
 
 // ## Requisitions
-
-fn server_time() -> Moment { Moment.from_ms(checkpoint().at) }
-
-// Returns the time that the server's clock will show after `delay`.
-fn after(delay: Duration) -> Text { time.format(server_time() + delay) }
-
-// Ann's dealing is number 1 and is under requisition for an hour, and Bob's is behind it. Returns
-// the deadline.
-fn requisition_the_first_of_two() -> Text {
-  expect send("ann", "LODGE r1 LOT1 transfer to Cy") == "OK 1"
-  expect send("bob", "LODGE r1 LOT1 mortgage to the bank") == "OK 2"
-  deadline = after(1h)
-  expect send("eve", "REQUISITION 1 {deadline} no witness") == "OK"
-  deadline
-}
 
 test "a dealing that's fixed in time keeps its place" {
   with_server(() => {
@@ -1024,14 +935,6 @@ test "a settlement registers as one, and nothing lands between its dealings" {
   })
 }
 
-// Returns the numbers in a listing.
-fn listed(user: Str, request: Str) -> List<Int> {
-  reply = send(user, request)
-  lines = reply.lines()
-  expect lines[0] == "OK {lines.size - 1}"
-  lines[1..].map(line => line.cut(' ').0.to_int() else panic("a summary begins with a number"))
-}
-
 test "a settlement waits for all of its parcels, and later dealings there wait for it" {
   with_server(() => {
     expect send("bob", "LODGE b1 LOT3 lease to Di") == "OK 1"
@@ -1052,16 +955,6 @@ test "a settlement waits for all of its parcels, and later dealings there wait f
 
     expect send("eve", "OPEN") == "OK 0"
   })
-}
-
-// Ann's settlement is 1 and 2, and is under requisition. Bob's lease is behind the first. Returns
-// the deadline.
-fn requisition_a_settlement(time_to_fix: Duration) -> Text {
-  expect send("ann", "SETTLE s1 LOT1 transfer a | LOT2 mortgage b") == "OK 1 2"
-  expect send("bob", "LODGE b1 LOT1 lease to Di") == "OK 3"
-  deadline = after(time_to_fix)
-  expect send("eve", "REQUISITION 2 {deadline} unsigned") == "OK"
-  deadline
 }
 
 test "a requisition, a fix and a rejection each act on all of a settlement's dealings" {
@@ -1350,9 +1243,9 @@ fn write_a_register_from_before_corrections() {
 }
 
 test "a register from before corrections opens, and its dealings can be corrected" {
-  scenarios.run(main, autostart: false, files: [("users", users_file)], () => {
+  with_machine(users_file, () => {
     write_a_register_from_before_corrections()
-    start(arguments.words().map(word => word))
+    start_server()
     sign_everyone_in()
     expect send("ann", "OPEN") == "OK 2\n1 LOT1 transfer ann pending\n2 LOT9 mortgage ann pending"
     expect send("ann", "CORRECT 2 LOT2") == "ERR overtaken"
@@ -1422,9 +1315,9 @@ fn write_a_register_with_seven_corrections() {
 }
 
 test "a register opens with corrections that would now be refused, and they stay as they are" {
-  scenarios.run(main, autostart: false, files: [("users", users_file)], () => {
+  with_machine(users_file, () => {
     write_a_register_with_seven_corrections()
-    start(arguments.words().map(word => word))
+    start_server()
     sign_everyone_in()
     for stop in Stop.all {
       expect listed("bob", "QUEUE LOT1") == [1, 2]
@@ -1641,7 +1534,7 @@ test "a shutdown answers a lodgement that has arrived" {
 // Each client sends its lodgements in turn, and both of Ann's connections send the same ones.
 test "lodgements that are sent at once get numbers that fit some sequential order" {
   with_server(() => {
-    expect send("ann-2", "HELLO token-for-tests-ann") == "OK ann conveyancer"
+    expect hello("ann-2", "ann") == "OK ann conveyancer"
     clients = [("ann", "ann"), ("ann-2", "ann"), ("bob", "bob"), ("cat", "cat")]
     calls = simulate(only: [], () => tasks.map(clients, ((connection, lodger)) => {
       List.filled_by(
@@ -1669,7 +1562,7 @@ test "lodgements that are sent at once get numbers that fit some sequential orde
 
 test "when two examiners decide on a dealing at once, only one decision is made" {
   with_server(() => {
-    expect send("eve-2", "HELLO token-for-tests-eve") == "OK eve examiner"
+    expect hello("eve-2", "eve") == "OK eve examiner"
     expect send("ann", "LODGE r1 LOT1 transfer to Cy") == "OK 1"
     replies = simulate(only: [], () => {
       tasks.all(() => send("eve", "REGISTER 1"), () => send("eve-2", "REJECT 1 forged"))
@@ -1682,7 +1575,7 @@ test "when two examiners decide on a dealing at once, only one decision is made"
 
 test "settlements that are sent at once are each lodged once, with nothing between their dealings" {
   with_server(() => {
-    expect send("ann-2", "HELLO token-for-tests-ann") == "OK ann conveyancer"
+    expect hello("ann-2", "ann") == "OK ann conveyancer"
     sale = "SETTLE s1 LOT1 transfer a | LOT1 mortgage b"
     replies = simulate(
       only: [],
@@ -1700,7 +1593,7 @@ test "settlements that are sent at once are each lodged once, with nothing betwe
 
 test "when examiners decide on a settlement's dealings at once, nobody sees them differ" {
   with_server(() => {
-    expect send("eve-2", "HELLO token-for-tests-eve") == "OK eve examiner"
+    expect hello("eve-2", "eve") == "OK eve examiner"
     expect send("ann", "SETTLE s1 LOT1 transfer a | LOT2 mortgage b") == "OK 1 2"
     (registration, rejection, seen) = simulate(
       only: [],
@@ -1752,7 +1645,7 @@ test "when a correction races a caveat, whatever its lodger sees ahead of it is 
 
 test "when a correction that's sent twice races a registration, only one of them takes effect" {
   with_server(() => {
-    expect send("ann-2", "HELLO token-for-tests-ann") == "OK ann conveyancer"
+    expect hello("ann-2", "ann") == "OK ann conveyancer"
     expect send("ann", "LODGE a1 LOT1 transfer to Cy") == "OK 1"
     request = each("REGISTER 1", "REGISTER 1 LOT1")
     replies = simulate(
@@ -1773,10 +1666,6 @@ test "when a correction that's sent twice races a registration, only one of them
       expect lines[0] == "1 LOT2 transfer ann pending" and lines[2..] == ["ann corrected LOT1 LOT2"]
     }
   })
-}
-
-fn status_of(number: Int) -> Text {
-  show("eve", number)[0].words().get(4) else panic("a summary has a status")
 }
 
 // ## Failures
