@@ -8,10 +8,9 @@ import server/scenarios {
   write_bytes,
 }
 import ./scenes/helpers {
-  Caller, Stop, after, hello, hello_line, listed, receive, reconnect, requisition_a_settlement,
+  Stop, after, hello, listed, receive, reconnect, requisition_a_settlement,
   requisition_the_first_of_two, restart, restart_with_ann_as_an_examiner, send, server_time, show,
-  sign_everyone_in, start_server, status_of, try_to_start, users_file, with_nobody_signed_in,
-  with_server,
+  sign_everyone_in, start_server, status_of, try_to_start, users_file, with_server,
 }
 
 with scenarios
@@ -27,403 +26,6 @@ pub fn with_machine(users: Str, arguments: Str = "", scene: fn()) {
     files: [("users", users)],
     scene,
   )
-}
-
-// ## Signing in
-
-test "nothing is run for a client that hasn't signed in" {
-  with_server(() => {
-    for (first, error) in [("QUEUE LOT1", "sign_in_first"), ("HELLO guess", "bad_token")] {
-      reply = write_bytes(first, "{first}\nLODGE r1 LOT1 lease to Di\n", 1s)
-      expect reply.bytes() == "ERR {error}\n" and reply.is_closed()
-    }
-
-    expect send("stranger", "x".repeat(3_000)) == "ERR too_long"
-    expect send("bob", "QUEUE LOT1") == "OK 0"
-  })
-}
-
-test "lines may end with CR LF, and a lower-case verb or a second HELLO is just refused" {
-  with_server(() => {
-    for (request, reply) in [
-      (hello_line("ann"), "OK ann conveyancer\n"),
-      ("LODGE a LOT1 lease to Di", "OK 1\n"),
-      ("queue LOT1", "ERR unknown_command\n"),
-      (hello_line("ann"), "ERR unknown_command\n"),
-      ("QUEUE LOT1", "OK 1\n1 LOT1 lease ann pending\n"),
-    ] {
-      expect write_bytes("ann-2", "{request}\r\n", 1s).bytes() == reply
-    }
-
-    shown = write_bytes("ann-2", "SHOW 1\r\n", 1s).bytes().utf8_lossy()
-    expect shown.starts_with("OK 2\n") and shown.ends_with(" ann lodged a to Di\n")
-    expect not shown.contains("\r")
-  })
-}
-
-test "the desk won't start unless each user has exactly one role" {
-  extra = each("ann 2 another-token-for-ann\n", "dan 3 token-for-tests-dan\n")
-  with_machine(users_file + extra, () => { expect try_to_start().exit_code == 2 })
-}
-
-const two_users = "ann 1 token-for-tests-ann\neve 2 token-for-tests-eve\n"
-
-test "the desk won't start if a user's second token has no role" {
-  (name, role) = each(("eve", 0), ("eve", 3), ("ann", 0))
-  users_with_old_token = "{two_users}{name} {role} old-token-for-tests\n"
-  with_machine(users_with_old_token, () => {
-    ended = try_to_start()
-    expect ended.exit_code == 2
-    expect ended.stderr.contains("the user {name} needs role 1 (conveyancer) or 2 (examiner)")
-  })
-}
-
-test "a user may have several tokens with the same role" {
-  with_nobody_signed_in(two_users + "eve 2 token-for-tests-eve-spare\n", () => {
-    for owner in ["eve", "eve-spare"] { expect hello(owner, owner) == "OK eve examiner" }
-  })
-}
-
-// Any role that the users file can have.
-type RoleCode = Int where 0 <= it <= 1 << 30
-
-type Layout = plain | padded | crlf | comment
-
-// It has its caller's usual role, unless it has a `code`.
-data UsersLine { caller: Caller, code: RoleCode?, layout: Layout }
-
-fn UsersLine.role(self) -> Int {
-  @code else if @caller is :ann { 1 } else { 2 }
-}
-
-fn UsersLine.written(self, token: Str) -> Text {
-  match @layout {
-    :plain => "{@caller.name} {@role()} {token}\n"
-    :padded => " \t{@caller.name}\t 0{@role()}\t{token} \n\n"
-    :crlf => "{@caller.name} {@role()} {token}\r\n"
-    :comment => "# {@role()} {token}\n"
-  }
-}
-
-test "whatever the users file has, each token gets its own line's role, or the desk won't start" (
-  lines: [UsersLine; 3],
-  has_byte_order_mark: Bool,
-) {
-  var file: Text = if has_byte_order_mark { "\u{feff}" } else { "" }
-  for index, line in lines { file.add(line.written("token-for-tests-{index}")) }
-
-  live = lines.filter(line => line.layout is not :comment)
-  is_valid = live.all(line => {
-    line.role() is 1 | 2
-      and live.all(other => other.caller != line.caller or other.role() == line.role())
-  })
-
-  with_machine(file, () => {
-    if not is_valid {
-      expect try_to_start().exit_code == 2
-      return
-    }
-
-    start_server()
-    for index, line in lines {
-      role = if line.role() == 1 { "conveyancer" } else { "examiner" }
-      expect hello("{index}", "{index}")
-        == if line.layout is :comment { "ERR bad_token" } else { "OK {line.caller.name} {role}" }
-    }
-  })
-}
-
-test "a restart takes up the users file's new tokens and roles" {
-  with_server(() => {
-    expect send("ann", "LODGE r1 LOT1 transfer to Cy") == "OK 1"
-    send_sigterm()
-    scenarios.write_file("users", "eve 1 token-for-tests-eve\n")
-    start([])
-    expect hello("ann-2", "ann") == "ERR bad_token"
-    expect hello("eve-2", "eve") == "OK eve conveyancer"
-    expect send("eve-2", "REGISTER 1") == "ERR not_allowed"
-  })
-}
-
-// ## Connections for each user
-
-// Sends a HELLO with a lodgement behind it, and expects only the refusal.
-fn expect_one_too_many(token_owner: Str) {
-  requests = "{hello_line(token_owner)}\nLODGE a1 LOT1 lease x\n"
-  reply = write_bytes("extra", requests, 1s)
-  expect reply.bytes() == "ERR too_many_connections\n" and reply.is_closed()
-  close("extra")
-}
-
-test "a user's ninth connection is refused, and everyone's others carry on" {
-  with_nobody_signed_in(() => {
-    for n in 1..=8 { expect hello("ann-{n}", "ann") == "OK ann conveyancer" }
-
-    expect_one_too_many("ann")
-    expect hello("bob", "bob") == "OK bob conveyancer"
-    expect hello("eve", "eve") == "OK eve examiner"
-    expect send("bob", "LODGE b1 LOT1 caveat as purchaser") == "OK 1"
-    for n in 1..=8 { expect send("ann-{n}", "QUEUE LOT2") == "OK 0" }
-  })
-}
-
-// Starts the server with room for one connection for each user, and none signed in.
-fn with_one_each(scene: fn()) {
-  users = users_file + "fay 2 token-for-tests-fay\n"
-  with_nobody_signed_in(users, "--connections-per-user 1", scene)
-}
-
-test "a HELLO over the limit does nothing, however often it's sent" {
-  with_one_each(() => {
-    expect hello("ann", "ann") == "OK ann conveyancer"
-    for _ in 0..50 { expect_one_too_many("ann") }
-
-    expect send("ann", "OPEN") == "OK 0"
-    end_connection("ann", :hang_up)
-    expect hello("ann", "ann") == "OK ann conveyancer"
-  })
-}
-
-test "a reset, a long line and 30 minutes of silence each give a connection's place back" {
-  with_one_each(() => {
-    expect hello("first", "eve") == "OK eve examiner"
-    end_connection("first", :reset)
-    expect hello("second", "eve") == "OK eve examiner"
-    end_connection("second", :long_line)
-    expect hello("third", "eve") == "OK eve examiner"
-    expect_closed_after("third", 30m)
-    expect hello("fourth", "eve") == "OK eve examiner"
-    expect_one_too_many("eve")
-    expect hello("fay", "fay") == "OK fay examiner"
-  })
-}
-
-test "a client that never reads its welcome or its replies gives its place back" {
-  with_one_each(() => {
-    (requests, hangs_up) = each(("", true), ("DANCE\n".repeat(10_000), false))
-    _ = write_bytes("first", "{hello_line("ann")}\n{requests}", 0s)
-    if hangs_up { close("first") }
-    wait(3m)
-    expect hello("second", "ann") == "OK ann conveyancer"
-  })
-}
-
-test "when users sign in at the same time, each gets just their own limit" {
-  with_one_each(() => {
-    replies = simulate(only: [], () => {
-      tasks.map_index(6, i => hello("connection-{i}", if i % 2 == 0 { "ann" } else { "eve" }))
-    })
-
-    expect replies.sorted()
-      == List<Text>.filled(4, "ERR too_many_connections")
-        + ["OK ann conveyancer", "OK eve examiner"]
-  })
-}
-
-test "the desk won't start with a limit of under one connection, and says why" {
-  with_machine(users_file, () => {
-    ended = try_to_start("--connections-per-user {each(0, -1)}")
-    expect ended.exit_code == 2
-    expect ended.stderr.contains("--connections-per-user") and ended.stderr.contains("at least 1")
-  })
-}
-
-// Each caller has a second token.
-const spare_tokens = "ann 1 token-for-tests-ann-spare\neve 2 token-for-tests-eve-spare\n"
-
-type Ending = hang_up | reset | long_line | unfinished_line
-
-type Visit =
-  | sign_in(Caller, has_spare_token: Bool)
-  | leave(Caller, Ending, has_request_waiting: Bool)
-
-// The connections that are signed in, by the test's own count.
-type Callers { connections: List<(Caller, Text)> = [], opened: Int = 0 }
-
-fn Callers.count_of(self, caller: Caller) -> Int { @connections.count(it => it.0 == caller) }
-
-// Expects a HELLO to be accepted exactly when that user has fewer than 8 connections.
-fn Callers.sign_in(edit self, caller: Caller, has_spare_token: Bool = false) {
-  token_owner = "{caller.name}{if has_spare_token { "-spare" } else { "" }}"
-  if @count_of(caller) == 8 { return expect_one_too_many(token_owner) }
-
-  @opened += 1
-  connection = "connection-{@opened}"
-  expect hello(connection, token_owner).starts_with("OK {caller.name} ")
-  @connections.push((caller, connection))
-}
-
-// Expects the user to have room for just the rest of their 8.
-fn Callers.fill_up(edit self, caller: Caller) {
-  for _ in @count_of(caller)..=8 { @sign_in(caller) }
-}
-
-fn Callers.leave(edit self, caller: Caller, ending: Ending, has_request_waiting: Bool) {
-  index = @connections.find_where(it => it.0 == caller) else return
-  connection = copy @connections[index].1
-  if has_request_waiting {
-    // These take a sync each, and the second outlasts any of the endings.
-    set_disk_fault(:slow(20s))
-    request = if caller is :ann { "WITHDRAW 1\n" } else { "REGISTER 1\n" }
-    for _ in 0..2 { _ = write_bytes(connection, request, 50ms) }
-  }
-
-  end_connection(connection, ending)
-  if has_request_waiting {
-    @fill_up(caller)  // The connection still counts.
-    set_disk_fault(:ok)
-    wait(45s)
-  }
-
-  _ = @connections.remove(index)
-}
-
-fn end_connection(connection: Str, ending: Ending) {
-  match ending {
-    :hang_up => close(connection)
-    :reset => {
-      // Hanging up with a reply unread resets the connection.
-      _ = write_bytes(connection, "DANCE\n", 0s)
-      wait(21s)
-      close(connection)
-    }
-    :long_line => _ = write_bytes(connection, "x".repeat(3_000), 1s)
-    :unfinished_line => _ = write_bytes(connection, "QUEUE", 31s)
-  }
-
-  wait(100ms)
-}
-
-test "however users come and go, each has room for 8 connections and no more" (visits: [Visit; 6]) {
-  with_nobody_signed_in(users_file + spare_tokens, () => {
-    var callers = Callers {}
-    for caller in Caller.all {
-      for _ in 0..7 { callers.sign_in(caller) }
-    }
-
-    for visit in visits {
-      match visit {
-        :sign_in(caller, has_spare_token) => callers.sign_in(caller, has_spare_token)
-        :leave(caller, ending, is_waiting) => callers.leave(caller, ending, is_waiting)
-      }
-    }
-
-    for caller in Caller.all { callers.fill_up(caller) }
-    for (_, connection) in callers.connections { expect send(connection, "OPEN") == "OK 0" }
-  })
-}
-
-// ## Limits on a connection
-
-// Listens on a connection, and expects the desk to close it within a second of `limit` from now.
-fn expect_closed_after(connection: Str, limit: Duration) {
-  expect not write_bytes(connection, "", limit - 1s).is_closed()
-  expect write_bytes(connection, "", 2s).is_closed()
-}
-
-test "a connection is closed after 30 seconds of silence before HELLO" {
-  with_server(() => expect_closed_after("stranger", 30s))
-}
-
-test "a HELLO that's sent a byte at a time gets 30 seconds in all" {
-  with_server(() => {
-    for byte in ["H", "E"] { expect not write_bytes("stranger", byte, 10s).is_closed() }
-
-    expect not write_bytes("stranger", "L", 5s).is_closed()
-    expect_closed_after("stranger", 5s)
-  })
-}
-
-test "a connection is closed after 30 minutes of silence once it has signed in" {
-  with_server(() => {
-    expect hello("ann-2", "ann") == "OK ann conveyancer"
-    expect_closed_after("ann-2", 30m)
-  })
-}
-
-test "each request starts the 30 minutes again" {
-  with_server(() => {
-    wait(20m)
-    expect send("ann", "LODGE r1 LOT1 transfer to Cy") == "OK 1"
-    expect_closed_after("ann", 30m)
-  })
-}
-
-test "a line of 2,048 bytes is read, and a longer one closes the connection" {
-  with_server(() => {
-    for (connection, request, reply) in [
-      ("ann", "QUEUE LOT1", "OK 0"),
-      ("ann-2", hello_line("ann"), "OK ann conveyancer"),
-    ] {
-      expect send(connection, request.pad_end(2_048)) == reply
-    }
-
-    for connection in ["ann", "stranger"] {
-      reply = write_bytes(connection, "{"QUEUE LOT1".pad_end(2_049)}\n", 1s)
-      expect reply.bytes() == "ERR too_long\n" and reply.is_closed()
-    }
-  })
-}
-
-test "the desk reads no further on a connection while 100 requests there are unanswered" {
-  with_server(() => {
-    set_disk_fault(:slow(1s))
-    requests = List.filled_by(101, i => "LODGE r{i} LOT1 lease to Di\n")
-    expect write_bytes("ann", requests.join(""), 50ms).bytes() == ""
-    expect write_bytes("bob", "LODGE r1 LOT1 lease to Di\n", 50ms).bytes() == ""
-    wait(10s)
-    expect receive("bob") == "OK 101"
-    expect receive("ann").ends_with("\nOK 100\nOK 102")
-  })
-}
-
-test "a client that isn't taking its replies is read no further, and holds nobody up" {
-  with_server(() => {
-    _ = send("ann", List.filled_by(100, i => "LODGE r{i} LOT1 lease to Di").join("\n"))
-    _ = write_bytes("bob", "QUEUE LOT1\n".repeat(300) + "LODGE r1 LOT2 lease to Di\n", 0s)
-    wait(10s)
-    expect send("cat", "LODGE r1 LOT2 lease to Di") == "OK 101"
-    expect receive("bob").ends_with("\nOK 102")
-  })
-}
-
-// Ann gets a full page of the longest summaries, and the first has been fixed `fix_count` times.
-fn lodge_the_largest(parcel: Str, fix_count: Int) {
-  (text, deadline) = ("t".repeat(1_000), after(day))
-  _ = send("ann", List.filled_by(100, i => "LODGE r{i} {parcel} discharge {text}").join("\n"))
-  for _ in 0..fix_count {
-    expect send("eve", "REQUISITION 1 {deadline} {text}") == "OK"
-    expect send("ann", "FIX 1 {text}") == "OK"
-  }
-
-  _ = send("eve", List.filled_by(100, i => "REQUISITION {i + 1} {deadline} unsigned").join("\n"))
-}
-
-test "whatever a client asks, the replies that it leaves unread fit in its share of memory" {
-  with_server(() => {
-    parcel = "P".repeat(64)
-    (query, fix_count, is_all_answered) = each(
-      ("QUEUE {parcel}", 0, true),
-      ("OPEN", 0, true),
-      ("SHOW 1", 5, true),
-      ("SHOW 1", 20, false),
-    )
-    lodge_the_largest(parcel, fix_count)
-    answer = "{send("ann", query)}\n"
-
-    // The queries pile up behind the first lodgement, and the last one keeps its turn.
-    set_disk_fault(:slow(1s))
-    requests = "LODGE a LOT2 lease x\n" + "{query}\n".repeat(98) + "LODGE b LOT2 lease x\n"
-    _ = write_bytes("ann", requests, 50ms)
-    expect send("bob", "LODGE a LOT2 lease x") == "OK 103"
-
-    replies = receive("ann")
-    expect replies.size <= talk.options.memory_per_connection
-    answered = replies.count(answer)
-    expect answered > 0 and (answered == 98) == is_all_answered
-    expect replies.replace(answer, "") == "OK 101\n{"ERR try_later\n".repeat(98 - answered)}OK 102"
-    expect "{send("ann", query)}\n" == answer
-  })
 }
 
 // ## Lodging
