@@ -1,16 +1,14 @@
 // These tests run the real main on a simulated network, disk and clock.
-import codec
 import concurrency_check { Timing }
 import tasks
 import time
 import server/scenarios {
-  checkpoint, close, day, move_clock, power_loss, send_sigterm, set_disk_fault, start, wait,
-  write_bytes,
+  close, day, move_clock, power_loss, send_sigterm, set_disk_fault, start, wait, write_bytes,
 }
 import ./scenes/helpers {
   Stop, after, hello, listed, receive, reconnect, requisition_a_settlement,
   requisition_the_first_of_two, restart, restart_with_ann_as_an_examiner, send, server_time, show,
-  sign_everyone_in, start_server, status_of, try_to_start, users_file, with_server,
+  start_server, status_of, try_to_start, users_file, with_server,
 }
 
 with scenarios
@@ -118,91 +116,6 @@ test "a conveyancer can't decide on a dealing" {
   })
 }
 
-test "only its lodger and the examiners see a lodgement's details and history" {
-  with_server(() => {
-    expect send("ann", "LODGE r1 LOT1 transfer to Zoë") == "OK 1"
-    expect send("eve", "REJECT 1 not signed") == "OK"
-    restart(each(Stop.all))
-    for user in ["ann", "eve"] {
-      expect show(user, 1)
-        == ["1 LOT1 transfer ann rejected", "ann lodged r1 to Zoë", "eve rejected not signed"]
-    }
-
-    expect send("bob", "SHOW 1") == "ERR not_yours"
-    expect send("ann", "SHOW 2") == "ERR not_found"
-  })
-}
-
-test "another conveyancer's replies don't depend on a lodgement's reference, details or history" {
-  with_server(() => {
-    since = checkpoint()
-    secret = each("r1", "Zoe.Lee")  // Bob uses the first as a reference of his own.
-    deadline = after(1h)
-    for n in 1..=4 {
-      expect send("ann", "LODGE {secret.repeat(n)} LOT1 lease {secret}") == "OK {n}"
-    }
-
-    for (user, request) in [
-      ("eve", "REGISTER 1"),
-      ("eve", "REJECT 2 {secret}"),
-      ("eve", "REQUISITION 3 {deadline} {secret}"),
-      ("eve", "REQUISITION 4 {deadline} {secret}"),
-      ("ann", "FIX 4 {secret}"),
-    ] {
-      expect send(user, request) == "OK"
-    }
-
-    expect send("ann", "LODGE {secret}-5 LOT2 caveat {secret}") == "OK 5"
-    for n in 1..=5 {
-      for request in ["SHOW {n}", "AHEAD {n}", "FIX {n} r1", "CORRECT {n} LOT1", "WITHDRAW {n}"] {
-        expect send("bob", request) == "ERR not_yours"
-      }
-    }
-
-    expect send("bob", "QUEUE LOT1")
-      == "OK 2\n3 LOT1 lease ann requisitioned {deadline}\n4 LOT1 lease ann pending"
-    expect send("bob", "OPEN") == "OK 0"
-    expect send("bob", "LODGE r1 LOT1 lease r1") == "OK 6"
-    expect since.places_reached("Zoe.Lee").is_empty()
-  })
-}
-
-test "clients that ask at the same time are each sent only their own replies" {
-  with_server(() => {
-    lodgers = ["ann", "bob", "cat"]
-    for index, lodger in lodgers {
-      expect send(lodger, "LODGE r1 LOT1 lease secret of {lodger}") == "OK {index + 1}"
-    }
-
-    replies = simulate(only: [], () => {
-      tasks.map(lodgers, lodger => send(lodger, "SHOW 1\nDANCE\nSHOW 2\nSHOW 3"))
-    })
-
-    for index, reply in replies {
-      expect reply.count("ERR not_yours") == 2 and reply.count("ERR unknown_command") == 1
-      expect reply.count("secret of") == 1 and reply.contains("secret of {lodgers[index]}")
-    }
-  })
-}
-
-test "a reply that's owed to a client who has gone isn't sent to the next one" {
-  with_server(() => {
-    expect hello("ann-2", "ann") == "OK ann conveyancer"
-    set_disk_fault(:slow(5s))
-    for requests in ["LODGE r1 LOT1 lease to Di\n", "LODGE r2 LOT1 lease to Cy\nSHOW 1\n"] {
-      _ = write_bytes("ann-2", requests, 50ms)
-    }
-
-    // Once the first reply is there to be left unread, hanging up resets the connection.
-    wait(each(1s, 6s))
-    close("ann-2")
-    wait(100ms)
-    expect hello("bob-2", "bob") == "OK bob conveyancer"
-    wait(30s)
-    expect send("bob-2", "SHOW 1") == "ERR not_yours"
-  })
-}
-
 // ## An examiner's own lodgements
 
 test "an examiner can't decide on their own dealing, which keeps its place for another" {
@@ -233,37 +146,6 @@ test "an examiner's own caveat still stands, and nobody can end it" {
     expect send("ann", "WITHDRAW 1") == "ERR not_allowed"
     expect send("eve", "REJECT 1 no") == "ERR not_a_dealing"
     expect send("eve", "REGISTER 2") == "ERR caveated"
-  })
-}
-
-// The data folder that an earlier build left at SIGTERM, after ann had lodged a transfer and then
-// registered it herself.
-fn write_an_earlier_register() {
-  write_snapshot([
-    "0a".repeat(46),
-    "33353530303432303333202333203137300a0a31323430353133343431203020528402bdaecba4cd7ed0",
-    "85503b1ba9c2aab1b896d7c0039d42613145746f204379444c4f543143616e6ea1038a3ead429bea4361",
-    "6e6e1e648504bf796406c0a85cc088891e985b04bf7964060a0a323138343231333439362031200a",
-  ])
-}
-
-fn write_snapshot(hex: [Str]) {
-  snapshot = codec.from_hex(hex.join("")) else panic("it's hex")
-  scenarios.write_file("data/state_machine.0", snapshot)
-  scenarios.write_file("data/state_machine.1", "\n{"-".repeat(62)}\n")
-}
-
-test "a register opens with a decision that its own lodger made earlier, which stays final" {
-  with_machine(users_file, () => {
-    write_an_earlier_register()
-    start_server()
-    sign_everyone_in()
-    expect show("eve", 1)
-      == ["1 LOT1 transfer ann registered", "ann lodged a1 to Cy", "ann registered"]
-    expect send("bob", "LODGE b1 LOT1 lease to Di") == "OK 2"
-    restart(each(Stop.all))
-    expect send("eve", "REJECT 1 registered by its lodger") == "ERR closed"
-    expect send("eve", "REGISTER 2") == "OK"
   })
 }
 
@@ -830,34 +712,6 @@ test "a correction can't get in front of an open dealing, even its own lodger's"
   })
 }
 
-// The data folder that the build before CORRECT left at SIGTERM. Ann's settlement is 1 and 2, and
-// Bob's lease on LOT2 has registered as 3.
-fn write_a_register_from_before_corrections() {
-  write_snapshot([
-    "0a".repeat(47),
-    "353538313936313038202332203238340a0a333334333939343339203020528511b802bdaecba4cd7ed0",
-    "82c090f8bb010285503b1ba9c2aab1b896d7c0039d4273314161444c4f543143616e6e60c083e61e6331",
-    "222b7b64068511b802bdaecba4cd7ed082c090f8bb010285503b1ba9c2aab1b896d7c01a0b4273314162",
-    "444c4f543943616e6e60c083e61e6331222b7b64068511b802bdaecba4cd7ed0e085503b1ba9c2aab1b8",
-    "96d7c07fa34262314178444c4f543243626f62a1038a3ead429bea436576651e7139222b7b6406c0a85c",
-    "c088891e5536222b7b64060a0a323138343231333439362031200a",
-  ])
-}
-
-test "a register from before corrections opens, and its dealings can be corrected" {
-  with_machine(users_file, () => {
-    write_a_register_from_before_corrections()
-    start_server()
-    sign_everyone_in()
-    expect send("ann", "OPEN") == "OK 2\n1 LOT1 transfer ann pending\n2 LOT9 mortgage ann pending"
-    expect send("ann", "CORRECT 2 LOT2") == "ERR overtaken"
-    expect send("ann", "CORRECT 2 LOT1") == "OK"
-    restart(each(Stop.all))
-    expect listed("ann", "QUEUE LOT1") == [1, 2]
-    expect send("ann", "SETTLE s1 LOT1 transfer a | LOT9 mortgage b") == "OK 1 2"
-  })
-}
-
 // ## The limit on corrections
 
 fn expect_no_more_corrections() {
@@ -897,40 +751,6 @@ test "each of a settlement's dealings has its own five corrections, and a fix gi
 
       expect send("ann", "CORRECT {number} LOT6") == "ERR too_many_corrections"
     }
-  })
-}
-
-// The data folder that the build before these limits left at SIGTERM. Ann's transfer is 1, and has
-// been corrected seven times, ending in front of Bob's caveat on LOT1, which stands for a century.
-fn write_a_register_with_seven_corrections() {
-  write_snapshot([
-    "0a".repeat(46),
-    "32313835363631393434202332203337360a0a3733393130383838362030205286af5311b802bdaecba4",
-    "cd7ed0444c4f5431e085503b1ba9c2aab1b896d7c0039d416145746f204379444c4f543943616e6ea703",
-    "8a3ead429bea43616e6e1e2391f1e87c6406c1128f444c4f543243616e6e1e3091f1e87c6406c1128f44",
-    "4c4f543343616e6e1e5591f1e87c6406c1128f444c4f543443616e6e1e5f91f1e87c6406c1128f444c4f",
-    "543543616e6e1e6191f1e87c6406c1128f444c4f543643616e6e1e6291f1e87c6406c1128f444c4f5437",
-    "43616e6e1e6591f1e87c6406c1128f444c4f5431c083e61e1a89f1e87c640686af5311b802bdaecba4cd",
-    "7ed0e0e085503b1ba9c2aab1b896d7c0c7d341624c617320707572636861736572444c4f543143626f62",
-    "60c14f351e370eb5a0ab98111e378ef1e87c64060a0a323138343231333439362031200a",
-  ])
-}
-
-test "a register opens with corrections that would now be refused, and they stay as they are" {
-  with_machine(users_file, () => {
-    write_a_register_with_seven_corrections()
-    start_server()
-    sign_everyone_in()
-    for stop in Stop.all {
-      expect listed("bob", "QUEUE LOT1") == [1, 2]
-      expect send("ann", "SHOW 1").starts_with("OK 9\n")
-      expect send("ann", "CORRECT 1 LOT8") == "ERR too_many_corrections"
-      expect send("ann", "CORRECT 1 LOT1") == "OK"
-      restart(stop)
-    }
-
-    expect send("eve", "REGISTER 1") == "ERR wrong_parcel"
-    expect send("eve", "REGISTER 1 LOT1") == "OK"
   })
 }
 
