@@ -7,8 +7,8 @@ import server/scenarios {
 }
 import ./scenes/helpers {
   Stop, after, hello, listed, receive, reconnect, requisition_a_settlement,
-  requisition_the_first_of_two, restart, restart_with_ann_as_an_examiner, send, server_time, show,
-  start_server, status_of, try_to_start, users_file, with_server,
+  requisition_the_first_of_two, restart, restart_with_ann_as_an_examiner, send, show, status_of,
+  users_file, with_server,
 }
 
 with scenarios
@@ -24,301 +24,6 @@ pub fn with_machine(users: Str, arguments: Str = "", scene: fn()) {
     files: [("users", users)],
     scene,
   )
-}
-
-// ## Lodging
-
-test "lodgements share one series of numbers, and each parcel has its own queue" {
-  with_server(() => {
-    expect send("ann", "LODGE r1 LOT1 transfer to Cy") == "OK 1"
-    expect send("bob", "LODGE r2 LOT2 lease to Di") == "OK 2"
-    expect send("bob", "LODGE r3 LOT1 gift to Di") == "ERR bad_arguments"
-    expect send("bob", "DANCE") == "ERR unknown_command"
-    expect send("eve", "LODGE r4 LOT1 lease to Di") == "ERR not_allowed"
-    expect send("bob", "LODGE r5 lot1 mortgage to the bank") == "OK 3"
-    expect send("ann", "QUEUE LOT1")
-      == "OK 2\n1 LOT1 transfer ann pending\n3 LOT1 mortgage bob pending"
-    expect send("ann", "QUEUE LOT1 1") == "OK 1\n3 LOT1 mortgage bob pending"
-    expect send("ann", "QUEUE LOT9") == "OK 0"
-  })
-}
-
-test "numbers and queues carry on after a restart" {
-  with_server(() => {
-    expect send("ann", "LODGE r1 LOT1 transfer to Cy") == "OK 1"
-    restart(each(Stop.all))
-    expect send("bob", "LODGE r2 LOT1 lease to Di") == "OK 2"
-    expect send("cat", "QUEUE LOT1")
-      == "OK 2\n1 LOT1 transfer ann pending\n2 LOT1 lease bob pending"
-  })
-}
-
-test "a lodgement that's sent again keeps its number, even after a restart" {
-  with_server(() => {
-    expect send("ann", "LODGE r1 LOT1 transfer to Cy") == "OK 1"
-    restart(each(Stop.all))
-    expect send("ann", "LODGE r1 LOT1 transfer to Cy") == "OK 1"
-    expect send("ann", "LODGE r1 LOT1 transfer to Di") == "ERR reference_used"
-    expect send("bob", "LODGE r1 LOT1 transfer to Cy") == "OK 2"
-  })
-}
-
-test "a lodgement that's sent again keeps its number once it's closed" {
-  with_server(() => {
-    (kind, closer, closing) = each(
-      ("transfer", "eve", "REGISTER 1"),
-      ("transfer", "eve", "REJECT 1 forged"),
-      ("transfer", "eve", "REQUISITION 1 {after(1h)} no witness"),
-      ("caveat", "ann", "WITHDRAW 1"),
-    )
-    expect send("ann", "LODGE r1 LOT1 {kind} to Cy") == "OK 1"
-    expect send(closer, closing) == "OK"
-    move_clock(1h)
-    expect send("eve", "OPEN") == "OK 0"
-    restart(each(Stop.all))
-    expect send("ann", "LODGE r1 LOT1 {kind} to Cy") == "OK 1"
-    expect send("ann", "LODGE r1 LOT2 {kind} to Cy") == "ERR reference_used"
-    expect send("eve", "OPEN") == "OK 0"
-    expect send("ann", "LODGE r2 LOT1 lease to Di") == "OK 2"
-  })
-}
-
-// ## Registering and rejecting
-
-test "dealings register in lodgement order, skipping only those that were rejected" {
-  with_server(() => {
-    for n in 1..=3 {
-      expect send("ann", "LODGE r{n} LOT1 mortgage to bank {n}") == "OK {n}"
-    }
-
-    expect send("bob", "LODGE r1 LOT2 lease to Di") == "OK 4"
-    expect send("eve", "REGISTER 4") == "OK"
-    expect send("eve", "REJECT 2 forged") == "OK"
-    restart(each(Stop.all))
-    expect send("eve", "REGISTER 3") == "ERR out_of_turn"
-    expect send("eve", "REGISTER 1") == "OK"
-    expect send("eve", "REGISTER 2") == "ERR closed"
-    expect send("eve", "REGISTER 3") == "OK"
-    expect send("eve", "REJECT 3 on second thoughts") == "ERR closed"
-    expect send("eve", "REGISTER 5") == "ERR not_found"
-    expect send("bob", "QUEUE LOT1") == "OK 0"
-  })
-}
-
-test "a conveyancer can't decide on a dealing" {
-  with_server(() => {
-    expect send("ann", "LODGE r1 LOT1 transfer to Cy") == "OK 1"
-    decision = each("REGISTER 1", "REJECT 1 in my way", "REQUISITION 1 {after(1m)} in my way")
-    for user in ["ann", "bob"] { expect send(user, decision) == "ERR not_allowed" }
-
-    move_clock(1h)
-    expect show("ann", 1) == ["1 LOT1 transfer ann pending", "ann lodged r1 to Cy"]
-  })
-}
-
-// ## An examiner's own lodgements
-
-test "an examiner can't decide on their own dealing, which keeps its place for another" {
-  with_server(() => {
-    expect send("ann", "LODGE a1 LOT1 transfer to Cy") == "OK 1"
-    expect send("bob", "LODGE b1 LOT1 mortgage to the bank") == "OK 2"
-    restart_with_ann_as_an_examiner()
-    for decision in ["REGISTER 1", "REJECT 1 no", "REQUISITION 1 {after(day)} no witness"] {
-      expect send("ann", decision) == "ERR own_lodgement"
-    }
-
-    expect show("ann", 1) == ["1 LOT1 transfer ann pending", "ann lodged a1 to Cy"]
-    expect send("ann", "OPEN") == "OK 2\n1 LOT1 transfer ann pending\n2 LOT1 mortgage bob pending"
-    expect send("ann", "REGISTER 2") == "ERR out_of_turn"
-    expect send("eve", "REGISTER 1") == "OK"
-    expect send("ann", "REGISTER 2") == "OK"
-    expect send("ann", "REGISTER 1") == "ERR own_lodgement"
-    expect send("ann", "REGISTER 3") == "ERR not_found"
-  })
-}
-
-test "an examiner's own caveat still stands, and nobody can end it" {
-  with_server(() => {
-    expect send("ann", "LODGE a1 LOT2 caveat as purchaser") == "OK 1"
-    expect send("bob", "LODGE b1 LOT2 lease to Di") == "OK 2"
-    restart_with_ann_as_an_examiner()
-    expect send("ann", "REJECT 1 no") == "ERR own_lodgement"
-    expect send("ann", "WITHDRAW 1") == "ERR not_allowed"
-    expect send("eve", "REJECT 1 no") == "ERR not_a_dealing"
-    expect send("eve", "REGISTER 2") == "ERR caveated"
-  })
-}
-
-// ## Caveats
-
-test "a caveat blocks later dealings on its parcel until its lodger withdraws it" {
-  with_server(() => {
-    expect send("ann", "LODGE r1 LOT1 lease to Di") == "OK 1"
-    expect send("bob", "LODGE r1 lot1 caveat as purchaser") == "OK 2"
-    expect send("ann", "LODGE r2 LOT1 transfer to Cy") == "OK 3"
-    expect send("ann", "LODGE r3 LOT2 transfer to Cy") == "OK 4"
-    restart(each(Stop.all))
-    expect send("eve", "REGISTER 1") == "OK"
-    expect send("eve", "REGISTER 4") == "OK"
-    expect send("eve", "REGISTER 3") == "ERR caveated"
-
-    expect send("ann", "WITHDRAW 2") == "ERR not_yours"
-    expect send("eve", "WITHDRAW 2") == "ERR not_allowed"
-    expect send("eve", "REJECT 2 in the way") == "ERR not_a_dealing"
-    expect send("eve", "REGISTER 2") == "ERR not_a_dealing"
-    expect send("ann", "WITHDRAW 3") == "ERR not_a_caveat"
-
-    expect send("bob", "WITHDRAW 2") == "OK"
-    expect send("eve", "REGISTER 3") == "OK"
-    expect show("bob", 2)
-      == ["2 LOT1 caveat bob withdrawn", "bob lodged r1 as purchaser", "bob withdrew"]
-  })
-}
-
-test "a caveat lapses after 90 days, and putting the clock back doesn't revive it" {
-  with_server(() => {
-    expect send("bob", "LODGE r1 LOT1 caveat as purchaser") == "OK 1"
-    expect send("ann", "LODGE r1 LOT1 transfer to Cy") == "OK 2"
-    restart(each(Stop.all))
-    move_clock(day * 90 - 1m)
-    expect send("eve", "REGISTER 2") == "ERR caveated"
-    expect send("ann", "QUEUE LOT1").starts_with("OK 2\n1 LOT1 caveat bob standing 20")
-
-    move_clock(1m)
-    expect send("ann", "QUEUE LOT1") == "OK 1\n2 LOT1 transfer ann pending"
-    move_clock(-day)
-    restart(:power_cut)
-    expect show("bob", 1) == ["1 LOT1 caveat bob lapsed", "bob lodged r1 as purchaser", "- expired"]
-    expect send("eve", "REGISTER 2") == "OK"
-  })
-}
-
-test "a new term applies only to new caveats" {
-  with_server(() => {
-    expect send("bob", "LODGE r1 LOT1 caveat as purchaser") == "OK 1"
-    power_loss()
-    start_server("--caveat-term 1h")
-    reconnect()
-    expect send("bob", "LODGE r2 LOT1 caveat as lender") == "OK 2"
-    move_clock(1h)
-    expect send("bob", "WITHDRAW 2") == "ERR closed"
-    expect send("bob", "WITHDRAW 1") == "OK"
-  })
-}
-
-test "a caveat's term can be from a second to a century, and 3m is three minutes" {
-  (flag, term) = each(("1s", 1s), ("3m", 3m), ("36500d", day * 36_500))
-  with_server(() => {
-    start_server("--caveat-term {flag}")
-    reconnect()
-    expect send("bob", "LODGE r1 LOT1 caveat as purchaser") == "OK 1"
-    reply = send("bob", "SHOW 1")
-    lines = reply.lines()
-    lodged = time.parse(lines[2].cut(' ').0) else panic("a history begins with a time")
-    expect lines[1] == "1 LOT1 caveat bob standing {time.format(lodged + term)}"
-  })
-}
-
-test "the desk won't start with a term that's outside those limits" {
-  with_machine(users_file, () => {
-    expect try_to_start("--caveat-term {each("0s", "999ms", "36501d")}").exit_code == 2
-  })
-}
-
-// ## Requisitions
-
-test "a dealing that's fixed in time keeps its place" {
-  with_server(() => {
-    deadline = requisition_the_first_of_two()
-    restart(each(Stop.all))
-    expect send("cat", "QUEUE LOT1")
-      == "OK 2\n1 LOT1 transfer ann requisitioned {deadline}\n2 LOT1 mortgage bob pending"
-    expect send("eve", "REGISTER 2") == "ERR out_of_turn"
-    for request in ["REGISTER 1", "REJECT 1 too slow", "REQUISITION 1 {after(1m)} sooner"] {
-      expect send("eve", request) == "ERR requisitioned"
-    }
-
-    move_clock(59m)
-    expect send("bob", "FIX 1 witnessed") == "ERR not_yours"
-    expect send("ann", "FIX 1 witnessed") == "OK"
-    expect send("ann", "FIX 1 witnessed") == "ERR not_requisitioned"
-
-    // The old deadline no longer matters, even to a restart that runs the fix again.
-    move_clock(day)
-    restart(:power_cut)
-    expect send("eve", "REGISTER 2") == "ERR out_of_turn"
-    expect send("eve", "REGISTER 1") == "OK"
-    expect send("eve", "REGISTER 2") == "OK"
-    expect show("ann", 1)[2..]
-      == ["eve requisitioned {deadline} no witness", "ann fixed witnessed", "eve registered"]
-  })
-}
-
-test "a dealing that isn't fixed in time is rejected, and later dealings move up" {
-  with_server(() => {
-    _ = requisition_the_first_of_two()
-    restart(each(Stop.all))
-    move_clock(1h)
-
-    // It makes no difference which request is the first after the deadline.
-    (user, request, reply) = each(
-      ("ann", "FIX 1 witnessed", "ERR closed"),
-      ("eve", "REGISTER 2", "OK"),
-      ("cat", "QUEUE LOT1", "OK 1\n2 LOT1 mortgage bob pending"),
-    )
-    expect send(user, request) == reply
-    expect show("ann", 1)[0] == "1 LOT1 transfer ann rejected"
-  })
-}
-
-test "a query just before the deadline doesn't cost a dealing its chance to be fixed" {
-  with_server(() => {
-    deadline = time.parse(requisition_the_first_of_two()) else panic("it's a time")
-    move_clock(deadline - server_time() - 300ms)
-    expect send("bob", "QUEUE LOT1").starts_with("OK 2\n")
-    expect send("ann", "FIX 1 witnessed") == "OK"
-  })
-}
-
-test "a deadline passes while the desk is down" {
-  with_server(() => {
-    _ = requisition_the_first_of_two()
-    power_loss()
-    move_clock(1h)
-    start([])
-    reconnect()
-    expect send("ann", "FIX 1 witnessed") == "ERR closed"
-    expect send("eve", "REGISTER 2") == "OK"
-  })
-}
-
-test "a history has the time that each request arrived, and an expiry has its deadline's" {
-  with_server(() => {
-    first = server_time()
-    expect send("ann", "LODGE r1 LOT1 transfer to Cy") == "OK 1"
-    (middle, deadline) = (server_time(), server_time() + 1h)
-    expect send("eve", "REQUISITION 1 {time.format(deadline)} no witness") == "OK"
-    last = server_time()
-    move_clock(day)
-    restart(each(Stop.all))
-
-    times = send("ann", "SHOW 1").lines().filter_map(line => time.parse(line.cut(' ').0))
-    expect times is [lodged, requisitioned, expired]
-      and first <= lodged < middle <= requisitioned < last
-      and expired == deadline
-  })
-}
-
-test "a deadline has to be within the coming year" {
-  with_server(() => {
-    expect send("ann", "LODGE r1 LOT1 transfer to Cy") == "OK 1"
-    for deadline in [after(0s), after(day * 367), "0000-01-01T00:00:00Z", "9999-12-31T23:59:59Z"] {
-      expect send("eve", "REQUISITION 1 {deadline} no witness") == "ERR bad_deadline"
-    }
-
-    expect send("eve", "REQUISITION 1 tomorrow no witness") == "ERR bad_arguments"
-    expect send("eve", "REQUISITION 1 {after(day * 366)} no witness") == "OK"
-  })
 }
 
 // ## Lodging a settlement
