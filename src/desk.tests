@@ -51,6 +51,9 @@ type Model { entries: List<Entry> = [], now: Int = 0 }
 
 fn Entry.is_waiting(self) -> Bool { @state is "pending" | "requisitioned" | "standing" }
 
+// The parcel that its LODGE or SETTLE named.
+fn Entry.first_lot(self) -> Lot { @earlier_lots.first() else @lot }
+
 fn Model.end_overdue(edit self) {
   for edit entry in @entries {
     if entry.due is some(due) and due <= @now {
@@ -87,25 +90,6 @@ fn Model.group(self, number: Int) -> List<Entry> {
   @entries.filter(entry => entry.reference == @entries.get(number - 1)?.reference)
 }
 
-// Moves a lodgement or its settlement from one state to another if it can, and returns whether it
-// did.
-fn Model.change(edit self, number: Int, from: Str, to: Str, due: Int? = none) -> Bool {
-  @end_overdue()
-  if @entries.get(number - 1)?.state != from { return false }
-  reference = @entries[number - 1].reference
-  for edit entry in @entries {
-    if entry.reference == reference {
-      entry = Entry { ..entry, state: to, due, changes: entry.changes + 1 }
-    }
-  }
-
-  true
-}
-
-fn Model.is_own(self, examiner: Examiner, number: Int) -> Bool {
-  @entries.get(number - 1) is some(entry) and entry.lodger.name == examiner.name
-}
-
 fn Model.named(self, number: Int, naming: Naming) -> List<Lot> {
   match naming {
     :nothing => []
@@ -116,17 +100,42 @@ fn Model.named(self, number: Int, naming: Naming) -> List<Lot> {
   }
 }
 
-// Returns the reply.
-fn Model.register(edit self, number: Int, named: [Lot]) -> Text {
-  @end_overdue()
-  match @entries.get(number - 1)?.state else "" {
-    "" => return "ERR not_found\n"
-    "requisitioned" => return "ERR requisitioned\n"
-    "standing" => return "ERR not_a_dealing\n"
-    "pending" => {}
-    else => return "ERR closed\n"
+// ## The model's acts, each of which returns its reply
+
+// Puts a lodgement, or all of its settlement's dealings, in a new state.
+fn Model.accept(edit self, number: Int, state: Str, due: Int? = none) -> Text {
+  reference = @entries[number - 1].reference
+  for edit entry in @entries {
+    if entry.reference == reference {
+      entry = Entry { ..entry, state, due, changes: entry.changes + 1 }
+    }
   }
 
+  "OK\n"
+}
+
+// The refusal that any decision of this examiner's would get, if there is one.
+fn Model.refusal_for_examiner(self, examiner: Examiner, number: Int) -> Text? {
+  entry = @entries.get(number - 1) else return "ERR not_found\n"
+  if entry.lodger.name == examiner.name { return "ERR own_lodgement\n" }
+  match entry.state {
+    "pending" => none
+    "requisitioned" => "ERR requisitioned\n"
+    "standing" => "ERR not_a_dealing\n"
+    else => "ERR closed\n"
+  }
+}
+
+// The same, for any act of this conveyancer's.
+fn Model.refusal_for_lodger(self, lodger: Lodger, number: Int) -> Text? {
+  entry = @entries.get(number - 1) else return "ERR not_found\n"
+  if entry.lodger != lodger { return "ERR not_yours\n" }
+  if entry.is_waiting() { none } else { "ERR closed\n" }
+}
+
+fn Model.register(edit self, examiner: Examiner, number: Int, named: [Lot]) -> Text {
+  @end_overdue()
+  if @refusal_for_examiner(examiner, number) is some(refusal) { return refusal }
   for dealing in @group(number) {
     if @entries.first_where(it => it.lot == dealing.lot and it.is_waiting()) is some(front)
         and front.reference != dealing.reference {
@@ -139,26 +148,42 @@ fn Model.register(edit self, number: Int, named: [Lot]) -> Text {
     return "ERR wrong_parcel\n"
   }
 
-  _ = @change(number, "pending", "registered")
-  "OK\n"
+  @accept(number, "registered")
 }
 
-fn Model.requisition(edit self, number: Int, seconds: Int) -> Bool {
+fn Model.reject(edit self, examiner: Examiner, number: Int) -> Text {
   @end_overdue()
-  seconds > 0 and @change(number, "pending", "requisitioned", @now + seconds)
+  if @refusal_for_examiner(examiner, number) is some(refusal) { return refusal }
+  @accept(number, "rejected")
 }
 
-fn Model.change_own(edit self, lodger: Lodger, number: Int, from: Str, to: Str) -> Bool {
+fn Model.requisition(edit self, examiner: Examiner, number: Int, deadline: Int) -> Text {
   @end_overdue()
-  @entries.get(number - 1)?.lodger == lodger and @change(number, from, to)
+  if @refusal_for_examiner(examiner, number) is some(refusal) { return refusal }
+  if deadline <= @now { return "ERR bad_deadline\n" }
+  @accept(number, "requisitioned", deadline)
 }
 
-// Returns the reply.
+fn Model.fix(edit self, lodger: Lodger, number: Int) -> Text {
+  @end_overdue()
+  if @refusal_for_lodger(lodger, number) is some(refusal) { return refusal }
+  entry = @entries[number - 1]
+  if entry.is_caveat { return "ERR not_a_dealing\n" }
+  if entry.state != "requisitioned" { return "ERR not_requisitioned\n" }
+  @accept(number, "pending")
+}
+
+fn Model.withdraw(edit self, lodger: Lodger, number: Int) -> Text {
+  @end_overdue()
+  if @refusal_for_lodger(lodger, number) is some(refusal) { return refusal }
+  if not @entries[number - 1].is_caveat { return "ERR not_a_caveat\n" }
+  @accept(number, "withdrawn")
+}
+
 fn Model.correct(edit self, lodger: Lodger, number: Int, lot: Lot) -> Text {
   @end_overdue()
-  entry = @entries.get(number - 1) else return "ERR not_found\n"
-  if entry.lodger != lodger { return "ERR not_yours\n" }
-  if not entry.is_waiting() { return "ERR closed\n" }
+  if @refusal_for_lodger(lodger, number) is some(refusal) { return refusal }
+  entry = @entries[number - 1]
   if entry.is_caveat { return "ERR not_a_dealing\n" }
   if entry.lot == lot { return "OK\n" }
   rivals =
@@ -179,8 +204,7 @@ fn Model.correct(edit self, lodger: Lodger, number: Int, lot: Lot) -> Text {
   "OK\n"
 }
 
-// The parcel that its LODGE or SETTLE named.
-fn Entry.first_lot(self) -> Lot { @earlier_lots.first() else @lot }
+// ## The model's listings
 
 // The `OLD NEW` of each correction in its history.
 fn Entry.corrections(self) -> List<Text> {
@@ -231,20 +255,8 @@ fn Desk.send(edit self, name: Str, line: Str, second: Int, is_examiner: Bool = f
   protocol.reply(outcome)
 }
 
-fn Desk.decide(edit self, step: Step, model: Model) -> Text {
-  now = model.now
-  (examiner, line) = match step {
-    :register(examiner, number, naming) => {
-      parcels = model.named(number, naming).map(lot => " {lot.name}")
-      (examiner, "REGISTER {number}{parcels.join("")}")
-    }
-    :reject(examiner, number) => (examiner, "REJECT {number} forged")
-    :requisition(examiner, number, seconds) =>
-      (examiner, "REQUISITION {number} {time.format(moment(now + seconds))} unsigned")
-    else => panic("the step isn't a decision")
-  }
-
-  @send(examiner.name, line, now, is_examiner: true)
+fn Desk.decide(edit self, examiner: Examiner, line: Str, second: Int) -> Text {
+  @send(examiner.name, line, second, is_examiner: true)
 }
 
 fn Desk.reloaded(edit self) -> Desk {
@@ -256,6 +268,8 @@ fn Desk.reloaded(edit self) -> Desk {
 
   loaded
 }
+
+// ## Comparing the two
 
 fn expect_same_listings(edit real: Desk, edit model: Model) {
   model.end_overdue()
@@ -296,58 +310,44 @@ fn expect_lodged(edit real: Desk, model: Model, number: Int) {
 
 fn take_step(edit real: Desk, edit model: Model, step: Step) {
   now = model.now
-  (reply, is_allowed) = match step {
-    :register(examiner, number, _) | :reject(examiner, number) | :requisition(examiner, number, _)
-        if model.is_own(examiner, number) => {
-      model.end_overdue()
-      expect real.decide(step, model) == "ERR own_lodgement\n"
-      return
-    }
-    :register(_, number, naming) => {
-      named = model.named(number, naming)
-      expect real.decide(step, model) == model.register(number, named)
-      return
-    }
-    :reject(_, number) => (real.decide(step, model), model.change(number, "pending", "rejected"))
-    :requisition(_, number, seconds) =>
-      (real.decide(step, model), model.requisition(number, seconds))
-    :fix(lodger, number) => (
-      real.send(lodger.name, "FIX {number} signed", now),
-      model.change_own(lodger, number, "requisitioned", "pending"),
-    )
-    :correct(lodger, number, lot) => {
-      expect real.send(lodger.name, "CORRECT {number} {lot.name}", now)
-        == model.correct(lodger, number, lot)
-      return
-    }
-    :withdraw(lodger, number) => (
-      real.send(lodger.name, "WITHDRAW {number}", now),
-      model.change_own(lodger, number, "standing", "withdrawn"),
-    )
+  match step {
     :lodge(lodger, lot, is_caveat) => {
       number = model.lodge(lodger, lot, is_caveat)
-      return expect_lodged(edit real, model, number)
+      expect_lodged(edit real, model, number)
     }
     :settle(lodger, first, second, third) => {
       number = model.settle(lodger, [first, second, third].filter_map(lot => lot))
-      return expect_lodged(edit real, model, number)
+      expect_lodged(edit real, model, number)
     }
-    :lodge_again(number) => {
-      if number <= model.entries.size { expect_lodged(edit real, model, number) }
-      return
+    :lodge_again(number) => if number <= model.entries.size {
+      expect_lodged(edit real, model, number)
     }
-    :move_clock(seconds) => {
-      model.now += seconds
-      return
+    :register(examiner, number, naming) => {
+      named = model.named(number, naming)
+      parcels = named.map(lot => " {lot.name}").join("")
+      expect real.decide(examiner, "REGISTER {number}{parcels}", now)
+        == model.register(examiner, number, named)
     }
-    :list => return expect_same_listings(edit real, edit model)
-    :reload => {
-      real = real.reloaded()
-      return
+    :reject(examiner, number) =>
+      expect real.decide(examiner, "REJECT {number} forged", now) == model.reject(examiner, number)
+    :requisition(examiner, number, seconds) => {
+      deadline = time.format(moment(now + seconds))
+      expect real.decide(examiner, "REQUISITION {number} {deadline} unsigned", now)
+        == model.requisition(examiner, number, now + seconds)
     }
+    :fix(lodger, number) =>
+      expect real.send(lodger.name, "FIX {number} signed", now) == model.fix(lodger, number)
+    :correct(lodger, number, lot) => expect real.send(
+      lodger.name,
+      "CORRECT {number} {lot.name}",
+      now,
+    ) == model.correct(lodger, number, lot)
+    :withdraw(lodger, number) =>
+      expect real.send(lodger.name, "WITHDRAW {number}", now) == model.withdraw(lodger, number)
+    :move_clock(seconds) => model.now += seconds
+    :list => expect_same_listings(edit real, edit model)
+    :reload => real = real.reloaded()
   }
-
-  expect (reply == "OK\n") == is_allowed
 }
 
 // The lodgements come first so that the other steps have something to work on.
