@@ -60,7 +60,7 @@ pub fn handle_connection(
   connection.send(protocol.welcome(user))
 
   serve_requests(edit connection, edit seat, user, caveat_term) catch reason {
-    // A client that has gone keeps its place until its requests are done. Otherwise it could get
+    // A client that has gone keeps its seat until its requests are done. Otherwise it could get
     // round `max_unanswered` by hanging up and calling again.
     seat.discard_replies()
     fail reason

@@ -43,9 +43,9 @@ pub shared port Tray = InTray {
 // The replies that one connection has yet to send, and their total size.
 type Outbox { replies: Deque<Text> = Deque(), bytes: Size = 0 }
 
-// One of the connections that a user is allowed. The tray counts its requests itself, since a
-// connection that's stopped for lack of memory can't wait for them.
-type Place {
+// What the tray keeps for one Seat. It counts the requests itself, since a connection that's
+// stopped for lack of memory can't wait for them.
+type SeatState {
   user: Text,
   outbox: Outbox = Outbox {},
   waiting: Size = 0,  // Its requests that haven't been carried out yet.
@@ -57,57 +57,57 @@ pub type ConnectionLimit = Int where it >= 1, "has to be at least 1"
 pub type InTray {
   connections_per_user: ConnectionLimit,
   slips: Deque<Slip> = Deque(),
-  places: Map<Int, Place> = Map(),
+  seats: Map<Int, SeatState> = Map(),
   last_id: Int = 0,
 }
-  // **Connections.** No user has more places than the limit.
-  claim every user: Text { places_of(@places, user) <= @connections_per_user }
+  // **Connections.** No user has more seats than the limit.
+  claim every user: Text { seats_of(@seats, user) <= @connections_per_user }
   claim every method { @connections_per_user == old @connections_per_user }
 
-  // A connection that has ended has a place only while it has requests waiting.
-  claim every _, place in @places { not place.has_ended or place.waiting > 0 }
+  // A connection that has ended has a seat only while it has requests waiting.
+  claim every _, seat in @seats { not seat.has_ended or seat.waiting > 0 }
 
-  // One that hasn't ended keeps its place, and no id is used twice.
+  // One that hasn't ended keeps its seat, and no id is used twice.
   claim every method except [remove_seat] {
-    every id, before in old @places {
+    every id, before in old @seats {
       before.has_ended
-        or (@places.get(id) is some(after) and after.user == before.user and not after.has_ended)
+        or (@seats.get(id) is some(after) and after.user == before.user and not after.has_ended)
     }
   }
-  claim every id, _ in @places { id <= @last_id }
+  claim every id, _ in @seats { id <= @last_id }
 
-spec fn places_of(places: Map<Int, Place>, user: Text) -> Int {
-  places.values().count(place => place.user == user)
+spec fn seats_of(seats: Map<Int, SeatState>, user: Text) -> Int {
+  seats.values().count(seat => seat.user == user)
 }
 
 pub fn new(connections_per_user: ConnectionLimit) -> InTray { InTray { connections_per_user } }
 
 fn InTray.add_seat(edit self, user: Text) -> Int? {
-  // Only the user's own places can keep them out, and nobody's is taken from them.
-  claim (result is none) == (places_of(old @places, user) >= @connections_per_user)
+  // Only the user's own seats can keep them out, and nobody's is taken from them.
+  claim (result is none) == (seats_of(old @seats, user) >= @connections_per_user)
   claim every name: Text {
-    places_of(@places, name)
-      == places_of(old @places, name) + if result is not none and name == user { 1 } else { 0 }
+    seats_of(@seats, name)
+      == seats_of(old @seats, name) + if result is not none and name == user { 1 } else { 0 }
   }
 
-  if @places.count((_, place) => place.user == user) >= @connections_per_user { return none }
+  if @seats.count((_, seat) => seat.user == user) >= @connections_per_user { return none }
   @last_id += 1
-  @places[@last_id] = Place { user }
+  @seats[@last_id] = SeatState { user }
   @last_id
 }
 
 fn InTray.remove_seat(edit self, id: Int) {
-  claim if @places.get(id) is some(place) { place.has_ended }
-  claim every other, place in old @places { other == id or @places.get(other) == place }
+  claim if @seats.get(id) is some(seat) { seat.has_ended }
+  claim every other, seat in old @seats { other == id or @seats.get(other) == seat }
 
-  edit place = @places.get(id) else return
-  place.has_ended = true
-  place.outbox = Outbox {}
-  if place.waiting == 0 { _ = @places.swap_remove(id) }
+  edit seat = @seats.get(id) else return
+  seat.has_ended = true
+  seat.outbox = Outbox {}
+  if seat.waiting == 0 { _ = @seats.swap_remove(id) }
 }
 
 fn InTray.add_slip(edit self, take slip: Slip) {
-  @places[slip.seat_id].waiting += 1
+  @seats[slip.seat_id].waiting += 1
   @slips.push_back(slip)
   slip_added.wake_all()
 }
@@ -135,25 +135,25 @@ fn InTray.take_slips(edit self) -> List<Slip> {
 }
 
 fn InTray.add_reply(edit self, id: Int, take reply: Text) {
-  edit place = @places[id]
-  place.waiting -= 1
-  if place.has_ended {
-    if place.waiting == 0 { _ = @places.swap_remove(id) }
+  edit seat = @seats[id]
+  seat.waiting -= 1
+  if seat.has_ended {
+    if seat.waiting == 0 { _ = @seats.swap_remove(id) }
     return
   }
 
   reply.shrink_to_fit()
-  place.outbox.bytes += reply.size
-  place.outbox.replies.push_back(reply)
+  seat.outbox.bytes += reply.size
+  seat.outbox.replies.push_back(reply)
   reply_added.derive(id).wake_all()
 }
 
-fn InTray.has_replies(self, id: Int) -> Bool { not @places[id].outbox.replies.is_empty() }
+fn InTray.has_replies(self, id: Int) -> Bool { not @seats[id].outbox.replies.is_empty() }
 
-fn InTray.unsent_bytes(self, id: Int) -> Size { @places[id].outbox.bytes }
+fn InTray.unsent_bytes(self, id: Int) -> Size { @seats[id].outbox.bytes }
 
 fn InTray.take_reply(edit self, id: Int) -> Text? {
-  edit outbox = @places[id].outbox
+  edit outbox = @seats[id].outbox
   reply = try outbox.replies.pop_front()
   outbox.bytes -= reply.size
   reply
@@ -161,7 +161,8 @@ fn InTray.take_reply(edit self, id: Int) -> Text? {
 
 // ## A connection's side
 
-// One connection's place at the desk. Its requests are carried out even if it leaves first.
+// One of the connections that a user is allowed. Its requests are carried out even if it leaves
+// first.
 pub unique type Seat { id: Int, pub readonly unanswered: Size = 0 } cleanup Tray.remove_seat(id)
 
 pub fn take_seat(user: Text) -> Seat fails Refusal {

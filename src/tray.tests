@@ -1,6 +1,6 @@
 import sim
 
-test "a connection that's stopped keeps its place until its requests have been carried out"
+test "a connection that's stopped keeps its seat until its requests have been carried out"
     with Tray = new(1) {
   sim.allow_panics(1)
   request_count = each(0, 1, 2)

@@ -73,7 +73,7 @@ test "a HELLO over the limit does nothing, however often it's sent" {
   })
 }
 
-test "a reset, a long line and 30 minutes of silence each give a connection's place back" {
+test "a reset, a long line and 30 minutes of silence each give a connection's seat back" {
   with_one_each(() => {
     expect hello("first", "eve") == "OK eve examiner"
     end_connection("first", :reset)
@@ -87,7 +87,7 @@ test "a reset, a long line and 30 minutes of silence each give a connection's pl
   })
 }
 
-test "a client that never reads its welcome or its replies gives its place back" {
+test "a client that never reads its welcome or its replies gives its seat back" {
   with_one_each(() => {
     (requests, hangs_up) = each(("", true), ("DANCE\n".repeat(10_000), false))
     _ = write_bytes("first", "{hello_line("ann")}\n{requests}", 0s)
