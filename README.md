@@ -24,7 +24,7 @@ A request is one line of UTF-8. A reply is `OK`, `OK value` or `ERR reason`, and
 | `HELLO token` | anyone, first | Signs in. If the user is at their limit, it gets `ERR too_many_connections` and the connection is closed. |
 | `LODGE reference parcel kind details` | conveyancer | Replies with the lodgement number. The kind is `transfer`, `mortgage`, `discharge`, `lease`, `other` or `caveat`. |
 | `SETTLE reference dealing \| dealing ...` | conveyancer | Lodges 2 to 10 dealings as one, and replies `OK first last`. Each is `parcel kind details`, and none may be a caveat. |
-| `FIX number correction` | its lodger | Answers a requisition before its deadline. The dealing is pending again, in its old place. |
+| `FIX number remedy` | its lodger | Answers a requisition before its deadline. The dealing is pending again, in its old place. |
 | `CORRECT number parcel` | its lodger | Moves a pending or requisitioned dealing to another parcel. It keeps its number, status and deadline. |
 | `WITHDRAW number` | its lodger | Withdraws a caveat. |
 | `REGISTER number [parcel ...]` | examiner | Registers the pending dealing at the front of its queue, if it's on the parcel that was examined. |

@@ -99,7 +99,7 @@ pub type Action =
   | register
   | reject(reason: Remarks)
   | requisition(deadline: Moment, defect: Remarks)
-  | fix(correction: Remarks)
+  | fix(remedy: Remarks)
   | withdraw
   | expire  // The desk does this itself, once a deadline has come.
   | correct(new_parcel: Parcel)

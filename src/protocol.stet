@@ -230,7 +230,7 @@ fn describe_action(action: Action, parcel: Parcel) -> Text {
     :register => "registered"
     :reject(reason) => "rejected {reason}"
     :requisition(deadline, defect) => "requisitioned {time.format(deadline)} {defect}"
-    :fix(correction) => "fixed {correction}"
+    :fix(remedy) => "fixed {remedy}"
     :correct(new_parcel) => "corrected {parcel} {new_parcel}"
     :withdraw => "withdrew"
     :expire => "expired"

@@ -102,3 +102,45 @@ test "a register opens with corrections that would now be refused, and they stay
     expect send("eve", "REGISTER 1 LOT1") == "OK"
   })
 }
+
+// ## From when a FIX's remedy was called its correction
+
+// Ann's settlement is 1 and 2, and was requisitioned, corrected, fixed and registered. Bob's caveat
+// is 3 and was withdrawn, and his lease is 4 and was rejected.
+fn write_a_register_with_each_act() {
+  write_snapshot([
+    "0a".repeat(46),
+    "32363932323331313436202332203535310a0a333537303634353234372030205286af5311b802bdaecb",
+    "a4cd7ed0e082c090f8bb010285503b1ba9c2aab1b896d7c0039d41734161444c4f543143616e6ea3038a",
+    "3ead429bea436576651e37f63f237e6406c2292c1e00c0486f66660648756e7369676e656443616e6e1e",
+    "27f83f237e6406c19c30467369676e6564436576651efff83f237e6406c0a85cc088891ef2f33f237e64",
+    "0686af5311b802bdaecba4cd7ed0444c4f543282c090f8bb010285503b1ba9c2aab1b896d7c01a0b4173",
+    "4162444c4f543943616e6ea4038a3ead429bea436576651e37f63f237e6406c2292c1e00c0486f666606",
+    "48756e7369676e656443616e6e1e4cf73f237e6406c1128f444c4f543243616e6e1e27f83f237e6406c1",
+    "9c30467369676e6564436576651efff83f237e6406c0a85cc088891ef2f33f237e640686af5311b802bd",
+    "aecba4cd7ed0e0e085503b1ba9c2aab1b896d7c0c7d341624163444c4f543143626f62a1038a3ead429b",
+    "ea43626f621e9cfa3f237e6406c0399cc096611edcf93f237e640686af5311b802bdaecba4cd7ed0e0e0",
+    "85503b1ba9c2aab1b896d7c07fa341634164444c4f543143626f62a1038a3ead429bea436576651e99fd",
+    "3f237e6406c1f24f46666f72676564c0389e1e52fbbb3f237e64060a0a32313834323133343936203120",
+    "0a",
+  ])
+}
+
+test "a register opens with each kind of act in its histories" {
+  with_machine(users_file, () => {
+    write_a_register_with_each_act()
+    start_server()
+    sign_everyone_in()
+    expect show("ann", 2) == [
+      "2 LOT2 mortgage ann registered",
+      "ann lodged s b",
+      "ann settlement 1 2",
+      "eve requisitioned 2027-02-01T00:00:00.000Z unsigned",
+      "ann corrected LOT9 LOT2",
+      "ann fixed signed",
+      "eve registered",
+    ]
+    expect show("bob", 3) == ["3 LOT1 caveat bob withdrawn", "bob lodged b c", "bob withdrew"]
+    expect show("bob", 4) == ["4 LOT1 lease bob rejected", "bob lodged c d", "eve rejected forged"]
+  })
+}
