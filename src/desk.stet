@@ -12,13 +12,13 @@ import ./open_index { OpenIndex }
 import ./paging { is_on_or_past, is_ordered_page }
 import ./protocol { may_send }
 import ./refusal { Refusal }
-import ./register { Register, has_turn, is_applied, why_not_moved }
+import ./register { Register, has_turn, is_applied, overtaken_or_over_limit }
 import ./rules {
   Scope, allowance_of, first_number, goes_with, has_nothing_overdue, has_one_status_per_settlement,
   has_reference, has_same_reference, has_whole_settlements, is_aged, is_allowed, is_carried_out,
-  is_kept_at, is_listed, is_misnamed, is_newly_lodged, is_newly_settled, is_overtaken,
-  is_own_decision, is_page, is_reached, is_reference_free, is_shut_out, parcel_of,
-  why_not_corrected,
+  is_kept_at, is_listed, is_misnamed, is_newly_lodged, is_newly_settled, has_later_registration,
+  is_own_decision, is_page, is_reached, is_reference_free, is_refused_as_overtaken, parcel_of,
+  promised_page_size, first_refusal_of_correction,
 }
 import ./users { Role, User }
 
@@ -382,7 +382,7 @@ pub fn Desk.execute(edit self, command: Command) -> Answer fails Refusal {
 
   // One that's refused gets the first reason that applies.
   claim if command is :act(number, act) and act.action is :correct(_) {
-    if fails reason { reason == why_not_corrected(before, number, act) }
+    if fails reason { reason == first_refusal_of_correction(before, number, act) }
   }
 
   // Nothing is taken out of a history, so it has every parcel that a dealing was corrected to.
@@ -394,7 +394,7 @@ pub fn Desk.execute(edit self, command: Command) -> Answer fails Refusal {
   // there after it.
   claim every index, entry in @register.lodgements {
     if entry.status is :pending | :requisitioned(_) {
-      not is_overtaken(@register.lodgements, index + 1, parcel_of(entry))
+      not has_later_registration(@register.lodgements, index + 1, parcel_of(entry))
     }
   }
 
@@ -492,7 +492,7 @@ inline fn Desk.lodge(edit self, take entry: Lodgement) -> Number {
 inline fn Desk.settle(edit self, settlement: Settlement, at: Moment) -> Span {
   if @by_reference.get((settlement.lodger, settlement.reference)) is some(number) {
     span = @entry(number).settlement else fail Refusal.reference_used
-    if not @has_at(span, settlement) { fail Refusal.reference_used }
+    if not @is_same_settlement(span, settlement) { fail Refusal.reference_used }
     return span
   }
 
@@ -503,7 +503,7 @@ inline fn Desk.settle(edit self, settlement: Settlement, at: Moment) -> Span {
 }
 
 // Whether the lodgements with these numbers are just this settlement's dealings, in its order.
-fn Desk.has_at(self, span: Span, settlement: Settlement) -> Bool {
+fn Desk.is_same_settlement(self, span: Span, settlement: Settlement) -> Bool {
   span.size() == settlement.dealings.size and every index in 0..span.size() {
     @entry(span.first + index).application == settlement.application(index)
   }
@@ -547,7 +547,8 @@ fn Desk.apply(edit self, number: Number, act: Act, examined: [Parcel] = []) {
   claim if earlier.get(number - 1) is some(entry) and entry.status_after(act) succeeds {
     match act.action {
       :register => true
-      :correct(parcel) if why_not_moved(earlier, number, parcel) is some(reason) => fails reason
+      :correct(parcel) if overtaken_or_over_limit(earlier, number, parcel) is some(reason) =>
+        fails reason
       else => succeeds
     }
   }
@@ -576,7 +577,7 @@ fn Desk.apply(edit self, number: Number, act: Act, examined: [Parcel] = []) {
 
   entry = @register.get(number) else fail Refusal.not_found
   if entry.status_after(act) is :registered {
-    @register.check_turns(entry.span(number))
+    @register.check_turn_on_every_parcel(entry.span(number))
     @check_examined(number, examined)
   }
 
@@ -603,7 +604,7 @@ fn Desk.apply(edit self, number: Number, act: Act, examined: [Parcel] = []) {
 
     invariant member > span.first or @register.lodgements == earlier
     invariant if member > span.first and act.action is :correct(parcel) {
-      why_not_moved(earlier, number, parcel) is none
+      overtaken_or_over_limit(earlier, number, parcel) is none
     }
 
     invariant @open.has_deadlines_of(@register.lodgements)
@@ -667,7 +668,8 @@ fn apply_to_one(edit register: Register, edit open: OpenIndex, number: Number, a
   claim if earlier[number - 1].status_after(act) succeeds {
     match act.action {
       :register => succeeds == has_turn(earlier, number, number)
-      :correct(parcel) if why_not_moved(earlier, number, parcel) is some(reason) => fails reason
+      :correct(parcel) if overtaken_or_over_limit(earlier, number, parcel) is some(reason) =>
+        fails reason
       else => succeeds
     }
   }
@@ -769,7 +771,7 @@ spec fn scope_of(asker: User) -> Scope {
 
 spec fn is_listing(view: View, lodgements: [Lodgement], scope: Scope, after: Int) -> Bool {
   view is :listing(summaries)
-    and is_page(numbers_of(summaries), lodgements, scope, after, 100)
+    and is_page(numbers_of(summaries), lodgements, scope, after, promised_page_size)
     and every summary in summaries {
       lodgements.get(summary.number - 1) is some(entry)
         and summary == summary_of(summary.number, entry)

@@ -2,7 +2,7 @@
 // other lodgements.
 import bytes { Bytes }
 import ./refusal { Refusal }
-import ./rules { corrections_of }
+import ./rules { corrections_of, promised_corrections }
 
 pub const max_word_size = 64
 pub const max_remarks_size = 1_000
@@ -146,7 +146,7 @@ pub fn Lodgement.parcel(self) -> read Parcel { @corrected_parcel else @applicati
 
 // It stops at the limit, since a history that an earlier build saved may have millions.
 pub fn Lodgement.has_corrections_left(self) -> Bool {
-  claim result == (corrections_of(self) < 5)
+  claim result == (corrections_of(self) < promised_corrections)
 
   var count = 0
   for index, act in @history {

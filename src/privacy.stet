@@ -27,9 +27,10 @@ pub proof fn queries_keep_secrets(a: Desk, b: Desk, name: Text, query: Query) {
 
 // Two pages are the same if neither has a number that the other should have had.
 proof fn pages_agree(a: [Int], b: [Int], after: Int) {
-  require is_ordered_page(a, after, 100), is_ordered_page(b, after, 100)
-  require every number in a { is_on_or_past(b, number, 100) }
-  require every number in b { is_on_or_past(a, number, 100) }
+  require is_ordered_page(a, after, promised_page_size),
+    is_ordered_page(b, after, promised_page_size)
+  require every number in a { is_on_or_past(b, number, promised_page_size) }
+  require every number in b { is_on_or_past(a, number, promised_page_size) }
 
   claim a == b
 
@@ -37,9 +38,10 @@ proof fn pages_agree(a: [Int], b: [Int], after: Int) {
 }
 
 proof fn pages_agree_up_to(a: [Int], b: [Int], after: Int, count: Int) {
-  require is_ordered_page(a, after, 100), is_ordered_page(b, after, 100)
-  require every number in a { is_on_or_past(b, number, 100) }
-  require every number in b { is_on_or_past(a, number, 100) }
+  require is_ordered_page(a, after, promised_page_size),
+    is_ordered_page(b, after, promised_page_size)
+  require every number in a { is_on_or_past(b, number, promised_page_size) }
+  require every number in b { is_on_or_past(a, number, promised_page_size) }
   require 0 <= count <= min(a.size, b.size)
   decreases count
 
@@ -65,8 +67,8 @@ pub fn commands_keep_secrets(
   // Whether a correction is overtaken depends only on the summaries of other people's lodgements.
   prove if command is :act(number, act) and act.action is :correct(parcel) {
     if a.register.lodgements.get(number - 1)?.application.lodger == name {
-      is_shut_out(a.register.lodgements, number, parcel, act.at)
-        == is_shut_out(b.register.lodgements, number, parcel, act.at)
+      is_refused_as_overtaken(a.register.lodgements, number, parcel, act.at)
+        == is_refused_as_overtaken(b.register.lodgements, number, parcel, act.at)
     }
   }
 
@@ -82,8 +84,8 @@ pub fn commands_keep_secrets(
   }
 
   prove if command is :act(number, act) {
-    why_not_corrected(old a.register.lodgements, number, act)
-      == why_not_corrected(old b.register.lodgements, number, act)
+    first_refusal_of_correction(old a.register.lodgements, number, act)
+      == first_refusal_of_correction(old b.register.lodgements, number, act)
   }
 
   prove if command is :act(_, act) and act.action is :correct(_) { first == second }

@@ -5,7 +5,10 @@ import sorted { SortedMap }
 import ./lodgement { Act, Lodgement, Number, Parcel, Span }
 import ./paging { is_ordered_page, page_after }
 import ./refusal { Refusal }
-import ./rules { corrections_of, is_listed, is_overtaken, is_page, is_recorded, parcel_of }
+import ./rules {
+  corrections_of, has_later_registration, is_listed, is_page, is_recorded, parcel_of,
+  promised_corrections,
+}
 
 type Queues = Map<Parcel, SortedMap<Int, ()>>
 
@@ -184,7 +187,7 @@ pub fn Register.apply(edit self, number: Number, act: Act) fails Refusal {
   claim if act.action is :correct(new_parcel)
       and (old @lodgements).get(number - 1) is some(before)
       and before.status_after(act) succeeds {
-    if why_not_moved(old @lodgements, number, new_parcel) is some(reason) {
+    if overtaken_or_over_limit(old @lodgements, number, new_parcel) is some(reason) {
       fails reason
     } else {
       succeeds
@@ -208,7 +211,7 @@ pub fn Register.apply(edit self, number: Number, act: Act) fails Refusal {
   entry = @get(number) else fail Refusal.not_found
   parcel = copy entry.parcel()
   status = entry.status_after(act)
-  if status is :registered { @check_turn(number, parcel) }
+  if status is :registered { @check_front_of_queue(number, parcel) }
   if act.action is :correct(new_parcel) { @check_move(number, new_parcel) }
 
   @lodgements[number - 1].apply(act)
@@ -226,7 +229,7 @@ pub fn Register.apply(edit self, number: Number, act: Act) fails Refusal {
 // Staying where it is does neither, and isn't counted, so a correction is safe to send again.
 fn Register.check_move(self, number: Number, parcel: Parcel) fails Refusal {
   proved require number <= @lodgements.size
-  claim if why_not_moved(@lodgements, number, parcel) is some(reason) {
+  claim if overtaken_or_over_limit(@lodgements, number, parcel) is some(reason) {
     fails reason
   } else {
     succeeds
@@ -239,16 +242,21 @@ fn Register.check_move(self, number: Number, parcel: Parcel) fails Refusal {
   if not dealing.has_corrections_left() { fail Refusal.too_many_corrections }
 }
 
-// What stops an open dealing from being corrected to this parcel, if anything does.
-pub spec fn why_not_moved(lodgements: [Lodgement], number: Number, parcel: Parcel) -> Refusal? {
+// The last two refusals of a correction, which are all that's left once its lodger, kind, status
+// and time have been accepted.
+pub spec fn overtaken_or_over_limit(
+  lodgements: [Lodgement],
+  number: Number,
+  parcel: Parcel,
+) -> Refusal? {
   dealing = try lodgements.get(number - 1)
   is_ahead = any index, entry in lodgements {
     index + 1 > dealing.span(number).last and is_open_on(entry, parcel)
   }
 
   if parcel == parcel_of(dealing) { return none }
-  if is_ahead or is_overtaken(lodgements, number, parcel) { return Refusal.overtaken }
-  if corrections_of(dealing) >= 5 { Refusal.too_many_corrections } else { none }
+  if is_ahead or has_later_registration(lodgements, number, parcel) { return Refusal.overtaken }
+  if corrections_of(dealing) >= promised_corrections { Refusal.too_many_corrections } else { none }
 }
 
 fn join_queue(edit queues: Queues, parcel: Parcel, number: Number) {
@@ -269,7 +277,7 @@ pub spec fn is_applied(before: Lodgement, after: Lodgement, act: Act) -> Bool {
 
 // An open dealing or settlement may register once none of its dealings is held up. The first one
 // that is gives the reason.
-pub fn Register.check_turns(self, span: Span) fails Refusal {
+pub fn Register.check_turn_on_every_parcel(self, span: Span) fails Refusal {
   proved require span.last <= @lodgements.size
   proved require every index in span.first - 1..span.last { @lodgements[index].status.is_open() }
 
@@ -280,7 +288,7 @@ pub fn Register.check_turns(self, span: Span) fails Refusal {
   for index in span.first - 1..span.last {
     invariant has_turn(@lodgements, span.first, index)
 
-    @check_turn(span.first, @lodgements[index].parcel())
+    @check_front_of_queue(span.first, @lodgements[index].parcel())
   }
 }
 
@@ -295,7 +303,7 @@ pub spec fn has_turn(lodgements: [Lodgement], first: Int, last: Int) -> Bool {
 
 // A dealing may only register if its queue has nothing before `first`, which is its own number or
 // its settlement's first.
-fn Register.check_turn(self, first: Number, parcel: Parcel) fails Refusal {
+fn Register.check_front_of_queue(self, first: Number, parcel: Parcel) fails Refusal {
   front = @front(parcel) else panic("an open lodgement is in a queue")
   if front >= first { return }
   is_caveat = @lodgements[front - 1].application.kind is :caveat

@@ -4,6 +4,12 @@ import ./lodgement { Act, Application, Lodgement, Parcel, Reference, Settlement,
 import ./paging { is_on_or_past, is_ordered_page }
 import ./refusal { Refusal }
 
+// The limits that users are promised. The code has its own constants for them, so that changing one
+// of those breaks a proof instead of quietly changing the promise.
+pub const promised_corrections = 5
+pub const promised_page_size = 100
+const promised_time_to_fix = 366 * 24h
+
 // The parcel that a lodgement is on, which is the one that it was lodged on until it's corrected.
 pub spec fn parcel_of(entry: Lodgement) -> Parcel {
   entry.corrected_parcel else entry.application.parcel
@@ -135,7 +141,7 @@ pub spec fn is_allowed(lodgements: [Lodgement], number: Int, act: Act) -> Bool {
     }
     (:pending, :reject(_)) => not is_by_lodger
     (:pending, :requisition(deadline, _)) =>
-      not is_by_lodger and act.at < deadline <= act.at + 366 * 24h
+      not is_by_lodger and act.at < deadline <= act.at + promised_time_to_fix
     (:requisitioned(deadline), :fix(_)) => is_by_lodger and act.at < deadline
     (:pending, :correct(parcel)) => is_by_lodger and may_move(lodgements, number, parcel, act.at)
     (:requisitioned(deadline), :correct(parcel)) =>
@@ -165,12 +171,12 @@ pub spec fn is_misnamed(lodgements: [Lodgement], number: Int, named: [Parcel]) -
 // A dealing may always be corrected to the parcel that it's on, and five times to another.
 spec fn may_move(lodgements: [Lodgement], number: Int, parcel: Parcel, now: Moment) -> Bool {
   lodgements.get(number - 1) is some(dealing)
-    and not is_shut_out(lodgements, number, parcel, now)
-    and (parcel == parcel_of(dealing) or corrections_of(dealing) < 5)
+    and not is_refused_as_overtaken(lodgements, number, parcel, now)
+    and (parcel == parcel_of(dealing) or corrections_of(dealing) < promised_corrections)
 }
 
 // Whether a dealing with a higher number than this has registered on the parcel.
-pub spec fn is_overtaken(lodgements: [Lodgement], number: Int, parcel: Parcel) -> Bool {
+pub spec fn has_later_registration(lodgements: [Lodgement], number: Int, parcel: Parcel) -> Bool {
   any index, entry in lodgements {
     index + 1 > number and entry.status is :registered and parcel_of(entry) == parcel
   }
@@ -178,10 +184,15 @@ pub spec fn is_overtaken(lodgements: [Lodgement], number: Int, parcel: Parcel) -
 
 // Whether a dealing is kept from moving to a parcel by a later lodgement that has registered there,
 // or that's waiting there and isn't in its settlement.
-pub spec fn is_shut_out(lodgements: [Lodgement], number: Int, parcel: Parcel, now: Moment) -> Bool {
+pub spec fn is_refused_as_overtaken(
+  lodgements: [Lodgement],
+  number: Int,
+  parcel: Parcel,
+  now: Moment,
+) -> Bool {
   dealing = lodgements.get(number - 1) else return false
   parcel != parcel_of(dealing)
-    and (is_overtaken(lodgements, number, parcel) or any index, entry in lodgements {
+    and (has_later_registration(lodgements, number, parcel) or any index, entry in lodgements {
       index + 1 > number
         and not goes_with(dealing, number, index + 1)
         and is_waiting_on(entry, parcel, now)
@@ -189,7 +200,7 @@ pub spec fn is_shut_out(lodgements: [Lodgement], number: Int, parcel: Parcel, no
 }
 
 // The reason that a correction is given, if it's refused.
-pub spec fn why_not_corrected(lodgements: [Lodgement], number: Int, act: Act) -> Refusal {
+pub spec fn first_refusal_of_correction(lodgements: [Lodgement], number: Int, act: Act) -> Refusal {
   entry = lodgements.get(number - 1) else return :not_found
   if act.user != entry.application.lodger { return :not_yours }
   match entry.status {
@@ -197,8 +208,9 @@ pub spec fn why_not_corrected(lodgements: [Lodgement], number: Int, act: Act) ->
     :requisitioned(deadline) | :standing(deadline) if deadline <= act.at => :closed
     :standing(_) => :not_a_dealing
     :pending | :requisitioned(_) => {
-      is_behind = act.action is :correct(parcel) and is_shut_out(lodgements, number, parcel, act.at)
-      if is_behind { :overtaken } else { :too_many_corrections }
+      is_overtaken = act.action is :correct(parcel)
+        and is_refused_as_overtaken(lodgements, number, parcel, act.at)
+      if is_overtaken { :overtaken } else { :too_many_corrections }
     }
   }
 }
@@ -255,7 +267,7 @@ pub spec fn corrections_of(entry: Lodgement) -> Int {
 // How many more entries a history can gain without an examiner: what's left of five corrections,
 // and the fix, withdrawal or expiry that ends a requisition or a caveat.
 pub spec fn allowance_of(entry: Lodgement) -> Int {
-  max(5 - corrections_of(entry), 0)
+  max(promised_corrections - corrections_of(entry), 0)
     + if entry.status is :requisitioned(_) | :standing(_) { 1 } else { 0 }
 }
 
