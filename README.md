@@ -91,7 +91,7 @@ These hold for the desk in memory, for any request that reaches it. One that get
 - **Deadlines.** An expiry rejects every dealing that wasn't fixed in time, and lapses every caveat whose term has ended. Neither happens early. Every act begins with an expiry. That every query does is only tested.
 - **Finality.** A lodgement is never removed, renumbered, reworded apart from a correction, or moved into or out of a settlement, and never changes once it's registered, rejected, withdrawn or lapsed. An accepted act is added to its history, unless it's a correction that changes nothing.
 - **Listings.** Each page of QUEUE, OPEN and AHEAD has the right lodgements, in order, with none skipped.
-- **Privacy.** SHOW and AHEAD answer a lodgement's lodger and the examiners, and refuse anyone else. No answer or refusal that a conveyancer gets depends on the reference, details, history or settlement of someone else's, beyond what its summary says (src/privacy.stet). The proof doesn't hide a closed lodgement's summary, so `ERR overtaken` can tell a lodger that something has registered on a parcel. It says nothing of how long a reply takes.
+- **Privacy.** SHOW and AHEAD answer a lodgement's lodger and the examiners, and refuse anyone else. No answer or refusal that a conveyancer gets depends on the reference, details, history or settlement of someone else's, beyond what its summary says (src/desk/privacy.stet). The proof doesn't hide a closed lodgement's summary, so `ERR overtaken` can tell a lodger that something has registered on a parcel. It says nothing of how long a reply takes.
 - **Snapshots.** When the whole register is saved, what's handed over for saving is the register as it was when that began, whatever is done meanwhile.
 - **No panics while memory lasts.** No command or query makes the desk panic, and no command loops for ever. But memory can still run out (see below). The proof doesn't cover the code that serves connections, reads requests and writes replies.
 

@@ -1,6 +1,5 @@
-// The state that's saved, with the commands that change it and the queries that read it. A restart
-// runs the logged commands again, so each one carries its own time.
-part privacy
+// The state that's saved, and what every command promises to do to it.
+part desk/commands, desk/privacy, desk/queries, desk/terms
 
 import bytes { Bytes }
 import sorted
@@ -22,78 +21,7 @@ import ./rules {
 }
 import ./users { Role, User }
 
-pub const page_size = 100
-
 pub shared port Engine = state_machine.Machine<Desk, Command, Query, Answer, Refusal, View>
-
-pub type Command =
-  | lodge(Application, at: Moment, caveat_term: Duration)
-  | settle(Settlement, at: Moment)
-  | act(Number, Act)
-  | expire(now: Moment)  // It goes before each query, since a query can't change the state.
-  | register(Number, Registration, examined: List<Parcel>)  // The parcels stay out of the history.
-
-pub type Registration = Act where it.action is :register
-
-pub Command is Bytes
-
-// The number that a command acts on, and the act.
-spec fn act_of(command: Command) -> (Number, Act)? {
-  match command {
-    :act(number, act) => (number, act)
-    :register(number, act, _) => (number, act)
-    :lodge(_, _, _) | :settle(_, _) | :expire(_) => none
-  }
-}
-
-spec fn is_decision(command: Command) -> Bool {
-  act_of(command) is some((_, act)) and act.action is :register | :reject(_) | :requisition(_, _)
-}
-
-spec fn examined_in(command: Command) -> [Parcel] {
-  if command is :register(_, _, examined) { examined } else { [] }
-}
-
-// The role that may give a command, or none if only the desk may.
-pub fn Command.role(self) -> Role? {
-  match self {
-    :lodge(_, _, _) | :settle(_, _) => :conveyancer
-    :register(_, _, _) => :examiner
-    :act(_, act) => match act.action {
-      :register | :reject(_) | :requisition(_, _) => :examiner
-      :fix(_) | :correct(_) | :withdraw => :conveyancer
-      :expire => none
-    }
-    :expire(_) => none
-  }
-}
-
-// Whether a command is refused when memory is short.
-pub fn Command.may_grow(self) -> Bool {
-  // Nobody misses a deadline for that, and what's lodged can still be dealt with.
-  claim if self is :expire(_) or is_decision(self) { not result }
-  claim if self is :act(_, act) and act.action is :fix(_) | :withdraw { not result }
-
-  match self {
-    :lodge(_, _, _) | :settle(_, _) => true
-    :act(_, act) => act.action is :correct(_)
-    :register(_, _, _) | :expire(_) => false
-  }
-}
-
-pub type Answer = lodged(Number) | settled(Span) | done
-
-// A listing has the first `page_size` lodgements whose numbers are greater than `after`.
-pub type Query =
-  | queue(Parcel, after: Int)
-  | open(asker: User, after: Int)
-  | show(Number, asker: User)
-  | ahead(Number, asker: User, after: Int)
-
-pub type View = listing(List<Summary>) | record(Summary, Lodgement) | refused(Refusal)
-
-// What anyone may know about a lodgement.
-pub data Summary { number: Number, parcel: Parcel, kind: Kind, lodger: Text, status: Status }
 
 pub type Desk {
   register: Register = Register.new(),
@@ -707,105 +635,6 @@ fn Desk.expire(edit self, now: Moment) {
   }
 }
 
-pub fn Desk.look_up(self, query: Query) -> View {
-  claim is_view_of(result, @register.lodgements, query)
-  claim never panics
-
-  match query {
-    :queue(parcel, after) => {
-      :listing(@register.queue(parcel, after, page_size).map(number => @summary(number)))
-    }
-    :open(asker, after) => :listing(@open_page(asker, after).map(number => @summary(number)))
-    :show(number, asker) => {
-      entry = @entry_for(asker, number) catch reason { return :refused(reason) }
-      :record(@summary(number), entry)
-    }
-    :ahead(number, asker, after) => {
-      entry = @entry_for(asker, number) catch reason { return :refused(reason) }
-      if entry.status is not :pending | :requisitioned(_) { return :listing([]) }
-      :listing(@register.ahead(entry.span(number), after, page_size).map(ahead => @summary(ahead)))
-    }
-  }
-}
-
-// Only its lodger and the examiners may ask about a lodgement.
-fn Desk.entry_for(self, asker: User, number: Number) -> read Lodgement fails Refusal {
-  entry = @register.get(number) else fail Refusal.not_found
-  may_see = asker.role is :examiner or asker.name == entry.application.lodger
-  if not may_see { fail Refusal.not_yours }
-  entry
-}
-
-// **Listings and privacy.** A listing has the right lodgements, and only their summaries. The rest
-// of a lodgement, and what it's waiting for, is shown to its lodger and the examiners, and to
-// nobody else.
-pub spec fn is_view_of(view: View, lodgements: [Lodgement], query: Query) -> Bool {
-  match query {
-    :queue(parcel, after) => is_listing(view, lodgements, :parcel(parcel), after)
-    :open(asker, after) => is_listing(view, lodgements, scope_of(asker), after)
-    :show(number, asker) => {
-      entry = lodgements.get(number - 1) else return view is :refused(:not_found)
-      if asker.role is :examiner or asker.name == entry.application.lodger {
-        view is :record(summary, shown) and summary == summary_of(number, entry) and shown == entry
-      } else {
-        view is :refused(:not_yours)
-      }
-    }
-    :ahead(number, asker, after) => {
-      entry = lodgements.get(number - 1) else return view is :refused(:not_found)
-      if asker.role is not :examiner and asker.name != entry.application.lodger {
-        view is :refused(:not_yours)
-      } else if entry.application.kind is :caveat or entry.status is :registered | :rejected {
-        view is :listing(summaries) and summaries.is_empty()
-      } else {
-        span = entry.settlement else Span { first: number, last: number }
-        is_listing(view, lodgements, :ahead_of(span), after)
-      }
-    }
-  }
-}
-
-spec fn scope_of(asker: User) -> Scope {
-  if asker.role is :examiner { :everyone } else { :lodger(asker.name) }
-}
-
-spec fn is_listing(view: View, lodgements: [Lodgement], scope: Scope, after: Int) -> Bool {
-  view is :listing(summaries)
-    and is_page(numbers_of(summaries), lodgements, scope, after, promised_page_size)
-    and every summary in summaries {
-      lodgements.get(summary.number - 1) is some(entry)
-        and summary == summary_of(summary.number, entry)
-    }
-}
-
-spec fn numbers_of(summaries: [Summary]) -> [Int] { summaries.map(summary => Int(summary.number)) }
-
-spec fn summary_of(number: Number, entry: Lodgement) -> Summary {
-  Application { kind, lodger, .. } = entry.application
-  Summary { number, parcel: parcel_of(entry), kind, lodger, status: entry.status }
-}
-
-// An examiner works on everyone's lodgements, and a conveyancer follows their own.
-fn Desk.open_page(self, asker: User, after: Int) -> List<Int> {
-  claim is_page(result, @register.lodgements, scope_of(asker), after, page_size)
-
-  match asker.role {
-    :examiner => @open.page(after, page_size)
-    :conveyancer => @open.page_of(asker.name, after, page_size)
-  }
-}
-
 fn Desk.entry(self, number: Number) -> read Lodgement {
   @register.get(number) else panic("the number came from the register")
-}
-
-fn Desk.summary(self, number: Number) -> Summary {
-  entry = @entry(number)
-  Summary {
-    number,
-    parcel: entry.parcel(),
-    kind: entry.application.kind,
-    lodger: entry.application.lodger,
-    status: entry.status,
-  }
 }
