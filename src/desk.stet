@@ -1,5 +1,5 @@
 // The state that's saved, and what every command promises to do to it.
-part desk/commands, desk/privacy, desk/queries, desk/terms
+part desk/acts, desk/commands, desk/lodging, desk/privacy, desk/queries, desk/snapshots, desk/terms
 
 import bytes { Bytes }
 import sorted
@@ -74,104 +74,7 @@ pub type Desk {
   // No command changes which rows those are.
   claim every method except [begin_rows, next_row] { has_same_rows(old @snapshot, @snapshot) }
 
-// A snapshot that's partly written. It has to hold the register as it was at the start.
-type Snapshot {
-  next: Number = 1,
-  last: Int,
-  originals: Map<Number, Lodgement> = Map(),  // Those that changed before they were written.
-  rows: ProofOnly<List<Lodgement>>,           // The whole register at the start.
-}
-
-spec fn Snapshot.can_finish(self, lodgements: [Lodgement]) -> Bool {
-  @last == @rows.size <= lodgements.size and every index, row in @rows {
-    index + 1 < @next or match @originals.get(index + 1) {
-      some(original) => original == row
-      none => lodgements[index] == row
-    }
-  }
-}
-
-spec fn has_same_rows(earlier: Snapshot?, later: Snapshot?) -> Bool {
-  match (earlier, later) {
-    (some(before), some(after)) => after.rows == before.rows and after.next == before.next
-    (none, none) => true
-    else => false
-  }
-}
-
 pub fn Desk.new() -> Desk { Desk {} }
-
-// A snapshot holds just the lodgements, in order. Everything else is worked out from them.
-pub Desk is state_machine.InRows {
-  Row = Lodgement
-
-  // The rows come one at a time from `next_row`. Writing them all at once would stop the desk from
-  // reading, and it couldn't tell which of the requests that came meanwhile was first.
-  fn each_row(self, _save: fn(take Lodgement)) {}
-
-  fn begin_rows(edit self) {
-    claim @register.lodgements == old @register.lodgements
-    claim @snapshot is some(snapshot)
-      and snapshot.next == 1
-      and snapshot.rows == @register.lodgements
-
-    @snapshot = Snapshot { last: @register.lodgements.size, rows: proof_only(@register.lodgements) }
-  }
-
-  fn next_row(edit self) -> Lodgement? {
-    claim @register.lodgements == old @register.lodgements
-
-    // It gives each row in turn, and none only after the last.
-    claim if old @snapshot is some(before) {
-      if before.next <= before.rows.size {
-        result == before.rows[before.next - 1]
-          and @snapshot is some(after)
-          and after.rows == before.rows
-          and after.next == before.next + 1
-      } else {
-        result is none
-      }
-    }
-
-    edit snapshot = @snapshot else return none
-    number = snapshot.next
-    if number > snapshot.last {
-      @snapshot = none
-      return none
-    }
-
-    snapshot.next += 1
-    snapshot.originals.swap_remove(number) else @entry(number)
-  }
-
-  fn restore(edit self, row: Lodgement) {
-    claim @register.lodgements + @restoring == old @register.lodgements + old @restoring + [row]
-
-    // A row only waits while its settlement has more to come.
-    claim @restoring.is_empty()
-      or (row.settlement is some(span) and @register.lodgements.size + @restoring.size < span.last)
-
-    first = @register.lodgements.size + 1
-    @restoring.push(row)
-    if row.settlement is some(span) and first + @restoring.size <= span.last { return }
-
-    entries = replace(edit @restoring, [])
-    if not is_whole(entries, first) { panic("a snapshot has a settlement that isn't whole") }
-    _ = @add(entries)
-  }
-}
-
-// Whether these are a single lodgement or one whole settlement, if they're numbered from `first`.
-fn is_whole(entries: [Lodgement], first: Int) -> Bool {
-  head = entries.first() else return false
-  span = head.settlement else return entries.size == 1
-  span.first == first and span.size() == entries.size and entries.all(entry => {
-    entry.settlement == span
-      and entry.status == head.status
-      and entry.application.lodger == head.application.lodger
-      and entry.application.reference == head.application.reference
-  })
-}
 
 // Keeps an `:expire` that has nothing to do out of the log, so that most queries write nothing.
 pub fn Desk.precheck(self, command: Command) fails Refusal {
@@ -400,239 +303,6 @@ pub fn Desk.execute(edit self, command: Command) -> Answer fails Refusal {
   }
 
   :done
-}
-
-// An application that's sent again gets the number that it got the first time.
-inline fn Desk.lodge(edit self, take entry: Lodgement) -> Number {
-  proved require entry.settlement is none
-
-  number = @by_reference.get((entry.application.lodger, entry.application.reference))
-    else return @add([entry])
-  earlier = @entry(number)
-  if earlier.application != entry.application or earlier.settlement is not none {
-    fail Refusal.reference_used
-  }
-
-  number
-}
-
-// A settlement that's sent again gets the numbers that it got the first time.
-inline fn Desk.settle(edit self, settlement: Settlement, at: Moment) -> Span {
-  if @by_reference.get((settlement.lodger, settlement.reference)) is some(number) {
-    span = @entry(number).settlement else fail Refusal.reference_used
-    if not @is_same_settlement(span, settlement) { fail Refusal.reference_used }
-    return span
-  }
-
-  count = @register.lodgements.size
-  span = Span { first: count + 1, last: count + settlement.dealings.size }
-  _ = @add(settlement.lodgements(span, at))
-  span
-}
-
-// Whether the lodgements with these numbers are just this settlement's dealings, in its order.
-fn Desk.is_same_settlement(self, span: Span, settlement: Settlement) -> Bool {
-  span.size() == settlement.dealings.size and every index in 0..span.size() {
-    @entry(span.first + index).application == settlement.application(index)
-  }
-}
-
-// Adds a single lodgement or a settlement's dealings, and returns the first one's number.
-inline fn Desk.add(edit self, take entries: List<Lodgement>) -> Number {
-  proved require is_whole(entries, @register.lodgements.size + 1)
-  claim result == old @register.lodgements.size + 1
-  claim @register.lodgements == old @register.lodgements + old entries
-
-  first = @register.lodgements.size + 1
-  key = (entries[0].application.lodger, entries[0].application.reference)
-  if @by_reference.put(key, first) is not none {
-    panic("a snapshot has a reference that was lodged twice")
-  }
-
-  for index, entry in take entries {
-    invariant @register.lodgements == old @register.lodgements + (old entries)[..index]
-    invariant @open.has_deadlines_of(@register.lodgements)
-    invariant @open.has_numbers_of(@register.lodgements)
-
-    number = @register.add(entry)
-    @open.add(number, @register.lodgements[number - 1])
-  }
-
-  first
-}
-
-// Carries out an act on a single lodgement, or on all of a settlement's dealings. Those have one
-// lodger and status, so once their turns have been checked, only the first can refuse it. A
-// correction is for just the dealing that it names.
-fn Desk.apply(edit self, number: Number, act: Act, examined: [Parcel] = []) {
-  spec earlier = old @register.lodgements
-  claim @register.lodgements.size == earlier.size
-  claim if number > earlier.size { fails Refusal.not_found }
-  claim if earlier.get(number - 1) is some(entry) {
-    if entry.status_after(act) fails reason { fails reason }
-  }
-
-  claim if earlier.get(number - 1) is some(entry) and entry.status_after(act) succeeds {
-    match act.action {
-      :register => true
-      :correct(parcel) if overtaken_or_over_limit(earlier, number, parcel) is some(reason) =>
-        fails reason
-      else => succeeds
-    }
-  }
-
-  claim if earlier.get(number - 1) is some(entry) and entry.status_after(act) returns :registered {
-    if has_turn(earlier, entry.span(number).first, entry.span(number).last) {
-      if is_misnamed(earlier, number, examined) { fails Refusal.wrong_parcel } else { succeeds }
-    } else {
-      fails reason and reason is :caveated | :out_of_turn
-    }
-  }
-
-  claim every index, entry in earlier {
-    if succeeds and is_reached(entry, index + 1, number, act) {
-      is_applied(entry, @register.lodgements[index], act)
-    } else {
-      @register.lodgements[index] == entry
-    }
-  }
-
-  claim if succeeds and act.action is :expire {
-    @open.deadline_count() < (old @open).deadline_count()
-  }
-
-  claim never panics except [sorted.SortedMap.count_one_more]
-
-  entry = @register.get(number) else fail Refusal.not_found
-  if entry.status_after(act) is :registered {
-    @register.check_turn_on_every_parcel(entry.span(number))
-    @check_examined(number, examined)
-  }
-
-  span = if act.action is :correct(_) {
-    Span { first: number, last: number }
-  } else {
-    entry.span(number)
-  }
-
-  for member in span.first..span.last + 1 {
-    invariant @register.lodgements.size == earlier.size
-    invariant every index, original in earlier {
-      if span.first <= index + 1 < member {
-        is_applied(original, @register.lodgements[index], act)
-      } else {
-        @register.lodgements[index] == original
-      }
-    }
-
-    invariant member == span.first or earlier[number - 1].status_after(act) succeeds
-    invariant if member > span.first and act.action is :register {
-      has_turn(earlier, span.first, span.last)
-    }
-
-    invariant member > span.first or @register.lodgements == earlier
-    invariant if member > span.first and act.action is :correct(parcel) {
-      overtaken_or_over_limit(earlier, number, parcel) is none
-    }
-
-    invariant @open.has_deadlines_of(@register.lodgements)
-    invariant @open.has_numbers_of(@register.lodgements)
-    invariant if act.action is :expire {
-      @open.deadline_count() <= (old @open).deadline_count() - (member - span.first)
-    }
-
-    invariant has_same_rows(old @snapshot, @snapshot)
-    invariant if @snapshot is some(snapshot) { snapshot.can_finish(@register.lodgements) }
-
-    if edit @snapshot is some(snapshot) and snapshot.next <= member <= snapshot.last {
-      _ = snapshot.originals.get_or_insert(member, @register.lodgements[member - 1])
-    }
-
-    apply_to_one(edit @register, edit @open, member, act)
-  }
-}
-
-// A dealing or a settlement has to be on the parcels that its examiner named. She needn't name any
-// if it has never been corrected, since it can't have moved after she looked.
-fn Desk.check_examined(self, number: Number, examined: [Parcel]) fails Refusal {
-  proved require number <= @register.lodgements.size
-  claim if is_misnamed(@register.lodgements, number, examined) {
-    fails Refusal.wrong_parcel
-  } else {
-    succeeds
-  }
-
-  span = @entry(number).span(number)
-  is_right = if examined.is_empty() {
-    every member in span.first..span.last + 1 { @entry(member).corrected_parcel is none }
-  } else {
-    examined.size == span.size() and every member in span.first..span.last + 1 {
-      @entry(member).parcel() == examined[member - span.first]
-    }
-  }
-
-  if not is_right { fail Refusal.wrong_parcel }
-}
-
-// It doesn't take the desk, whose claims don't hold partway through a settlement.
-fn apply_to_one(edit register: Register, edit open: OpenIndex, number: Number, act: Act)
-    fails Refusal {
-  spec earlier = old register.lodgements
-  proved require number <= register.lodgements.size
-  proved require open.has_deadlines_of(register.lodgements)
-  proved require open.has_numbers_of(register.lodgements)
-  claim open.has_deadlines_of(register.lodgements)
-  claim open.has_numbers_of(register.lodgements)
-  claim register.lodgements.size == earlier.size
-  claim every index, entry in earlier {
-    if succeeds and index == number - 1 {
-      is_applied(entry, register.lodgements[index], act)
-    } else {
-      register.lodgements[index] == entry
-    }
-  }
-
-  claim if earlier[number - 1].status_after(act) fails reason { fails reason }
-  claim if earlier[number - 1].status_after(act) succeeds {
-    match act.action {
-      :register => succeeds == has_turn(earlier, number, number)
-      :correct(parcel) if overtaken_or_over_limit(earlier, number, parcel) is some(reason) =>
-        fails reason
-      else => succeeds
-    }
-  }
-
-  claim if succeeds and act.action is :expire {
-    open.deadline_count() < (old open).deadline_count()
-  }
-
-  claim never panics except [sorted.SortedMap.count_one_more]
-
-  before = register.lodgements[number - 1].status
-  register.apply(number, act)
-  changed = register.lodgements[number - 1]
-  open.remove(number, changed.application.lodger, before)
-  open.add(number, changed)
-}
-
-// Closes each lodgement that's out of time. That's saved, so it stays closed even if the clock is
-// put back.
-fn Desk.expire(edit self, now: Moment) {
-  claim @register.lodgements.size == old @register.lodgements.size
-  claim every index, entry in old @register.lodgements {
-    is_aged(entry, @register.lodgements[index], now)
-  }
-
-  while @open.first_due(now) is some((deadline, number)) {
-    decreases @open.deadline_count()
-    invariant every index, entry in old @register.lodgements {
-      @register.lodgements[index] == entry or is_aged(entry, @register.lodgements[index], now)
-    }
-
-    @apply(number, Act { at: deadline, user: "-", action: :expire }) catch _ {
-      panic("the index has only the deadlines of open lodgements")
-    }
-  }
 }
 
 fn Desk.entry(self, number: Number) -> read Lodgement {
