@@ -11,7 +11,7 @@ import ./open_index { OpenIndex }
 import ./paging { is_on_or_past, is_ordered_page }
 import ./protocol { may_send }
 import ./refusal { Refusal }
-import ./register { Register, has_turn, is_applied, overtaken_or_over_limit }
+import ./register { Register, can_apply, has_turn, is_applied_to, overtaken_or_over_limit }
 import ./rules {
   Scope, allowance_of, first_number, goes_with, has_nothing_overdue, has_one_status_per_settlement,
   has_reference, has_same_reference, has_whole_settlements, is_aged, is_allowed, is_carried_out,
@@ -287,18 +287,10 @@ pub fn Desk.execute(edit self, command: Command) -> Answer fails Refusal {
   }
 
   match command {
-    :lodge(application, at, caveat_term) => {
-      return :lodged(@lodge(Lodgement(application, at, caveat_term)))
-    }
+    :lodge(application, at, term) => return :lodged(@lodge(Lodgement(application, at, term)))
     :settle(settlement, at) => return :settled(@settle(settlement, at))
-    :act(number, act) => {
-      @expire(act.at)
-      @apply(number, act)
-    }
-    :register(number, act, examined) => {
-      @expire(act.at)
-      @apply(number, act, examined)
-    }
+    :act(number, act) => @act(number, act, examined: [])
+    :register(number, act, examined) => @act(number, act, examined)
     :expire(now) => @expire(now)
   }
 

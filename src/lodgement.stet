@@ -164,6 +164,11 @@ pub fn Lodgement.span(self, number: Number) -> Span {
   @settlement else Span { first: number, last: number }
 }
 
+// The numbers that an action on this lodgement reaches. A correction is for just the one dealing.
+pub fn Lodgement.reach(self, number: Number, action: Action) -> Span {
+  if action is :correct(_) { Span { first: number, last: number } } else { @span(number) }
+}
+
 // Returns the status that an act would lead to, or fails if it isn't allowed.
 pub fn Lodgement.status_after(self, act: Act) -> Status fails Refusal {
   is_by_lodger = act.user == @application.lodger

@@ -51,11 +51,12 @@ pub fn OpenIndex.add(edit self, number: Number, entry: Lodgement) {
   if entry.status.deadline() is some(deadline) { _ = @by_deadline.put((deadline, number), ()) }
 }
 
-// Undoes `add` for a lodgement that had this lodger and status.
-pub fn OpenIndex.remove(edit self, number: Number, lodger: Str, status: Status) {
+// Takes in a change to a lodgement that had `old_status`.
+pub fn OpenIndex.update(edit self, number: Number, old_status: Status, entry: Lodgement) {
   _ = @by_number.remove(number)
-  _ = @by_lodger.remove((lodger, number))
-  if status.deadline() is some(deadline) { _ = @by_deadline.remove((deadline, number)) }
+  _ = @by_lodger.remove((entry.application.lodger, number))
+  if old_status.deadline() is some(deadline) { _ = @by_deadline.remove((deadline, number)) }
+  @add(number, entry)
 }
 
 // Returns the earliest deadline and its lodgement's number, if that deadline has come.

@@ -161,60 +161,20 @@ pub fn Register.add(edit self, take entry: Lodgement) -> Number {
   number
 }
 
-// Carries out an act on a lodgement. Nothing else changes one.
-pub fn Register.apply(edit self, number: Number, act: Act) fails Refusal {
-  // A pending dealing can always register once its turn has come, and not before, unless the act
-  // is its own lodger's.
-  claim if act.action is :register {
-    succeeds
-      == (number <= old @lodgements.size
-        and (old @lodgements)[number - 1].status is :pending
-        and (old @lodgements)[number - 1].application.lodger != act.user
-        and has_nothing_ahead(old @lodgements, number - 1))
-  }
+// ## Carrying out an act
 
-  // Its lodger can always fix a dealing in time, or withdraw a caveat, wherever it is in the queue.
-  claim if (old @lodgements).get(number - 1) is some(before)
-      and act.user == before.application.lodger {
-    match (before.status, act.action) {
-      (:requisitioned(deadline), :fix(_)) => succeeds == (act.at < deadline)
-      (:standing(_), :withdraw) => succeeds
-      else => true
-    }
-  }
+// Nothing else changes a lodgement. The caller has to prove that it has checked the act.
+pub fn Register.apply(edit self, number: Number, act: Act) {
+  proved require can_apply(@lodgements, number, number, act)
+  claim is_applied_to(old @lodgements, @lodgements, number, number, act)
 
-  // A correction is otherwise stopped only by a later lodgement on the new parcel, or by the limit.
-  claim if act.action is :correct(new_parcel)
-      and (old @lodgements).get(number - 1) is some(before)
-      and before.status_after(act) succeeds {
-    if overtaken_or_over_limit(old @lodgements, number, new_parcel) is some(reason) {
-      fails reason
-    } else {
-      succeeds
-    }
-  }
+  parcel = copy @lodgements[number - 1].parcel()
 
-  claim if (old @lodgements).get(number - 1) is some(before)
-      and before.status_after(act) fails reason {
-    fails reason
-  }
+  // It's in no other parcel's queue. Saying so spares the prover a long search.
+  prove every other, queue in @queues { other == parcel or not queue.has(number) }
 
-  // An act that's accepted takes effect, and touches no other lodgement.
-  claim if succeeds {
-    is_applied((old @lodgements)[number - 1], @lodgements[number - 1], act)
-  }
-
-  claim if fails { identical(self, old self) }
-  claim @lodgements.size == old @lodgements.size
-  claim every index, entry in old @lodgements { index == number - 1 or @lodgements[index] == entry }
-
-  entry = @get(number) else fail Refusal.not_found
-  parcel = copy entry.parcel()
-  status = entry.status_after(act)
-  if status is :registered { @check_front_of_queue(number, parcel) }
-  if act.action is :correct(new_parcel) { @check_move(number, new_parcel) }
-
-  @lodgements[number - 1].apply(act)
+  @lodgements[number - 1].apply(act) catch _ { panic("the act has been checked") }
+  status = @lodgements[number - 1].status
   if act.action is :correct(new_parcel) {
     leave_queue(edit @queues, parcel, number)
     join_queue(edit @queues, new_parcel, number)
@@ -224,10 +184,51 @@ pub fn Register.apply(edit self, number: Number, act: Act) fails Refusal {
   }
 }
 
+fn join_queue(edit queues: Queues, parcel: Parcel, number: Number) {
+  _ = queues.get_or_insert(parcel, SortedMap.new()).put(number, ())
+}
+
+fn leave_queue(edit queues: Queues, parcel: Parcel, number: Number) {
+  edit queue = queues.get(parcel) else panic("an open lodgement is in a queue")
+  _ = queue.remove(number)
+  if queue.is_empty() { _ = queues.swap_remove(parcel) }
+}
+
+// Each lodgement from `first` to `last` takes the act, and their queues allow it.
+pub spec fn can_apply(lodgements: [Lodgement], first: Number, last: Number, act: Act) -> Bool {
+  last <= lodgements.size
+    and (every index in first - 1..last { lodgements[index].status_after(act) succeeds })
+    and (if act.action is :register { has_turn(lodgements, first, last) })
+    and if act.action is :correct(parcel) {
+      overtaken_or_over_limit(lodgements, first, parcel) is none
+    }
+}
+
+// The act has taken effect on each lodgement from `first` to `last`, and has touched no other.
+pub spec fn is_applied_to(
+  before: [Lodgement],
+  after: [Lodgement],
+  first: Int,
+  last: Int,
+  act: Act,
+) -> Bool {
+  after.size == before.size and every index, entry in before {
+    if first <= index + 1 <= last {
+      entry.status_after(act) returns status
+        and after[index].status == status
+        and is_recorded(entry, after[index], act)
+    } else {
+      after[index] == entry
+    }
+  }
+}
+
+// ## Whether the queues allow an act
+
 // A dealing can't move to a parcel where a later one has registered, since the two would then
 // register out of lodgement order. Nor can it get in front of anything but its own settlement.
 // Staying where it is does neither, and isn't counted, so a correction is safe to send again.
-fn Register.check_move(self, number: Number, parcel: Parcel) fails Refusal {
+pub fn Register.check_move(self, number: Number, parcel: Parcel) fails Refusal {
   proved require number <= @lodgements.size
   claim if overtaken_or_over_limit(@lodgements, number, parcel) is some(reason) {
     fails reason
@@ -257,22 +258,6 @@ pub spec fn overtaken_or_over_limit(
   if parcel == parcel_of(dealing) { return none }
   if is_ahead or has_later_registration(lodgements, number, parcel) { return Refusal.overtaken }
   if corrections_of(dealing) >= promised_corrections { Refusal.too_many_corrections } else { none }
-}
-
-fn join_queue(edit queues: Queues, parcel: Parcel, number: Number) {
-  _ = queues.get_or_insert(parcel, SortedMap.new()).put(number, ())
-}
-
-fn leave_queue(edit queues: Queues, parcel: Parcel, number: Number) {
-  edit queue = queues.get(parcel) else panic("an open lodgement is in a queue")
-  _ = queue.remove(number)
-  if queue.is_empty() { _ = queues.swap_remove(parcel) }
-}
-
-pub spec fn is_applied(before: Lodgement, after: Lodgement, act: Act) -> Bool {
-  before.status_after(act) returns status
-    and after.status == status
-    and is_recorded(before, after, act)
 }
 
 // An open dealing or settlement may register once none of its dealings is held up. The first one

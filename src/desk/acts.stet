@@ -1,94 +1,66 @@
-// Carrying out acts, including the desk's own expiries.
+// Carrying out acts. Each is checked in full before anything changes, so a refusal can't leave a
+// settlement half done.
 part of desk
 
-// Carries out an act on a single lodgement, or on all of a settlement's dealings. Those have one
-// lodger and status, so once their turns have been checked, only the first can refuse it. A
-// correction is for just the dealing that it names.
-fn Desk.apply(edit self, number: Number, act: Act, examined: [Parcel] = []) {
-  spec earlier = old @register.lodgements
-  claim @register.lodgements.size == earlier.size
-  claim if number > earlier.size { fails Refusal.not_found }
-  claim if earlier.get(number - 1) is some(entry) {
+// `examined` has the parcels that a REGISTER named.
+inline fn Desk.act(edit self, number: Number, act: Act, examined: [Parcel]) {
+  @expire(act.at)
+  @check_act(number, act, examined)
+  @apply(@entry(number).reach(number, act.action), act)
+}
+
+// Closes each lodgement that's out of time. That's saved, so it stays closed even if the clock is
+// put back.
+fn Desk.expire(edit self, now: Moment) {
+  claim @register.lodgements.size == old @register.lodgements.size
+  claim every index, entry in old @register.lodgements {
+    is_aged(entry, @register.lodgements[index], now)
+  }
+
+  while @open.first_due(now) is some((deadline, number)) {
+    decreases @open.deadline_count()
+    invariant every index, entry in old @register.lodgements {
+      @register.lodgements[index] == entry or is_aged(entry, @register.lodgements[index], now)
+    }
+
+    @apply(@entry(number).span(number), Act { at: deadline, user: "-", action: :expire })
+  }
+}
+
+// ## Checking an act
+
+// Fails with the first reason that applies. A settlement's dealings have one lodger and status, so
+// the one that's named answers for those.
+fn Desk.check_act(self, number: Number, act: Act, examined: [Parcel]) fails Refusal {
+  spec lodgements = @register.lodgements
+  claim if number > lodgements.size { fails Refusal.not_found }
+  claim if lodgements.get(number - 1) is some(entry) {
     if entry.status_after(act) fails reason { fails reason }
   }
 
-  claim if earlier.get(number - 1) is some(entry) and entry.status_after(act) succeeds {
+  // Otherwise only a registration or a correction can be refused, so a lodger can always fix a
+  // dealing in time or withdraw a caveat, wherever it is in the queue.
+  claim if lodgements.get(number - 1) is some(entry) and entry.status_after(act) succeeds {
+    span = entry.span(number)
     match act.action {
-      :register => true
-      :correct(parcel) if overtaken_or_over_limit(earlier, number, parcel) is some(reason) =>
+      :register if not has_turn(lodgements, span.first, span.last) =>
+        fails reason and reason is :caveated | :out_of_turn
+      :register if is_misnamed(lodgements, number, examined) => fails Refusal.wrong_parcel
+      :correct(parcel) if overtaken_or_over_limit(lodgements, number, parcel) is some(reason) =>
         fails reason
       else => succeeds
     }
   }
 
-  claim if earlier.get(number - 1) is some(entry) and entry.status_after(act) returns :registered {
-    if has_turn(earlier, entry.span(number).first, entry.span(number).last) {
-      if is_misnamed(earlier, number, examined) { fails Refusal.wrong_parcel } else { succeeds }
-    } else {
-      fails reason and reason is :caveated | :out_of_turn
-    }
-  }
-
-  claim every index, entry in earlier {
-    if succeeds and is_reached(entry, index + 1, number, act) {
-      is_applied(entry, @register.lodgements[index], act)
-    } else {
-      @register.lodgements[index] == entry
-    }
-  }
-
-  claim if succeeds and act.action is :expire {
-    @open.deadline_count() < (old @open).deadline_count()
-  }
-
-  claim never panics except [sorted.SortedMap.count_one_more]
-
   entry = @register.get(number) else fail Refusal.not_found
-  if entry.status_after(act) is :registered {
-    @register.check_turn_on_every_parcel(entry.span(number))
-    @check_examined(number, examined)
-  }
-
-  span = if act.action is :correct(_) {
-    Span { first: number, last: number }
-  } else {
-    entry.span(number)
-  }
-
-  for member in span.first..span.last + 1 {
-    invariant @register.lodgements.size == earlier.size
-    invariant every index, original in earlier {
-      if span.first <= index + 1 < member {
-        is_applied(original, @register.lodgements[index], act)
-      } else {
-        @register.lodgements[index] == original
-      }
+  _ = entry.status_after(act)
+  match act.action {
+    :register => {
+      @register.check_turn_on_every_parcel(entry.span(number))
+      @check_examined(number, examined)
     }
-
-    invariant member == span.first or earlier[number - 1].status_after(act) succeeds
-    invariant if member > span.first and act.action is :register {
-      has_turn(earlier, span.first, span.last)
-    }
-
-    invariant member > span.first or @register.lodgements == earlier
-    invariant if member > span.first and act.action is :correct(parcel) {
-      overtaken_or_over_limit(earlier, number, parcel) is none
-    }
-
-    invariant @open.has_deadlines_of(@register.lodgements)
-    invariant @open.has_numbers_of(@register.lodgements)
-    invariant if act.action is :expire {
-      @open.deadline_count() <= (old @open).deadline_count() - (member - span.first)
-    }
-
-    invariant has_same_rows(old @snapshot, @snapshot)
-    invariant if @snapshot is some(snapshot) { snapshot.can_finish(@register.lodgements) }
-
-    if edit @snapshot is some(snapshot) and snapshot.next <= member <= snapshot.last {
-      _ = snapshot.originals.get_or_insert(member, @register.lodgements[member - 1])
-    }
-
-    apply_to_one(edit @register, edit @open, member, act)
+    :correct(parcel) => @register.check_move(number, parcel)
+    :reject(_) | :requisition(_, _) | :fix(_) | :withdraw | :expire => {}
   }
 }
 
@@ -114,63 +86,38 @@ fn Desk.check_examined(self, number: Number, examined: [Parcel]) fails Refusal {
   if not is_right { fail Refusal.wrong_parcel }
 }
 
-// It doesn't take the desk, whose claims don't hold partway through a settlement.
-fn apply_to_one(edit register: Register, edit open: OpenIndex, number: Number, act: Act)
-    fails Refusal {
-  spec earlier = old register.lodgements
-  proved require number <= register.lodgements.size
-  proved require open.has_deadlines_of(register.lodgements)
-  proved require open.has_numbers_of(register.lodgements)
-  claim open.has_deadlines_of(register.lodgements)
-  claim open.has_numbers_of(register.lodgements)
-  claim register.lodgements.size == earlier.size
-  claim every index, entry in earlier {
-    if succeeds and index == number - 1 {
-      is_applied(entry, register.lodgements[index], act)
-    } else {
-      register.lodgements[index] == entry
-    }
-  }
+// ## Making its changes
 
-  claim if earlier[number - 1].status_after(act) fails reason { fails reason }
-  claim if earlier[number - 1].status_after(act) succeeds {
-    match act.action {
-      :register => succeeds == has_turn(earlier, number, number)
-      :correct(parcel) if overtaken_or_over_limit(earlier, number, parcel) is some(reason) =>
-        fails reason
-      else => succeeds
-    }
-  }
+// Applies an act that has been checked to all of the lodgements that it reaches.
+fn Desk.apply(edit self, span: Span, act: Act) {
+  spec before = old @register.lodgements
+  proved require can_apply(@register.lodgements, span.first, span.last, act)
+  proved require span == @register.lodgements[span.first - 1].reach(span.first, act.action)
+  claim is_applied_to(before, @register.lodgements, span.first, span.last, act)
 
-  claim if succeeds and act.action is :expire {
-    open.deadline_count() < (old open).deadline_count()
-  }
-
+  // This is how `expire` is known to end.
+  claim if act.action is :expire { @open.deadline_count() < (old @open).deadline_count() }
   claim never panics except [sorted.SortedMap.count_one_more]
 
-  before = register.lodgements[number - 1].status
-  register.apply(number, act)
-  changed = register.lodgements[number - 1]
-  open.remove(number, changed.application.lodger, before)
-  open.add(number, changed)
-}
-
-// Closes each lodgement that's out of time. That's saved, so it stays closed even if the clock is
-// put back.
-fn Desk.expire(edit self, now: Moment) {
-  claim @register.lodgements.size == old @register.lodgements.size
-  claim every index, entry in old @register.lodgements {
-    is_aged(entry, @register.lodgements[index], now)
-  }
-
-  while @open.first_due(now) is some((deadline, number)) {
-    decreases @open.deadline_count()
-    invariant every index, entry in old @register.lodgements {
-      @register.lodgements[index] == entry or is_aged(entry, @register.lodgements[index], now)
+  for number in span.first..span.last + 1 {
+    invariant is_applied_to(before, @register.lodgements, span.first, number - 1, act)
+    invariant number > span.first or @register.lodgements == before
+    invariant if act.action is :expire {
+      @open.deadline_count() <= (old @open).deadline_count() - (number - span.first)
     }
 
-    @apply(number, Act { at: deadline, user: "-", action: :expire }) catch _ {
-      panic("the index has only the deadlines of open lodgements")
+    // The desk's own claims don't all hold partway through a settlement, so these are repeated.
+    invariant @open.has_deadlines_of(@register.lodgements)
+    invariant @open.has_numbers_of(@register.lodgements)
+    invariant has_same_rows(old @snapshot, @snapshot)
+    invariant if @snapshot is some(snapshot) { snapshot.can_finish(@register.lodgements) }
+
+    if edit @snapshot is some(snapshot) {
+      snapshot.keep_original(number, @register.lodgements[number - 1])
     }
+
+    old_status = @register.lodgements[number - 1].status
+    @register.apply(number, act)
+    @open.update(number, old_status, @register.lodgements[number - 1])
   }
 }

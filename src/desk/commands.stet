@@ -2,12 +2,16 @@
 // time.
 part of desk
 
+// A REGISTER has two shapes, because commands are saved. Today's is `register`, which keeps the
+// parcels that were examined out of the act, and so out of the history. An earlier build logged it
+// as an `act`, which still has to be read, and means a REGISTER that names no parcels. Both go to
+// `Desk.act`.
 pub type Command =
   | lodge(Application, at: Moment, caveat_term: Duration)
   | settle(Settlement, at: Moment)
   | act(Number, Act)
   | expire(now: Moment)  // It goes before each query, since a query can't change the state.
-  | register(Number, Registration, examined: List<Parcel>)  // The parcels stay out of the history.
+  | register(Number, Registration, examined: List<Parcel>)
 
 pub type Registration = Act where it.action is :register
 

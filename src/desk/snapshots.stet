@@ -9,6 +9,11 @@ type Snapshot {
   rows: ProofOnly<List<Lodgement>>,           // The whole register at the start.
 }
 
+// Call this before a lodgement changes, in case its row is still to be written.
+fn Snapshot.keep_original(edit self, number: Number, entry: Lodgement) {
+  if @next <= number <= @last { _ = @originals.get_or_insert(number, entry) }
+}
+
 spec fn Snapshot.can_finish(self, lodgements: [Lodgement]) -> Bool {
   @last == @rows.size <= lodgements.size and every index, row in @rows {
     index + 1 < @next or match @originals.get(index + 1) {
