@@ -105,8 +105,6 @@ pub fn commands_keep_secrets(
   proof_only(first == second)
 }
 
-type Outcome = answered(Answer) | refused(Refusal)
-
 fn Desk.outcome_of(edit self, command: Command) -> Outcome {
   :answered(@execute(command) catch reason { return :refused(reason) })
 }

@@ -1,27 +1,6 @@
-// The terms of the desk's claims on its commands and queries. Like those in rules.stet, they call
-// none of the code that they judge.
+// What `Desk.look_up` promises. Like the terms in rules.stet, these call none of the code that they
+// judge.
 part of desk
-
-// ## Commands
-
-// The number that a command acts on, and the act.
-spec fn act_of(command: Command) -> (Number, Act)? {
-  match command {
-    :act(number, act) => (number, act)
-    :register(number, act, _) => (number, act)
-    :lodge(_, _, _) | :settle(_, _) | :expire(_) => none
-  }
-}
-
-spec fn is_decision(command: Command) -> Bool {
-  act_of(command) is some((_, act)) and act.action is :register | :reject(_) | :requisition(_, _)
-}
-
-spec fn examined_in(command: Command) -> [Parcel] {
-  if command is :register(_, _, examined) { examined } else { [] }
-}
-
-// ## Queries
 
 // **Listings and privacy.** A listing has the right lodgements, and only their summaries. The rest
 // of a lodgement, and what it's waiting for, is shown to its lodger and the examiners, and to
